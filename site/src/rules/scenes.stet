@@ -1,0 +1,108 @@
+// A film's scenes, and the two orders that they stand in. Each scene carries its own rank in both,
+// so neither order can lose a scene or hold it twice.
+import json { Json }
+
+// No scene is longer than this many seconds, which is ten hours.
+pub const max_length = 36_000
+
+pub type SceneId = distinct Int
+pub type Length = Int where 1 <= it <= max_length
+
+// The audience meets scenes in screen order, and the characters live them in story order.
+pub type Order = screen | story
+
+// The editor's mark on a scene that's meant to play out of its time.
+pub table Timing | label: Str {
+  in_order       | "In order"
+  flashback      | "Flashback"
+  flash_forward  | "Flash-forward"
+}
+
+// Only the order of the ranks matters, so they may have gaps. A scene that's cut keeps both of
+// them, which is how it finds its way back.
+pub data Scene {
+  title: Text,
+  length: Length,
+  timing: Timing = :in_order,
+  is_cut: Bool = false,
+  screen_rank: Int = 0,
+  story_rank: Int = 0,
+}
+
+pub type Scenes = Map<SceneId, Scene>
+
+pub SceneId is Json
+pub Timing is Json
+pub Scene is Json
+
+pub fn Scene.rank(self, order: Order) -> Int {
+  match order {
+    :screen => @screen_rank
+    :story => @story_rank
+  }
+}
+
+fn Scene.set_rank(edit self, order: Order, rank: Int) {
+  match order {
+    :screen => @screen_rank = rank
+    :story => @story_rank = rank
+  }
+}
+
+// Whether the two are the same in all but their rank in this order.
+pub spec fn is_only_moved(now: Scene, was: Scene, order: Order) -> Bool {
+  match order {
+    :screen => now == Scene { ..was, screen_rank: now.screen_rank }
+    :story => now == Scene { ..was, story_rank: now.story_rank }
+  }
+}
+
+pub spec fn have_no_ties(scenes: Scenes) -> Bool {
+  every a, first in scenes {
+    every b, second in scenes {
+      a == b or (first.screen_rank != second.screen_rank and first.story_rank != second.story_rank)
+    }
+  }
+}
+
+// Every scene, cut or not, from first to last.
+pub fn in_order(scenes: Scenes, order: Order) -> List<SceneId> {
+  claim is_permutation(result, scenes.keys())
+  claim every i in 1..result.size {
+    scenes[result[i - 1]].rank(order) <= scenes[result[i]].rank(order)
+  }
+
+  scenes.keys().sorted_by(id => scenes[id].rank(order))
+}
+
+// A rank that comes after every scene's.
+pub fn rank_at_end(scenes: Scenes, order: Order) -> Int {
+  claim every _, scene in scenes { scene.rank(order) < result }
+
+  var rank = 0
+  for _, scene in scenes { rank = max(rank, scene.rank(order) + 1) }
+  rank
+}
+
+// Frees a rank, by pushing back the scene that has it and all that come later.
+pub fn make_room(edit scenes: Scenes, order: Order, rank: Int) {
+  claim every id: SceneId { scenes.has(id) == (old scenes).has(id) }
+  claim every id, was in old scenes {
+    is_only_moved(scenes[id], was, order)
+      and scenes[id].rank(order) == was.rank(order) + (if was.rank(order) >= rank { 1 } else { 0 })
+  }
+
+  for _, edit scene in scenes {
+    if scene.rank(order) >= rank { scene.set_rank(order, scene.rank(order) + 1) }
+  }
+}
+
+// Puts a scene just before `next`, or last if that's none.
+pub fn put_before(edit scenes: Scenes, order: Order, id: SceneId, next: SceneId?) {
+  require scenes.has(id)
+  require if next is some(other) { scenes.has(other) }
+
+  rank = if next is some(other) { scenes[other].rank(order) } else { rank_at_end(scenes, order) }
+  make_room(edit scenes, order, rank)
+  scenes[id].set_rank(order, rank)
+}
