@@ -3,18 +3,43 @@
 // opened.
 import json { Json }
 import ./scenes { Length, Order, Scene, SceneId, Scenes, Timing, have_no_ties, is_only_moved }
+import ./tags { CharacterId, Fact, FactId, Place, Tag, TagId }
 
-// A change is refused as `gone` if it names something that has been deleted, as by another tab.
-pub type Refusal = gone
+pub table Refusal | reason: Str {
+  gone            | "That's no longer in the film."
+  outside_scene   | "That time is outside the scene."
+  loses_moments   | "The scene has a tagged moment after that. Move or delete the moment first."
+}
 
-pub type Film { pub title: Text, pub readonly scenes: Scenes = Map(), next_id: Int = 1 }
+pub type Film {
+  pub title: Text,
+  pub readonly characters: Map<CharacterId, Text> = Map(),
+  pub readonly facts: Map<FactId, Fact> = Map(),
+  pub readonly scenes: Scenes = Map(),
+  pub readonly tags: Map<TagId, Tag> = Map(),
+  next_id: Int = 1,
+}
   // allow(slow-guard): even a long film has only a few hundred scenes.
   claim have_no_ties(@scenes)
+  // Every moment lies inside one scene, and its fact and its actor exist.
+  claim every _, tag in @tags { is_inside(@scenes, tag.place) and @facts.has(tag.fact) }
+  claim every _, tag in @tags {
+    if tag.act.actor() is some(actor) { @characters.has(actor) }
+  }
+  claim every id, _ in @characters { Int(id) < @next_id }
+  claim every id, _ in @facts { Int(id) < @next_id }
   claim every id, _ in @scenes { Int(id) < @next_id }
+  claim every id, _ in @tags { Int(id) < @next_id }
 
 pub Film is Json
 
 pub fn Film.new(title: Str) -> Film { Film { title } }
+
+fn is_inside(all: Scenes, place: Place) -> Bool {
+  all.get(place.scene) is some(scene) and 0 <= place.second < scene.length
+}
+
+pub fn Film.has_place(self, place: Place) -> Bool { is_inside(@scenes, place) }
 
 pub fn Film.comes_before(self, order: Order, a: SceneId, b: SceneId) -> Bool {
   @scenes[a].rank(order) < @scenes[b].rank(order)
@@ -76,3 +101,88 @@ pub fn Film.set_timing(edit self, id: SceneId, timing: Timing) {
   if not @scenes.has(id) { fail Refusal.gone }
   @scenes[id].timing = timing
 }
+
+pub fn Film.edit_scene(edit self, id: SceneId, title: Str, length: Length) {
+  claim identical(@tags, old @tags)
+
+  if not @scenes.has(id) { fail Refusal.gone }
+  if @tags.any((_, tag) => tag.place.scene == id and tag.place.second >= length) {
+    fail Refusal.loses_moments
+  }
+
+  @scenes[id].title = title
+  @scenes[id].length = length
+}
+
+// Deletes a scene for good, along with its moments.
+pub fn Film.delete_scene(edit self, id: SceneId) {
+  claim every tag_id, tag in old @tags { tag.place.scene == id or @tags.get(tag_id) == tag }
+
+  @tags.retain((_, tag) => tag.place.scene != id)
+  @scenes.retain((other, _) => other != id)
+}
+
+pub fn Film.add_character(edit self, name: Str) -> CharacterId {
+  id = CharacterId(@next_id)
+  @characters[id] = name
+  @next_id += 1
+  id
+}
+
+pub fn Film.rename_character(edit self, id: CharacterId, name: Str) {
+  if not @characters.has(id) { fail Refusal.gone }
+  @characters[id] = name
+}
+
+// The moments where she tells a fact or relies on one go with her.
+pub fn Film.delete_character(edit self, id: CharacterId) {
+  @tags.retain((_, tag) => tag.act.actor() != id)
+  for _, edit tag in @tags { tag.present.retain(other => other != id) }
+  for _, edit fact in @facts { fact.known_to.retain(other => other != id) }
+  @characters.retain((other, _) => other != id)
+}
+
+pub fn Film.add_fact(edit self, fact: Fact) -> FactId {
+  id = FactId(@next_id)
+  @facts[id] = fact
+  @next_id += 1
+  id
+}
+
+pub fn Film.edit_fact(edit self, id: FactId, fact: Fact) {
+  if not @facts.has(id) { fail Refusal.gone }
+  @facts[id] = fact
+}
+
+// The moments that are about it go with it.
+pub fn Film.delete_fact(edit self, id: FactId) {
+  claim every tag_id, tag in old @tags { tag.fact == id or @tags.get(tag_id) == tag }
+
+  @tags.retain((_, tag) => tag.fact != id)
+  @facts.retain((other, _) => other != id)
+}
+
+fn Film.check_tag(self, tag: Tag) {
+  if not @scenes.has(tag.place.scene) or not @facts.has(tag.fact) { fail Refusal.gone }
+  if tag.act.actor() is some(actor) and not @characters.has(actor) { fail Refusal.gone }
+  if not @has_place(tag.place) { fail Refusal.outside_scene }
+}
+
+pub fn Film.add_tag(edit self, tag: Tag) -> TagId {
+  claim if succeeds { @tags.get(result) == tag }
+  claim every id, was in old @tags { @tags.get(id) == was }
+
+  @check_tag(tag)
+  id = TagId(@next_id)
+  @tags[id] = tag
+  @next_id += 1
+  id
+}
+
+pub fn Film.edit_tag(edit self, id: TagId, tag: Tag) {
+  if not @tags.has(id) { fail Refusal.gone }
+  @check_tag(tag)
+  @tags[id] = tag
+}
+
+pub fn Film.delete_tag(edit self, id: TagId) { @tags.retain((other, _) => other != id) }

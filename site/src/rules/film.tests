@@ -28,3 +28,38 @@ test "a move that names a missing scene is refused" {
   expect film.move_scene(:screen, a, SceneId(99)) fails :gone
   expect film.move_scene(:screen, SceneId(99), a) fails :gone
 }
+
+test "a moment has to lie inside its scene" {
+  var (film, a, _, _) = three_scenes()
+  fact = film.add_fact(Fact { text: "The will is forged" })
+  for second in [-1, 60] {
+    place = Place { scene: a, second }
+    expect film.add_tag(Tag { place, fact, act: :shown }) fails :outside_scene
+  }
+
+  _ = film.add_tag(Tag { place: Place { scene: a, second: 59 }, fact, act: :shown })
+  expect film.edit_scene(a, "A", 59) fails :loses_moments
+  expect film.scenes[a].length == 60
+}
+
+test "deleting a character takes her own moments, and leaves those that she only saw" {
+  var (film, a, _, _) = three_scenes()
+  (ann, bo) = (film.add_character("Ann"), film.add_character("Bo"))
+  fact = film.add_fact(Fact { text: "The will is forged", known_to: [ann] })
+  place = Place { scene: a, second: 5 }
+  _ = film.add_tag(Tag { place, fact, act: :told(ann), present: [bo] })
+  seen = film.add_tag(Tag { place, fact, act: :shown, present: [ann, bo] })
+
+  film.delete_character(ann)
+  expect film.tags.keys() == [seen] and film.tags[seen].present == [bo]
+  expect film.facts[fact].known_to.is_empty()
+}
+
+test "a file with a moment past the end of its scene isn't read" {
+  var (film, a, _, _) = three_scenes()
+  fact = film.add_fact(Fact { text: "The will is forged" })
+  _ = film.add_tag(Tag { place: Place { scene: a, second: 47 }, fact, act: :shown })
+  text = json.encode(film)
+  expect json.try_decode<Film>(text) == film
+  expect json.try_decode<Film>(text.replace("47", "60")) is none
+}
