@@ -45,6 +45,15 @@ pub fn Film.comes_before(self, order: Order, a: SceneId, b: SceneId) -> Bool {
   @scenes[a].rank(order) < @scenes[b].rank(order)
 }
 
+// A key by which places sort in an order.
+pub fn Film.position(self, order: Order, place: Place) -> (Int, Int) {
+  (@scenes[place.scene].rank(order), place.second)
+}
+
+pub fn Film.is_earlier(self, order: Order, a: Place, b: Place) -> Bool {
+  @position(order, a) < @position(order, b)
+}
+
 // The scenes that the audience sees, as they play.
 pub fn Film.screened(self) -> List<SceneId> {
   scenes.in_order(@scenes, :screen).filter(id => not @scenes[id].is_cut)
