@@ -8,6 +8,7 @@ import ./tags { CharacterId, Fact, FactId, Place, Tag, TagId }
 pub table Refusal | reason: Str {
   gone            | "That's no longer in the film."
   outside_scene   | "That time is outside the scene."
+  empty_half      | "Put the playhead inside the scene, so that both halves have something in them."
   loses_moments   | "The scene has a tagged moment after that. Move or delete the moment first."
 }
 
@@ -72,13 +73,20 @@ pub fn Film.add_scene(edit self, title: Str, length: Length) -> SceneId {
   id
 }
 
+// Whether two films differ only in this order of their scenes.
+pub spec fn is_reordered(now: Film, was: Film, order: Order) -> Bool {
+  now.characters == was.characters
+    and now.facts == was.facts
+    and now.tags == was.tags
+    and (every id: SceneId { now.scenes.has(id) == was.scenes.has(id) })
+    and (every id, scene in was.scenes { is_only_moved(now.scenes[id], scene, order) })
+}
+
 // Moves a scene, in one order only, to just before `next`, or to the end if that's none.
 pub fn Film.move_scene(edit self, order: Order, id: SceneId, next: SceneId?) {
   claim succeeds == ((old @scenes).has(id) and (if next is some(n) { (old @scenes).has(n) }))
   claim if fails { identical(self, old self) }
-  claim identical(self, Film { ..old self, scenes: @scenes })
-  claim every other: SceneId { @scenes.has(other) == (old @scenes).has(other) }
-  claim every other, was in old @scenes { is_only_moved(@scenes[other], was, order) }
+  claim is_reordered(self, old self, order)
 
   // The rest keep their order, and those that were ahead of `next` are now ahead of this one.
   claim every a, _ in @scenes {
@@ -121,6 +129,37 @@ pub fn Film.edit_scene(edit self, id: SceneId, title: Str, length: Length) {
 
   @scenes[id].title = title
   @scenes[id].length = length
+}
+
+pub fn Film.can_split(self, cut: Place) -> Bool { @has_place(cut) and cut.second > 0 }
+
+// Whether `now` is `was` with a scene split at `cut`.
+pub spec fn is_split(now: Film, was: Film, cut: Place, second_half: SceneId) -> Bool {
+  // No moment is lost or doubled. Each of the scene's is in one half, at the instant that it was.
+  has_same_moments = (every id: TagId { now.tags.has(id) == was.tags.has(id) })
+    and every id, tag in was.tags {
+      is_after_cut = tag.place.scene == cut.scene and tag.place.second >= cut.second
+      moved = Place { scene: second_half, second: tag.place.second - cut.second }
+      now.tags[id] == if is_after_cut { Tag { ..tag, place: moved } } else { tag }
+    }
+
+  now.facts == was.facts
+    and has_same_moments
+    and scenes.are_split(now.scenes, was.scenes, cut.scene, cut.second, second_half)
+}
+
+// Splits a scene in two, side by side in both orders. The first half keeps the scene's id, and the
+// second's is returned. A moment that's exactly at the cut opens the second half.
+pub fn Film.split_scene(edit self, cut: Place, second_title: Str) -> SceneId {
+  claim succeeds == ((old @scenes).get(cut.scene) is some(whole) and 0 < cut.second < whole.length)
+  claim if fails { identical(self, old self) } else { is_split(self, old self, cut, result) }
+
+  if not @can_split(cut) { fail Refusal.empty_half }
+  second_half = SceneId(@next_id)
+  @next_id += 1
+  scenes.split(edit @scenes, cut.scene, cut.second, second_half, second_title)
+  for _, edit tag in @tags { tag.place = tag.place.after_split(cut, second_half) }
+  second_half
 }
 
 // Deletes a scene for good, along with its moments.

@@ -63,3 +63,26 @@ test "a file with a moment past the end of its scene isn't read" {
   expect json.try_decode<Film>(text) == film
   expect json.try_decode<Film>(text.replace("47", "60")) is none
 }
+
+test "a split shares out the moments, and one that's at the cut opens the second half" {
+  var (film, a, b, c) = three_scenes()
+  fact = film.add_fact(Fact { text: "The will is forged" })
+  for second in [19, 20, 59] {
+    _ = film.add_tag(Tag { place: Place { scene: b, second }, fact, act: :shown })
+  }
+
+  film.move_scene(:screen, b, a)
+  half = film.split_scene(Place { scene: b, second: 20 }, "B2")
+  expect film.tags.map((_, tag) => (tag.place.scene, tag.place.second))
+    == [(b, 19), (half, 0), (half, 39)]
+  expect film.screened() == [b, half, a, c]
+  expect scenes.in_order(film.scenes, :story) == [a, b, half, c]
+  expect (film.scenes[b].length, film.scenes[half].length) == (20, 40)
+}
+
+test "a split can't leave a half empty" {
+  var (film, a, _, _) = three_scenes()
+  for second in [0, 60] {
+    expect film.split_scene(Place { scene: a, second }, "A2") fails :empty_half
+  }
+}

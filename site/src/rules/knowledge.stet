@@ -9,29 +9,24 @@ pub type Knower = audience | character(CharacterId)
 // How someone first comes to know a fact.
 pub type Source = backstory | moment(TagId) | nowhere
 
-// Whether someone knows a fact as a second begins. Only scenes that are in the film count.
+// Whether someone knows a fact as a second begins.
 pub spec fn knew_before(film: Film, knower: Knower, fact: FactId, place: Place) -> Bool {
-  here = film.scenes[place.scene]
-  match knower {
-    // The audience has seen it shown or heard it told, earlier on screen.
-    :audience => any _, tag in film.tags {
-      there = film.scenes[tag.place.scene]
-      tag.fact == fact
-        and not there.is_cut
-        and tag.act is :shown | :told(_)
-        and (there.screen_rank, tag.place.second) < (here.screen_rank, place.second)
-    }
+  (knower is :character(her) and film.facts[fact].known_to.has(her))
+    or any _, tag in film.tags { tag.fact == fact and taught_before(film, tag, knower, place) }
+}
 
-    // A character always knew it, or was there earlier in the story, as it was shown or as someone
-    // else told it.
-    :character(her) => film.facts[fact].known_to.has(her) or any _, tag in film.tags {
-      there = film.scenes[tag.place.scene]
-      tag.fact == fact
-        and not there.is_cut
-        and tag.present.has(her)
-        and (tag.act is :shown or (tag.act is :told(teller) and teller != her))
-        and (there.story_rank, tag.place.second) < (here.story_rank, place.second)
-    }
+// Whether a moment has already given its fact to someone. Only scenes that are in the film count.
+pub spec fn taught_before(film: Film, tag: Tag, knower: Knower, place: Place) -> Bool {
+  (here, there) = (film.scenes[place.scene], film.scenes[tag.place.scene])
+  not there.is_cut and match knower {
+    // The audience has seen it shown or heard it told, earlier on screen.
+    :audience => tag.act is :shown | :told(_)
+      and (there.screen_rank, tag.place.second) < (here.screen_rank, place.second)
+
+    // A character was there, earlier in the story, as it was shown or as someone else told it.
+    :character(her) => tag.present.has(her)
+      and (tag.act is :shown or (tag.act is :told(teller) and teller != her))
+      and (there.story_rank, tag.place.second) < (here.story_rank, place.second)
   }
 }
 

@@ -1,74 +1,81 @@
 // The brief's rules, as claims that compare a film before and after an edit. Nothing here runs.
-import ./film { Film }
-import ./knowledge { Knower, knew_before }
+import ./film { Film, is_reordered, is_split }
+import ./knowledge { Knower, knew_before, knows_at, taught_before }
 import ./scenes { SceneId }
-import ./tags { CharacterId, FactId, Place, Tag, TagId }
+import ./tags { CharacterId, FactId, Place, Tag }
 
 // Characters learn in story order, so no move on screen changes what one of them knows.
-pub proof fn characters_ignore_screen_order(
-  film: Film,
-  moved: SceneId,
-  next: SceneId?,
-  her: CharacterId,
-  fact: FactId,
-  place: Place,
-) {
-  require film.facts.has(fact) and film.has_place(place)
+pub proof fn characters_ignore_screen_order(was: Film, now: Film, her: CharacterId) {
+  require is_reordered(now, was, :screen)
 
-  claim knew_before(after_move(film, :screen, moved, next), :character(her), fact, place)
-    == knew_before(film, :character(her), fact, place)
+  claim knows_the_same(was, now, :character(her))
 }
 
 // The audience learns in screen order, so no move in the story changes what it knows.
-pub proof fn audience_ignores_story_order(
-  film: Film,
-  moved: SceneId,
-  next: SceneId?,
-  fact: FactId,
-  place: Place,
-) {
-  require film.facts.has(fact) and film.has_place(place)
+pub proof fn audience_ignores_story_order(was: Film, now: Film) {
+  require is_reordered(now, was, :story)
 
-  claim knew_before(after_move(film, :story, moved, next), :audience, fact, place)
-    == knew_before(film, :audience, fact, place)
+  claim knows_the_same(was, now, :audience)
 }
 
-// Tagging a moment that a character is absent from changes nothing that she knows.
-pub proof fn the_absent_learn_nothing(
-  film: Film,
-  tag: Tag,
-  her: CharacterId,
-  fact: FactId,
-  place: Place,
-) {
-  require film.facts.has(fact) and film.has_place(place)
-  require not tag.present.has(her)
+// Moments that a character is absent from can be added, changed or deleted at will, and she knows
+// just what she did.
+pub proof fn the_absent_learn_nothing(was: Film, now: Film, her: CharacterId) {
+  require now.scenes == was.scenes and now.facts == was.facts
+  require every id, tag in was.tags {
+    if tag.present.has(her) { now.tags.get(id) == tag }
+  }
 
-  claim knew_before(after_tagging(film, tag), :character(her), fact, place)
-    == knew_before(film, :character(her), fact, place)
+  require every id, tag in now.tags {
+    if tag.present.has(her) { was.tags.get(id) == tag }
+  }
+
+  claim knows_the_same(was, now, :character(her))
 }
 
-// A moment in a scene that has been dropped teaches nobody anything.
-pub proof fn cut_scenes_teach_nothing(
-  film: Film,
-  tag: Tag,
+// The same goes for everyone, and the moments in scenes that have been dropped.
+pub proof fn cut_scenes_teach_nothing(was: Film, now: Film, knower: Knower) {
+  require now.scenes == was.scenes and now.facts == was.facts
+  require every id, tag in was.tags { is_cut(was, tag) or now.tags.get(id) == tag }
+  require every id, tag in now.tags { is_cut(now, tag) or was.tags.get(id) == tag }
+
+  claim knows_the_same(was, now, knower)
+}
+
+// A split changes nothing that anyone knows, at any second of the film.
+pub proof fn a_split_changes_no_knowledge(
+  was: Film,
+  now: Film,
+  cut: Place,
+  second_half: SceneId,
   knower: Knower,
   fact: FactId,
   place: Place,
 ) {
-  require film.facts.has(fact) and film.has_place(place)
-  require film.has_place(tag.place) and film.scenes[tag.place.scene].is_cut
+  require is_split(now, was, cut, second_half)
+  require was.facts.has(fact) and was.has_place(place)
 
-  claim knew_before(after_tagging(film, tag), knower, fact, place)
-    == knew_before(film, knower, fact, place)
+  claim knows_at(now, knower, fact, place.after_split(cut, second_half))
+    == knows_at(was, knower, fact, place)
+
+  // Each moment is on the same side of this second as it was.
+  moved = place.after_split(cut, second_half)
+  prove every id, tag in now.tags {
+    was.tags.has(id)
+      and tag.fact == was.tags[id].fact
+      and taught_before(now, tag, knower, Place { ..moved, second: moved.second + 1 })
+        == taught_before(was, was.tags[id], knower, Place { ..place, second: place.second + 1 })
+  }
 }
 
-fn after_move(take film: Film, order: scenes.Order, id: SceneId, next: SceneId?) -> Film {
-  film.move_scene(order, id, next) catch _ {}
-  film
+spec fn knows_the_same(was: Film, now: Film, knower: Knower) -> Bool {
+  every fact, _ in was.facts {
+    every place: Place {
+      if was.scenes.has(place.scene) {
+        knew_before(now, knower, fact, place) == knew_before(was, knower, fact, place)
+      }
+    }
+  }
 }
 
-fn after_tagging(take film: Film, tag: Tag) -> Film {
-  _ = film.add_tag(tag) catch _ {}
-  film
-}
+spec fn is_cut(film: Film, tag: Tag) -> Bool { film.scenes[tag.place.scene].is_cut }

@@ -106,3 +106,40 @@ pub fn put_before(edit scenes: Scenes, order: Order, id: SceneId, next: SceneId?
   make_room(edit scenes, order, rank)
   scenes[id].set_rank(order, rank)
 }
+
+// Whether `rest` is new, has the part of scene `id` from this second on, and follows it at once in
+// both orders, with every other scene as it was.
+pub spec fn are_split(now: Scenes, was: Scenes, id: SceneId, second: Int, rest: SceneId) -> Bool {
+  was.has(id)
+    and not was.has(rest)
+    and (every other: SceneId { now.has(other) == (was.has(other) or other == rest) })
+    and now[rest].length == was[id].length - second
+    and now[rest].is_cut == was[id].is_cut
+    and (every order: Order { now[rest].rank(order) == was[id].rank(order) + 1 })
+    and every other, scene in was {
+      now[other].length == (if other == id { second } else { scene.length })
+        and now[other].is_cut == scene.is_cut
+        and every order: Order {
+          shift = if scene.rank(order) > was[id].rank(order) { 1 } else { 0 }
+          now[other].rank(order) == scene.rank(order) + shift
+        }
+    }
+}
+
+// Ends a scene at this second, and puts the rest of it straight afterward in both orders.
+pub fn split(edit scenes: Scenes, id: SceneId, second: Int, rest: SceneId, rest_title: Str) {
+  require scenes.has(id) and 0 < second < scenes[id].length
+
+  whole = copy scenes[id]
+  (screen_rank, story_rank) = (whole.screen_rank + 1, whole.story_rank + 1)
+  make_room(edit scenes, :screen, screen_rank)
+  make_room(edit scenes, :story, story_rank)
+  scenes[id].length = second
+  scenes[rest] = Scene {
+    ..whole,
+    title: rest_title,
+    length: whole.length - second,
+    screen_rank,
+    story_rank,
+  }
+}

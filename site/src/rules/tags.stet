@@ -45,3 +45,9 @@ pub fn Act.actor(self) -> CharacterId? {
 
 // Whether the fact comes out into the open. Relying on one doesn't say what it is.
 pub fn Act.discloses(self) -> Bool { self is not :relied_on(_) }
+
+// Where this place is once its scene has been split at `cut`, with `second_half` taking the rest.
+pub fn Place.after_split(self, cut: Place, second_half: SceneId) -> Place {
+  if @scene != cut.scene or @second < cut.second { return self }
+  Place { scene: second_half, second: @second - cut.second }
+}
