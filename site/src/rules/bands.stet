@@ -1,0 +1,79 @@
+// The stretches of the film in which someone knows a fact and someone else doesn't. It's suspense
+// when the audience is ahead of a character, and a mystery when she's ahead of the audience.
+import ./film { Film }
+import ./knowledge { Knower, Source, knows_at, source_of }
+import ./reel { Clip, Reel }
+import ./tags { FactId, Place }
+
+// The seconds of the timeline from `from` up to, but not including, `to`.
+pub data Band { from: Int, to: Int }
+
+pub fn Band.length(self) -> Int { @to - @from }
+
+pub spec fn covers(bands: [Band], time: Int) -> Bool {
+  any band in bands { band.from <= time < band.to }
+}
+
+// Where `leader` knows the fact and `trailer` doesn't.
+pub fn ahead(film: Film, reel: Reel, fact: FactId, leader: Knower, trailer: Knower) -> List<Band> {
+  require film.facts.has(fact) and reel.is_of(film)
+
+  claim every clip in reel.clips {
+    every second in 0..clip.length {
+      place = Place { scene: clip.scene, second }
+      covers(result, clip.start + second)
+        == (knows_at(film, leader, fact, place) and not knows_at(film, trailer, fact, place))
+    }
+  }
+
+  (led, trailed) = (source_of(film, leader, fact), source_of(film, trailer, fact))
+  joined(reel.clips.map(clip => Band {
+    from: clip.start + seconds_unknown(film, leader, led, clip),
+    to: clip.start + seconds_unknown(film, trailer, trailed, clip),
+  }))
+}
+
+// Where someone knows the fact.
+pub fn known(film: Film, reel: Reel, fact: FactId, knower: Knower) -> List<Band> {
+  require film.facts.has(fact) and reel.is_of(film)
+
+  claim every clip in reel.clips {
+    every second in 0..clip.length {
+      place = Place { scene: clip.scene, second }
+      covers(result, clip.start + second) == knows_at(film, knower, fact, place)
+    }
+  }
+
+  source = source_of(film, knower, fact)
+  joined(reel.clips.map(clip => Band {
+    from: clip.start + seconds_unknown(film, knower, source, clip),
+    to: clip.end(),
+  }))
+}
+
+// How much of a clip plays before someone knows. Nobody forgets within a scene.
+fn seconds_unknown(film: Film, knower: Knower, source: Source, clip: Clip) -> Int {
+  if source.is_before(film, knower, Place { scene: clip.scene, second: 0 }) { return 0 }
+  if source is :moment(id) and film.tags[id].place.scene == clip.scene {
+    return film.tags[id].place.second
+  }
+
+  clip.length
+}
+
+// Leaves out the bands that are empty, and joins those that touch.
+fn joined(pieces: [Band]) -> List<Band> {
+  claim every time: Int { covers(result, time) == covers(pieces, time) }
+
+  var bands = List<Band>()
+  for piece in pieces {
+    if piece.from >= piece.to { continue }
+    if edit bands.last() is some(last) and last.to == piece.from {
+      last.to = piece.to
+    } else {
+      bands.push(piece)
+    }
+  }
+
+  bands
+}
