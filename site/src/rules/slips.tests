@@ -1,0 +1,40 @@
+import ./helpers { ann, film_with, one, small_film, tag_at, three, two }
+import ./tags { Tag }
+
+test "a reveal is given away by a scene that plays before it, unless either is cut" {
+  reveal_tag = Tag { ..tag_at(two, 0, :shown), is_secret: true }
+  var made = film_with([reveal_tag, tag_at(three, 0, :told(ann))])
+  expect giveaways(made) == []
+
+  made.move_scene(:screen, three, one)
+  ids = made.tags.keys()
+  expect giveaways(made) == [Giveaway { secret: ids[0], leak: ids[1] }]
+  for scene in [two, three] {
+    made.set_cut(scene, true)
+    expect giveaways(made) == []
+    made.set_cut(scene, false)
+  }
+}
+
+test "a scene that plays late is taken for a flashback, until it's marked" {
+  var made = small_film()
+  made.move_scene(:screen, one, none)
+  expect jumps(made).map(jump => (jump.stray(), jump.timing())) == [(one, :flashback)]
+  made.set_timing(one, :flashback)
+  expect jumps(made) == []
+}
+
+test "a scene that plays early is taken for a flash-forward" {
+  var made = small_film()
+  made.move_scene(:screen, three, one)
+  expect jumps(made).map(jump => (jump.stray(), jump.timing())) == [(three, :flash_forward)]
+}
+
+test "after any one move, retiming makes the story follow the screen" {
+  moved = each(one, two, three)
+  next = each(some(one), some(two), some(three), none)
+  var made = small_film()
+  made.move_scene(:screen, moved, next)
+  if jumps(made).first() is some(jump) { retime(edit made, jump) }
+  expect scenes.in_order(made.scenes, :story) == made.screened()
+}
