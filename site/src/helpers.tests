@@ -1,0 +1,21 @@
+// Steps and questions that the page tests share.
+import test_tabs { BrowserTab, css }
+
+pub const sample_screen_order: List<Text> = [
+  "Nora comes home", "The clinic", "Theo signs", "Sunday dinner", "The mailbox", "The attic",
+  "Survey stakes", "The kitchen", "Winter, 1994", "The ward", "Last harvest",
+]
+
+pub fn screen_order(tab: BrowserTab) -> List<Text> { tab.texts(css(".screen-track .clip-title")) }
+
+pub fn story_order(tab: BrowserTab) -> List<Text> { tab.texts(css(".story-track .clip-title")) }
+
+// Moves a scene by the keys, to the right if `steps` is positive. `order` is "screen" or "story".
+pub fn move_scene(tab: BrowserTab, title: Str, order: Str, steps: Int) {
+  tab.press_in("Move {title} in {order} order", "space")
+  for _ in 0..steps.abs() {
+    tab.press(if steps > 0 { "right" } else { "left" })
+  }
+
+  tab.press("space")
+}

@@ -1,0 +1,42 @@
+// The film that's open. It's saved in the browser at every change, and each change can be undone.
+import storage
+import extra/undo
+import widgets/toasts
+import ./rules/film { Film, Refusal }
+import ./rules/reel { Reel }
+import ./rules/scenes
+import ./sample
+
+var history = undo.History<Film>.new(max_steps: 200)
+
+// Undo would erase what another tab has saved, so its change clears the history.
+live store = storage.slot("film", sample.last_harvest(), on.outside_change: @history.clear())
+
+pub live current = @store.value
+pub live screen_reel = Reel(@current, @current.screened())
+pub live story_reel = Reel(@current, scenes.in_order(@current.scenes, :story))
+pub live can_undo = @history.can_undo()
+pub live can_redo = @history.can_redo()
+
+// Makes a change as one step of the history. If it's refused, nothing changes.
+pub fn change<R: Owned>(make: pure fn(edit Film) -> R fails Refusal) -> R fails Refusal {
+  before = copy @current
+  outcome = @store.change(make)
+  if @current != before { @history.record(before) }
+  outcome
+}
+
+// The same, for a control that has nowhere of its own to explain a refusal.
+pub fn apply(make: pure fn(edit Film) fails Refusal) {
+  change(make) catch refusal { toasts.show(refusal.reason, kind: :warning) }
+}
+
+pub fn step_back() {
+  var earlier = copy @current
+  if @history.undo(edit earlier) { @store.set(earlier) }
+}
+
+pub fn step_forward() {
+  var later = copy @current
+  if @history.redo(edit later) { @store.set(later) }
+}

@@ -1,0 +1,94 @@
+.timeline { --names: 6.25rem; display: flex; flex-direction: column; overflow: hidden }
+.scroller { overflow: auto; padding-block: 0.75rem; scroll-padding-inline: calc(var(--names) + 2rem) 2rem }
+
+.rows {
+  position: relative;
+  display: grid;
+  grid-template-columns: var(--names) minmax(0, 1fr);
+  min-width: 50rem;
+  padding-right: 1rem;
+}
+
+.row-name {
+  position: sticky;
+  left: 0;
+  z-index: 4;
+  display: flex;
+  flex-direction: column;
+  justify-content: center;
+  padding-inline: 0.85rem 0.4rem;
+  overflow: hidden;
+  background: var(--card);
+  font-weight: 600;
+  line-height: 1.2;
+}
+
+.row-name small { color: var(--muted-foreground); font-size: 0.7rem; font-weight: 400 }
+
+/* A clip's width is its share of the track, so the rows around the clips may add nothing to it. */
+.track { container-type: inline-size }
+.track .sortable { display: flex; flex-wrap: nowrap; gap: 0; min-height: 3.1rem }
+
+.track .sortable-row {
+  position: relative;
+  flex: none;
+  gap: 0;
+  min-width: 0;
+  padding: 0;
+  border: 0;
+  background: none;
+}
+
+.track .sortable-handle {
+  position: absolute;
+  right: 2px;
+  bottom: 1px;
+  z-index: 1;
+  width: min(1.5rem, 50%);
+  min-width: 0;
+  height: 1.5rem;
+  min-height: 0;
+  margin: 0;
+  padding: 3px 6px;
+  overflow: hidden;
+  opacity: 0;
+}
+
+.track .sortable-row:hover .sortable-handle, .track .sortable-handle:focus { opacity: 0.8 }
+@media (hover: none) { .track .sortable-handle { opacity: 0.5 } }
+
+.clip {
+  --tone: #8d867c;
+  display: flex;
+  flex-direction: column;
+  justify-content: space-between;
+  height: 3.1rem;
+  min-height: 0;
+  overflow: hidden;
+  border-radius: 5px;
+  background: color-mix(in oklab, var(--tone) 26%, var(--card));
+  box-shadow: inset -1px 0 var(--card), inset 1px 0 var(--card), inset 0 2px var(--tone);
+  font-size: clamp(0.66rem, 1.25cqw, 0.78rem);
+  line-height: 1.12;
+  text-align: left;
+}
+
+.clip > span { margin-inline: 0.3rem 0.1rem }
+.clip-title { max-height: 2.24em; margin-top: 0.35rem; overflow: hidden; font-weight: 600 }
+.clip-detail { margin-bottom: 0.25rem; color: var(--muted-foreground); font-size: 0.86em; white-space: nowrap }
+.clip-detail svg { margin-right: 0.2em }
+.clip.flashback { --tone: var(--flashback) }
+.clip.flash_forward { --tone: var(--flash-forward) }
+.clip:is(.flashback, .flash_forward) .clip-detail { color: var(--tone) }
+.story-track .clip { background: color-mix(in oklab, var(--tone) 13%, var(--card)) }
+
+.story-track .clip.cut {
+  background: repeating-linear-gradient(135deg, #ffffff0d 0 3px, transparent 3px 8px);
+  box-shadow: none;
+  color: var(--muted-foreground);
+}
+
+.ribbons { width: 100%; height: 2.5rem }
+.ribbons path { fill: #ffffff0c; stroke: var(--card); stroke-width: 2; vector-effect: non-scaling-stroke }
+.ribbons .flashback { fill: var(--flashback); fill-opacity: 0.42; stroke: none }
+.ribbons .flash_forward { fill: var(--flash-forward); fill-opacity: 0.42; stroke: none }
