@@ -11,6 +11,15 @@
   --flash-forward: #7fb6d9;
 }
 
+.fact-0 { --fact: #f58fae }
+.fact-1 { --fact: #7db8f7 }
+.fact-2 { --fact: #93d37f }
+.fact-3 { --fact: #c3a2f7 }
+.fact-4 { --fact: #f7a76c }
+.fact-5 { --fact: #63d6c9 }
+.fact-6 { --fact: #e4dc72 }
+.fact-7 { --fact: #c4c9d4 }
+
 body { background: var(--sidebar) }
 
 .panel {

@@ -19,3 +19,7 @@ pub fn move_scene(tab: BrowserTab, title: Str, order: Str, steps: Int) {
 
   tab.press("space")
 }
+
+pub fn scrub_to(tab: BrowserTab, seconds: Int) { tab.type("Playhead", "{seconds}") }
+
+pub fn clock(tab: BrowserTab) -> Text { tab.texts(css(".clock")).join("") }

@@ -15,6 +15,7 @@ live store = storage.slot("film", sample.last_harvest(), on.outside_change: @his
 pub live current = @store.value
 pub live screen_reel = Reel(@current, @current.screened())
 pub live story_reel = Reel(@current, scenes.in_order(@current.scenes, :story))
+pub live cues = @screen_reel.cues(@current)
 pub live can_undo = @history.can_undo()
 pub live can_redo = @history.can_redo()
 

@@ -1,7 +1,7 @@
 // Scenes laid end to end, which turns a place in a scene into a time on the timeline and back.
 import ./film { Film }
 import ./scenes { Length, SceneId }
-import ./tags { Place }
+import ./tags { Place, TagId }
 
 pub data Clip { key scene: SceneId, start: Int, length: Length }
 
@@ -47,3 +47,15 @@ pub fn Reel.place_at(self, time: Int) -> Place? {
   clip = try @clips.first_where(clip => clip.start <= time < clip.end())
   Place { scene: clip.scene, second: time - clip.start }
 }
+
+// A tagged moment, and when it comes on a reel.
+pub data Cue { key id: TagId, time: Int }
+
+// The moments of the reel's scenes, from first to last.
+pub fn Reel.cues(self, film: Film) -> List<Cue> {
+  found = film.tags.filter_map((id, tag) => Cue { id, time: try @time_of(tag.place) })
+  found.sorted_by(cue => cue.time)
+}
+
+// How far along the reel this many seconds are, out of 100.
+pub fn Reel.percent(self, seconds: Int) -> F64 { 100.0 * F64(seconds) / F64(max(@length, 1)) }

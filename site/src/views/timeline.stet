@@ -1,17 +1,39 @@
-// The timeline: the story above, and the screen below it.
+// The timeline: the story above, and below it the screen and all that's measured against that.
+import ../playhead
 import ../project
+import ./ruler { Moments, Ruler }
 import ./tracks { Ribbons, Track }
+import ./transport { Transport }
 
 pub view Timeline() {
   <section class="panel timeline" aria-label="Timeline">
+    <div class="toolbar"><Transport/></div>
     <div class="scroller">
       <div class="rows">
         <div class="row-name">"Story"<small>"as it happens"</small></div>
-        <Track order={:story} whole={project.story_reel} label="Story order"/>
+        <div class="with-needle">
+          <Track order={:story} whole={project.story_reel} label="Story order"/>
+          if playhead.place is some(place) and project.story_reel.time_of(place) is some(time) {
+            <div class="needle in-story" style.left="{project.story_reel.percent(time)}%"></div>
+          }
+        </div>
         <div class="row-name"></div>
         <Ribbons/>
+      </div>
+      <div class="rows">
         <div class="row-name">"Screen"<small>"as it plays"</small></div>
         <Track order={:screen} whole={project.screen_reel} label="Screen order"/>
+        <div class="row-name"></div>
+        <Ruler/>
+        <div class="row-name">"Moments"</div>
+        <Moments/>
+        <div class="over-rows">
+          <div
+            id="needle"
+            class="needle"
+            style.left="{project.screen_reel.percent(playhead.time)}%"
+          ></div>
+        </div>
       </div>
     </div>
   </section>

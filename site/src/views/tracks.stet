@@ -2,16 +2,18 @@
 // place in the other.
 import icons { Icon }
 import extra/sortable { Sortable }
+import ../playhead
 import ../project
 import ../rules/reel { Clip, Reel }
 import ../rules/scenes { Order, Scene, SceneId }
+import ../rules/tags { Place }
 import ../rules/timecode
 
 data Entry { id: SceneId, scene: Scene }
 
-// How far along a reel this many seconds are, out of 100.
-pub fn percent(seconds: Int, whole: Reel) -> F64 {
-  100.0 * F64(seconds) / F64(max(whole.length, 1))
+// Which second the pointer is on, in an element that's this many seconds wide.
+pub fn second_under(pointer: PointerEvent, length: Int) -> Int {
+  (pointer.x / max(pointer.width, 1.0) * F64(length)).to_int_clamped(0, max(length - 1, 0))
 }
 
 pub view Track(order: Order, whole: Reel, label: Str) {
@@ -33,18 +35,20 @@ pub view Track(order: Order, whole: Reel, label: Str) {
       on.move={move(value.id, value.before)}
     >
       view row(entry) {
-        <SceneClip scene={entry.scene} whole={whole}/>
+        <SceneClip id={entry.id} scene={entry.scene} whole={whole}/>
       }
     </Sortable>
   </div>
 }
 
-view SceneClip(scene: Scene, whole: Reel) {
-  <div
-    class="clip {scene.timing.name}"
+view SceneClip(id: SceneId, scene: Scene, whole: Reel) {
+  <button
+    class="plain clip {scene.timing.name}"
     class.cut={scene.is_cut}
-    style.width="{percent(scene.length, whole)}cqw"
+    style.width="{whole.percent(scene.length)}cqw"
+    class.open={playhead.open_scene == id}
     data-tip={scene.title}
+    on.click={playhead.go_to(Place { scene: id, second: second_under(event, scene.length) })}
   >
     <span class="clip-title">{scene.title}</span>
     <span class="clip-detail">
@@ -57,7 +61,7 @@ view SceneClip(scene: Scene, whole: Reel) {
         {timecode.format(scene.length)}
       }
     </span>
-  </div>
+  </button>
 }
 
 pub view Ribbons() {
@@ -68,6 +72,7 @@ pub view Ribbons() {
       (c, d) = edges(clip, project.screen_reel)
       <path
         class={project.current.scenes[clip.scene].timing.name}
+        class.open={playhead.open_scene == clip.scene}
         d="M{a} 0C{a} 5 {c} 5 {c} 10H{d}C{d} 5 {b} 5 {b} 0Z"
       />
     }
@@ -75,5 +80,5 @@ pub view Ribbons() {
 }
 
 fn edges(clip: Clip, whole: Reel) -> (Text, Text) {
-  (percent(clip.start, whole).to_fixed(2), percent(clip.end(), whole).to_fixed(2))
+  (whole.percent(clip.start).to_fixed(2), whole.percent(clip.end()).to_fixed(2))
 }

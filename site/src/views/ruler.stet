@@ -1,0 +1,55 @@
+// The ruler that the playhead is dragged along, and the row of moments under it.
+import ../playhead
+import ../project
+import ../rules/timecode
+import ../wording
+import ./marks { ActIcon, color_of }
+
+const tick_gaps = [1, 5, 15, 30, 60, 120, 300, 600, 900, 1800, 3600]
+const max_ticks = 12
+
+// The round times that the ruler is labeled at.
+fn ticks(length: Int) -> List<Int> {
+  gap = tick_gaps.first_where(gap => length / gap <= max_ticks) else (length / max_ticks)
+  List.filled_by(length.ceil_div(gap), i => i * gap)
+}
+
+expect ticks(0).is_empty() and ticks(1000) == [0, 120, 240, 360, 480, 600, 720, 840, 960]
+
+pub view Ruler() {
+  <div class="ruler">
+    for tick in ticks(project.screen_reel.length) {
+      <span aria-hidden="true" style.left="{project.screen_reel.percent(tick)}%">
+        {timecode.format(tick)}
+      </span>
+    }
+    <input
+      type="range"
+      aria-label="Playhead"
+      aria-valuetext={timecode.format(playhead.time)}
+      min="0"
+      max={max(project.screen_reel.length - 1, 0)}
+      value={playhead.time}
+      on.input={playhead.seek(value)}
+    />
+  </div>
+}
+
+pub view Moments() {
+  <div class="moments">
+    for cue in project.cues {
+      tag = project.current.tags.get(cue.id) else continue
+      label = "{timecode.format(cue.time)} {wording.summary(project.current, tag)}"
+      <button
+        class="plain marker fact-{color_of(tag.fact)}"
+        class.hollow={not tag.act.discloses()}
+        style.left="{project.screen_reel.percent(cue.time)}%"
+        aria-label={label}
+        data-tip={label}
+        on.click={playhead.seek(cue.time)}
+      >
+        <ActIcon act={tag.act}/>
+      </button>
+    }
+  </div>
+}

@@ -1,0 +1,30 @@
+// The page's words for what's in a film.
+import ./rules/film { Film }
+import ./rules/knowledge { Knower }
+import ./rules/tags { Tag }
+
+pub fn name_of(film: Film, knower: Knower) -> Text {
+  match knower {
+    :audience => "The audience"
+    :character(id) => film.characters[id]
+  }
+}
+
+// Such as "Ann", "Ann and Bo" or "Ann, Bo and Cy".
+pub fn listed(names: [Text]) -> Text {
+  if names.size < 2 { return names.join("") }
+  "{names[..names.size - 1].join(", ")} and {names[names.size - 1]}"
+}
+
+// Such as "Theo tells Nora: The orchard is sold".
+pub fn summary(film: Film, tag: Tag) -> Text { "{act_of(film, tag)}: {film.facts[tag.fact].text}" }
+
+pub fn act_of(film: Film, tag: Tag) -> Text {
+  others = film.characters.filter((id, _) => tag.present.has(id) and tag.act.actor() != id).values()
+  witnesses = if others.is_empty() { "only the audience" } else { listed(others) }
+  match tag.act {
+    :shown => if others.is_empty() { "Shown only to the audience" } else { "Shown to {witnesses}" }
+    :told(by) => "{film.characters[by]} tells {witnesses}"
+    :relied_on(by) => "{film.characters[by]} relies on"
+  }
+}
