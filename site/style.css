@@ -1,5 +1,7 @@
 @import "stet/look";
+@import "./styles/monitor.css";
 @import "./styles/timeline.css";
+@import "./styles/who_knows.css";
 
 @palette { color: #f0b24a; gray: warm }
 
@@ -29,8 +31,38 @@ body { background: var(--sidebar) }
   background: var(--card);
 }
 
-.suite { display: flex; flex-direction: column; min-height: 100dvh; padding: 0 0.75rem 0.75rem }
+.suite { display: flex; flex-direction: column; height: 100dvh; min-height: 40rem; padding: 0 0.75rem 0.75rem }
 
 .top-bar { display: flex; align-items: center; gap: 0.25rem; min-height: 3.25rem }
 .top-bar h1 { display: flex; align-items: center; gap: 0.5rem; margin: 0 0.75rem 0 0.25rem; font: 600 1.2rem var(--font-story) }
 .top-bar h1 svg { color: var(--primary-text) }
+
+.suite > main {
+  display: grid;
+  flex: 1;
+  grid-template:
+    "monitor who-knows side" clamp(14rem, 29dvh, 21rem)
+    "timeline timeline side" minmax(0, 1fr)
+    / minmax(0, 5fr) minmax(0, 6fr) clamp(19rem, 24vw, 25rem);
+  gap: 0.65rem;
+  min-height: 0;
+}
+
+.monitor { grid-area: monitor }
+.who-knows { grid-area: who-knows }
+.timeline { grid-area: timeline }
+
+.panel h2 { margin: 0; font-size: 0.95rem; font-weight: 600 }
+
+.fact-name::before {
+  content: "";
+  display: inline-block;
+  width: 0.65em;
+  height: 0.65em;
+  margin-right: 0.5em;
+  border-radius: 50%;
+  background: var(--fact);
+}
+
+.legend { --fact: #cfc8bd; display: flex; flex-wrap: wrap; gap: 0.1rem 0.9rem; margin: 0; color: var(--muted-foreground); font-size: 0.76rem }
+.legend > span { display: inline-flex; align-items: center; gap: 0.35rem }

@@ -23,3 +23,11 @@ pub fn move_scene(tab: BrowserTab, title: Str, order: Str, steps: Int) {
 pub fn scrub_to(tab: BrowserTab, seconds: Int) { tab.type("Playhead", "{seconds}") }
 
 pub fn clock(tab: BrowserTab) -> Text { tab.texts(css(".clock")).join("") }
+
+// A line for each fact, with a sign for the audience and then for each character: + if they know,
+// ! if they don't though the audience does, and otherwise a dot.
+pub fn who_knows(tab: BrowserTab) -> List<Text> {
+  tab.texts(css(".who-knows tbody tr:has(.verdict)")).map(row => {
+    row.replace("Knows", "+").replace("In the dark", "!").replace("Doesn’t know", ".")
+  })
+}

@@ -38,6 +38,9 @@ test "playing rests at a moment, stops at the end, and then starts over" {
 
 test "a click on a clip goes to that second, and both needles point at it" {
   tab = open_tab("/")
+
+  // A click lands on a whole pixel, so the window is made wide enough for that to be a second.
+  tab.resize(2800, 900)
   tab.click(css(".story-track .clip", showing: "Winter, 1994"))
   expect tab.value("Playhead").to_int() is some(time) and 1483 <= time <= 1487
   for (track, needle) in [(".screen-track", "#needle"), (".story-track", ".needle.in-story")] {

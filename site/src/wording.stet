@@ -1,6 +1,6 @@
 // The page's words for what's in a film.
 import ./rules/film { Film }
-import ./rules/knowledge { Knower }
+import ./rules/knowledge { Knower, Source }
 import ./rules/tags { Tag }
 
 pub fn name_of(film: Film, knower: Knower) -> Text {
@@ -26,5 +26,17 @@ pub fn act_of(film: Film, tag: Tag) -> Text {
     :shown => if others.is_empty() { "Shown only to the audience" } else { "Shown to {witnesses}" }
     :told(by) => "{film.characters[by]} tells {witnesses}"
     :relied_on(by) => "{film.characters[by]} relies on"
+  }
+}
+
+// Says where someone gets a fact from, whether or not that has come yet.
+pub fn origin(film: Film, source: Source, is_known: Bool) -> Text {
+  match source {
+    :backstory => "Has known from the start"
+    :nowhere => "Never finds out"
+    :moment(id) => {
+      title = film.scenes[film.tags[id].place.scene].title
+      if is_known { "Found out in “{title}”" } else { "Finds out in “{title}”" }
+    }
   }
 }

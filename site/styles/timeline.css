@@ -61,7 +61,9 @@
   --tone: #8d867c;
   display: flex;
   flex-direction: column;
+  align-items: stretch;
   justify-content: space-between;
+  gap: 0;
   height: 3.1rem;
   min-height: 0;
   overflow: hidden;
@@ -73,7 +75,7 @@
   text-align: left;
 }
 
-.clip > span { margin-inline: 0.3rem 0.1rem }
+.clip > span { margin-inline: 0.25rem 0 }
 .clip-title { max-height: 2.24em; margin-top: 0.35rem; overflow: hidden; font-weight: 600 }
 .clip-detail { margin-bottom: 0.25rem; color: var(--muted-foreground); font-size: 0.86em; white-space: nowrap }
 .clip-detail svg { margin-right: 0.2em }

@@ -60,6 +60,12 @@ pub fn Film.screened(self) -> List<SceneId> {
   scenes.in_order(@scenes, :screen).filter(id => not @scenes[id].is_cut)
 }
 
+// A scene's moments, from first to last.
+pub fn Film.moments_of(self, scene: SceneId) -> List<TagId> {
+  found = @tags.keys().filter(id => @tags[id].place.scene == scene)
+  found.sorted_by(id => @tags[id].place.second)
+}
+
 // Adds a scene at the end of both orders.
 pub fn Film.add_scene(edit self, title: Str, length: Length) -> SceneId {
   claim not (old @scenes).has(result) and @scenes.has(result)

@@ -1,0 +1,54 @@
+import test_tabs { css, open_tab }
+import ../helpers { move_scene, scrub_to, who_knows }
+
+with test_tabs
+
+test "at Sunday dinner, the audience is ahead on two facts and behind on one" {
+  tab = open_tab("/")
+  expect tab.texts(css(".who-knows th")) == ["Fact", "Audience", "Nora", "June", "Walter", "Theo"]
+  expect who_knows(tab) == [
+    "June is Nora’s mother . . + + .",
+    "Walter is dying + ! + + !",
+    "The orchard is sold + ! ! ! +",
+    "Walter hid the letters . . . + .",
+  ]
+}
+
+test "in a flashback the characters know only what they did then, and the audience keeps it all" {
+  tab = open_tab("/")
+  scrub_to(tab, 1410)
+  expect who_knows(tab) == [
+    "June is Nora’s mother + ! + + !",
+    "Walter is dying + ! ! ! !",
+    "The orchard is sold + ! ! ! !",
+    "Walter hid the letters + ! ! ! !",
+  ]
+}
+
+test "a fact is learned on the very second of its moment" {
+  tab = open_tab("/")
+  scrub_to(tab, 249)
+  expect who_knows(tab)[1] == "Walter is dying . . . . ."
+  scrub_to(tab, 250)
+  expect who_knows(tab)[1] == "Walter is dying + ! + + !"
+}
+
+test "a move on screen changes only the audience's column, and one in the story only the others" {
+  tab = open_tab("/")
+  move_scene(tab, "The clinic", "screen", 2)
+  expect who_knows(tab)[1] == "Walter is dying . . + + ."
+  tab.click("Undo")
+  move_scene(tab, "The clinic", "story", 2)
+  expect who_knows(tab)[1] == "Walter is dying + ! ! ! !"
+}
+
+test "the monitor shows who's in the moment, with a dot for each fact that they know" {
+  tab = open_tab("/")
+  scrub_to(tab, 1349)
+  expect tab.texts(css(".figure-name")) == ["Nora", "June"]
+  expect tab.texts(css(".subtitle")) == ["“He kept them all. I never got one.”"]
+  expect (tab.count(css(".figure:first-child i")), tab.count(css(".seat i"))) == (2, 3)
+  scrub_to(tab, 1350)
+  expect tab.texts(css(".subtitle")) == ["“I was never your sister.”"]
+  expect (tab.count(css(".figure:first-child i")), tab.count(css(".seat i"))) == (3, 4)
+}
