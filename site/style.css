@@ -1,4 +1,5 @@
 @import "stet/look";
+@import "./styles/lanes.css";
 @import "./styles/monitor.css";
 @import "./styles/timeline.css";
 @import "./styles/who_knows.css";

@@ -31,3 +31,18 @@ pub fn who_knows(tab: BrowserTab) -> List<Text> {
     row.replace("Knows", "+").replace("In the dark", "!").replace("Doesn’t know", ".")
   })
 }
+
+// The labels of the bands of one kind in someone's lane, in the order that they're drawn.
+pub fn bands_in(tab: BrowserTab, name: Str, kind: Str) -> List<Text> {
+  var labels = List<Text>()
+  for stripe in 1..=4 {
+    for position in 1..=4 {
+      band = css(
+        "[aria-label='{name}’s lane'] .stripe:nth-child({stripe}) .{kind}:nth-child({position})"
+      )
+      if tab.count(band) == 1 { labels.push(tab.name_of(band)) }
+    }
+  }
+
+  labels
+}

@@ -150,3 +150,4 @@
 
 .marker.hollow { background: var(--card); color: var(--fact) }
 .marker:hover, .marker:focus-visible { z-index: 5; scale: 1.15 }
+.marker.faded { opacity: 0.25 }

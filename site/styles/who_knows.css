@@ -22,3 +22,5 @@
 .verdict.known { background: var(--fact); color: #17130f }
 .verdict.behind { border: 1px dashed var(--fact); background: none; color: var(--fact) }
 .legend .verdict { width: 1.05rem; height: 1.05rem; font-size: 0.6rem }
+.who-knows .fact-name { display: block; min-height: 0; text-align: left }
+.who-knows .fact-name[aria-pressed="true"] { color: var(--fact); font-weight: 600 }

@@ -3,6 +3,7 @@ import ../playhead
 import ../project
 import ../rules/timecode
 import ../wording
+import ./lanes
 import ./marks { ActIcon, color_of }
 
 const tick_gaps = [1, 5, 15, 30, 60, 120, 300, 600, 900, 1800, 3600]
@@ -42,6 +43,7 @@ pub view Moments() {
       label = "{timecode.format(cue.time)} {wording.summary(project.current, tag)}"
       <button
         class="plain marker fact-{color_of(tag.fact)}"
+        class.faded={lanes.followed is some(fact) and fact != tag.fact}
         class.hollow={not tag.act.discloses()}
         style.left="{project.screen_reel.percent(cue.time)}%"
         aria-label={label}

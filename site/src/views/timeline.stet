@@ -1,13 +1,14 @@
 // The timeline: the story above, and below it the screen and all that's measured against that.
 import ../playhead
 import ../project
+import ./lanes { FactPicker, Lanes }
 import ./ruler { Moments, Ruler }
 import ./tracks { Ribbons, Track }
 import ./transport { Transport }
 
 pub view Timeline() {
   <section class="panel timeline" aria-label="Timeline">
-    <div class="toolbar"><Transport/></div>
+    <div class="toolbar"><Transport/><FactPicker/></div>
     <div class="scroller">
       <div class="rows">
         <div class="row-name">"Story"<small>"as it happens"</small></div>
@@ -27,6 +28,7 @@ pub view Timeline() {
         <Ruler/>
         <div class="row-name">"Moments"</div>
         <Moments/>
+        <Lanes/>
         <div class="over-rows">
           <div
             id="needle"

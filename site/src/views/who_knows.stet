@@ -8,6 +8,7 @@ import ../rules/knowledge { Knower }
 import ../rules/tags { FactId, Place }
 import ../rules/timecode
 import ../wording
+import ./lanes
 import ./marks { color_of }
 
 data FactRow { id: Int, text: Text }
@@ -49,7 +50,14 @@ pub view WhoKnows() {
             <Verdict knower={knower} fact={fact} place={place}/>
           }
         } else {
-          <span class="fact-name fact-{color_of(fact)}">{row.text}</span>
+          <button
+            class="plain fact-name fact-{color_of(fact)}"
+            aria-pressed={lanes.followed == fact}
+            data-tip="Follow this fact on the timeline"
+            on.click={lanes.follow_or_drop(fact)}
+          >
+            {row.text}
+          </button>
         }
       }
     </data_table.Table>
