@@ -1,6 +1,7 @@
 @import "stet/look";
 @import "./styles/lanes.css";
 @import "./styles/monitor.css";
+@import "./styles/side.css";
 @import "./styles/timeline.css";
 @import "./styles/who_knows.css";
 

@@ -2,6 +2,7 @@ import widgets/toasts
 import widgets/tooltips
 import ./views/monitor { Monitor }
 import ./views/who_knows { WhoKnows }
+import ./views/notes { Notes }
 import ./views/timeline { Timeline }
 import ./views/top_bar { TopBar }
 
@@ -12,6 +13,7 @@ view Page() {
       <Monitor/>
       <WhoKnows/>
       <Timeline/>
+      <div class="side-panels"><Notes/></div>
     </main>
     <toasts.ToastList/>
     <tooltips.Tooltips/>

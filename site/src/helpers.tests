@@ -46,3 +46,6 @@ pub fn bands_in(tab: BrowserTab, name: Str, kind: Str) -> List<Text> {
 
   labels
 }
+
+// What each continuity note says.
+pub fn notes(tab: BrowserTab) -> List<Text> { tab.texts(css(".note > p:first-of-type")) }

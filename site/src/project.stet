@@ -5,6 +5,8 @@ import widgets/toasts
 import ./rules/film { Film, Refusal }
 import ./rules/reel { Reel }
 import ./rules/scenes
+import ./rules/setups
+import ./rules/slips
 import ./sample
 
 var history = undo.History<Film>.new(max_steps: 200)
@@ -16,6 +18,9 @@ pub live current = @store.value
 pub live screen_reel = Reel(@current, @current.screened())
 pub live story_reel = Reel(@current, scenes.in_order(@current.scenes, :story))
 pub live cues = @screen_reel.cues(@current)
+pub live missing_setups = setups.missing_setups(@current)
+pub live giveaways = slips.giveaways(@current)
+pub live jumps = slips.jumps(@current)
 pub live can_undo = @history.can_undo()
 pub live can_redo = @history.can_redo()
 

@@ -29,6 +29,11 @@ pub fn act_of(film: Film, tag: Tag) -> Text {
   }
 }
 
+// Such as "Theo passes on", for a moment in which someone uses what they know.
+pub fn use_of(film: Film, tag: Tag) -> Text {
+  if tag.act is :told(by) { "{film.characters[by]} passes on" } else { act_of(film, tag) }
+}
+
 // Says where someone gets a fact from, whether or not that has come yet.
 pub fn origin(film: Film, source: Source, is_known: Bool) -> Text {
   match source {

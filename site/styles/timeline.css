@@ -151,3 +151,16 @@
 .marker.hollow { background: var(--card); color: var(--fact) }
 .marker:hover, .marker:focus-visible { z-index: 5; scale: 1.15 }
 .marker.faded { opacity: 0.25 }
+
+.marker.flagged::after {
+  content: "!";
+  position: absolute;
+  top: -0.45rem;
+  right: -0.45rem;
+  width: 0.85rem;
+  border-radius: 50%;
+  background: #e5372f;
+  color: #fff;
+  font: 700 0.65rem / 0.85rem var(--font-sans);
+  text-align: center;
+}

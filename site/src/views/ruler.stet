@@ -1,6 +1,7 @@
 // The ruler that the playhead is dragged along, and the row of moments under it.
 import ../playhead
 import ../project
+import ../rules/tags { TagId }
 import ../rules/timecode
 import ../wording
 import ./lanes
@@ -44,6 +45,7 @@ pub view Moments() {
       <button
         class="plain marker fact-{color_of(tag.fact)}"
         class.faded={lanes.followed is some(fact) and fact != tag.fact}
+        class.flagged={has_note(cue.id)}
         class.hollow={not tag.act.discloses()}
         style.left="{project.screen_reel.percent(cue.time)}%"
         aria-label={label}
@@ -54,4 +56,9 @@ pub view Moments() {
       </button>
     }
   </div>
+}
+
+fn has_note(id: TagId) -> Bool {
+  project.missing_setups.any(need => need.tag == id)
+    or project.giveaways.any(found => found.leak == id)
 }

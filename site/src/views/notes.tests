@@ -1,0 +1,67 @@
+import test_tabs { css, open_tab }
+import ../helpers { bands_in, clock, move_scene, notes, screen_order, story_order }
+
+with test_tabs
+
+test "each missing setup is listed with the cut scene that supplies it" {
+  tab = open_tab("/")
+  expect notes(tab) == [
+    "Nora relies on “The orchard is sold”. Nora doesn’t find out until later in the scene.",
+    "Theo relies on “Walter is dying”. Theo doesn’t find out until later in the scene.",
+  ]
+  expect tab.texts(css(".note footer")) == ["Restore “On the porch”", "Restore “Night drive”"]
+  expect tab.texts(css(".notes .badge")) == ["2"] and tab.count(css(".marker.flagged")) == 2
+  tab.click("17:10 Survey stakes")
+  expect clock(tab) == "17:10 / 31:30"
+}
+
+test "restoring both scenes clears the notes, and ends Nora's suspense sooner" {
+  tab = open_tab("/")
+  tab.click("Restore “On the porch”")
+  expect notes(tab).size == 1 and screen_order(tab)[4] == "On the porch"
+  expect bands_in(tab, "Nora", "suspense")[2]
+    == "6:20–12:30 The audience is ahead of Nora: The orchard is sold"
+  tab.click("Restore “Night drive”")
+  expect notes(tab) == [] and tab.is_visible(css(".all-clear"))
+  expect tab.count(css(".marker.flagged")) == 0
+}
+
+test "a flashback that plays too early gives the secret away" {
+  tab = open_tab("/")
+  move_scene(tab, "Winter, 1994", "screen", -1)
+  expect notes(tab)[0]
+    == "The audience learns “June is Nora’s mother” before the reveal in “The kitchen” at 25:00."
+  expect tab.texts(css(".note .link"))[0] == "20:50 Winter, 1994"
+}
+
+test "a setup that plays too late fails the audience, unless that's meant as a mystery" {
+  tab = open_tab("/")
+  move_scene(tab, "The clinic", "screen", 2)
+  expect notes(tab)[0]
+    == "June relies on “Walter is dying”. The audience doesn’t find out until “The clinic”."
+  tab.click("It’s meant to be a mystery")
+  expect not notes(tab)[0].starts_with("June")
+}
+
+test "a cut scene is brought forward to supply the audience" {
+  tab = open_tab("/")
+  move_scene(tab, "The clinic", "screen", 2)
+  tab.click("Restore “Night drive” ahead of it")
+  expect screen_order(tab)[2..4] == ["Night drive", "Sunday dinner"]
+}
+
+test "a jump in time is mended by a mark, or by moving the scene in the story too" {
+  tab = open_tab("/")
+  move_scene(tab, "The clinic", "screen", 2)
+  jump = "“The clinic” plays after “Sunday dinner”, but happens before it."
+  expect notes(tab).last() == jump
+  tab.click("Mark as flashback")
+  expect not notes(tab).has(jump) and tab.count(css(".screen-track .flashback")) == 3
+
+  tab.click("Undo")
+  tab.click("Move it in the story too")
+  expect not notes(tab).has(jump) and story_order(tab)[4..6] == ["Sunday dinner", "The clinic"]
+  expect notes(tab)[0]
+    == "June relies on “Walter is dying”. June doesn’t find out until “The clinic”."
+  expect tab.is_visible("No cut scene could supply it.")
+}

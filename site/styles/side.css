@@ -1,0 +1,18 @@
+.side-panels { display: grid; grid-area: side; grid-template-rows: minmax(0, 1fr) minmax(0, 1fr); gap: 0.65rem; min-height: 0 }
+.side-panels .panel { padding: 0.75rem 0.85rem; overflow-y: auto; overflow-wrap: anywhere }
+.side-panels ul { display: grid; gap: 0.5rem; margin: 0.6rem 0 0; padding: 0; list-style: none }
+.side-panels p { margin: 0 }
+.side-panels h3 { margin: 0; font-size: 0.7rem; font-weight: 700; letter-spacing: 0.06em; text-transform: uppercase }
+
+.note { display: grid; gap: 0.35rem; padding: 0.55rem 0.7rem 0.65rem; border-radius: var(--radius); background: var(--muted) }
+.note header { display: flex; flex-wrap: wrap; align-items: baseline; justify-content: space-between; gap: 0 0.6rem }
+.note h3 { color: var(--destructive) }
+.note .link { color: var(--muted-foreground); font-size: 0.8rem; text-align: left }
+.note p { font-size: 0.92rem; line-height: 1.4 }
+.note b { color: var(--fact); font-weight: 600 }
+.note footer { display: flex; flex-wrap: wrap; gap: 0.35rem }
+.note footer:not(:has(button)) { display: none }
+.note footer button { height: auto; white-space: normal; text-align: left }
+
+.side-panels .all-clear { display: flex; gap: 0.6rem; margin-top: 0.7rem; color: var(--muted-foreground) }
+.all-clear svg { flex: none; color: var(--success); font-size: 1.2rem }
