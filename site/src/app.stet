@@ -3,6 +3,9 @@ import widgets/tooltips
 import ./views/monitor { Monitor }
 import ./views/who_knows { WhoKnows }
 import ./views/notes { Notes }
+import ./editing
+import ./views/scene_form { SceneForm }
+import ./views/scene_panel { ScenePanel }
 import ./views/timeline { Timeline }
 import ./views/top_bar { TopBar }
 
@@ -13,9 +16,17 @@ view Page() {
       <Monitor/>
       <WhoKnows/>
       <Timeline/>
-      <div class="side-panels"><Notes/></div>
+      <div class="side-panels"><Notes/><ScenePanel/></div>
     </main>
+    if editing.form is some(form) { <OpenForm form={form}/> }
     <toasts.ToastList/>
     <tooltips.Tooltips/>
   </div>
+}
+
+view OpenForm(form: editing.Form) {
+  match form {
+    :new_scene => <SceneForm/>
+    :scene(id) => <SceneForm id={id}/>
+  }
 }

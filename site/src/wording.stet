@@ -45,3 +45,12 @@ pub fn origin(film: Film, source: Source, is_known: Bool) -> Text {
     }
   }
 }
+
+// A title that no scene has yet, such as "The attic, part 2".
+pub fn second_half_title(film: Film, title: Str) -> Text {
+  (before, number) = title.cut_last(' ')
+  stem = if number?.to_int() is none { title } else { before.strip_suffix(", part") else title }
+  var part = 2
+  while film.scenes.any((_, scene) => scene.title == "{stem}, part {part}") { part += 1 }
+  "{stem}, part {part}"
+}

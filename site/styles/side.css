@@ -16,3 +16,18 @@
 
 .side-panels .all-clear { display: flex; gap: 0.6rem; margin-top: 0.7rem; color: var(--muted-foreground) }
 .all-clear svg { flex: none; color: var(--success); font-size: 1.2rem }
+
+.scene-panel { display: grid; align-content: start; gap: 0.55rem }
+.scene-panel > header { display: flex; align-items: start; justify-content: space-between; gap: 0.5rem }
+.scene-panel hgroup h2 { font: 600 1.25rem / 1.2 var(--font-story) }
+.scene-panel hgroup p { font-size: 0.85rem }
+.scene-panel .segmented, .scene-actions { display: flex; width: 100% }
+.scene-panel :is(.segmented, .scene-actions) button { flex: 1 1 auto }
+.scene-actions { gap: 0.35rem }
+.side-panels .scene-panel ul { gap: 0; margin: 0 }
+
+.moment { display: flex; align-items: center; gap: 0.6rem; padding-block: 0.4rem; border-top: 1px solid var(--border) }
+.moment > svg { flex: none; color: var(--fact) }
+.moment .plain { display: block; flex: 1; min-width: 0; line-height: 1.3; text-align: left; white-space: normal }
+.moment small { display: block; color: var(--muted-foreground) }
+.moment b { font-weight: 500 }

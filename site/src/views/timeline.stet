@@ -1,4 +1,6 @@
 // The timeline: the story above, and below it the screen and all that's measured against that.
+import icons { Icon }
+import ../editing
 import ../playhead
 import ../project
 import ./lanes { FactPicker, Lanes }
@@ -8,7 +10,12 @@ import ./transport { Transport }
 
 pub view Timeline() {
   <section class="panel timeline" aria-label="Timeline">
-    <div class="toolbar"><Transport/><FactPicker/></div>
+    <div class="toolbar">
+      <Transport/><FactPicker/>
+      <button class="small end" on.click={editing.open_form(:new_scene)}>
+        <Icon name={icons.plus}/>"Add scene"
+      </button>
+    </div>
     <div class="scroller">
       <div class="rows">
         <div class="row-name">"Story"<small>"as it happens"</small></div>

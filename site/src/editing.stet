@@ -1,0 +1,42 @@
+// Which form is open, and the edits that act on the scene at the playhead.
+import widgets/toasts
+import ./playhead
+import ./project
+import ./rules/scenes { SceneId }
+import ./wording
+
+pub type Form = new_scene | scene(SceneId)
+
+pub var form: Form? = none
+
+// A cut scene that's open isn't the one at the playhead, so it can't be split.
+pub live can_split = playhead.place is some(place)
+  and playhead.open_scene == place.scene
+  and project.current.can_split(place)
+
+pub fn open_form(wanted: Form) {
+  playhead.pause()
+  @form = wanted
+}
+
+pub fn close_form() { @form = none }
+
+pub fn split_at_playhead() {
+  if not @can_split { return }
+  cut = playhead.place else return
+  title = wording.second_half_title(project.current, project.current.scenes[cut.scene].title)
+  second_half = project.change(film => film.split_scene(cut, title)) catch refusal {
+    return toasts.show(refusal.reason, kind: :warning)
+  }
+
+  playhead.open(second_half)
+}
+
+// The scene stays open either way, so that it's plain what happened to it.
+pub fn drop_or_restore() {
+  id = playhead.open_scene else return
+  is_cut = not project.current.scenes[id].is_cut
+  playhead.open(id)
+  project.apply(film => film.set_cut(id, is_cut))
+  playhead.open(id)
+}

@@ -1,0 +1,67 @@
+// The form for a scene's title and length.
+import widgets/dialog
+import widgets/toasts
+import ../editing
+import ../playhead
+import ../project
+import ../rules/scenes { Length, SceneId }
+import ../rules/timecode
+
+const usual_length = 120
+
+// With no `id`, it adds a scene.
+pub view SceneForm(id: SceneId? = none) {
+  var title = if id is some(old_id) { project.current.scenes[old_id].title } else { "" }
+  var length = timecode.format(
+    if id is some(old_id) { project.current.scenes[old_id].length } else { usual_length }
+  )
+  var problem = ""
+  live heading = if id is none { "New scene" } else { "Edit scene" }
+
+  fn save() {
+    @problem = store(id, @title.trim(), @length) else return editing.close_form()
+  }
+
+  <dialog.AlertDialog aria-label={@heading} on.close={editing.close_form()}>
+    <form on.submit={save()}>
+      <h2>{@heading}</h2>
+      <label>"Title" <input autofocus value={edit @title}/></label>
+      <label>"Length" <input value={edit @length}/></label>
+      if not @problem.is_empty() { <p class="alert danger" role="alert">{@problem}</p> }
+      <footer>
+        if id is some(old_id) {
+          <button type="button" class="ghost danger apart" on.click={delete(old_id)}>
+            "Delete scene"
+          </button>
+        }
+        <button type="button" on.click={editing.close_form()}>"Cancel"</button>
+        <button class="primary">"Save"</button>
+      </footer>
+    </form>
+  </dialog.AlertDialog>
+}
+
+// Returns what's wrong, if the scene couldn't be stored.
+fn store(id: SceneId?, title: Str, typed_length: Str) -> Text? {
+  if title.is_empty() { return "Give the scene a title." }
+  seconds = timecode.parse(typed_length)
+    else return "Write the length as minutes and seconds, such as 2:30."
+  length = Length.of(seconds) else return "A scene lasts from one second to ten hours."
+  {
+    if id is some(old_id) {
+      project.change(film => film.edit_scene(old_id, title, length))
+    } else {
+      playhead.open(project.change(film => film.add_scene(title, length)))
+    }
+  } catch refusal {
+    return refusal.reason
+  }
+
+  none
+}
+
+fn delete(id: SceneId) {
+  editing.close_form()
+  project.apply(film => film.delete_scene(id))
+  toasts.show("Deleted the scene and its moments. Undo brings them back.")
+}

@@ -1,0 +1,95 @@
+// The scene that's open: when it plays, how it's marked, and its moments.
+import icons { Icon }
+import ../editing
+import ../playhead
+import ../project
+import ../rules/scenes { SceneId, Timing }
+import ../rules/tags { TagId }
+import ../rules/timecode
+import ../wording
+import ./marks { ActIcon, color_of }
+
+pub view ScenePanel() {
+  <section class="panel scene-panel" aria-label="Scene" tabindex="-1">
+    if playhead.open_scene is some(id) {
+      <SceneDetails id={id}/>
+    } else {
+      <h2>"No scene is on screen"</h2>
+      <p class="muted">"Add a scene, and then tag the moments where its facts come out."</p>
+    }
+  </section>
+}
+
+view SceneDetails(id: SceneId) {
+  live scene = project.current.scenes[id]
+  live moments = project.current.moments_of(id)
+
+  <header>
+    <hgroup>
+      <h2>{@scene.title}</h2>
+      <p class="muted">
+        if project.screen_reel.clip_of(id) is some(clip) {
+          "Plays {timecode.format(clip.start)}–{timecode.format(clip.end())}"
+        } else {
+          "Cut from the film, so nobody learns from it"
+        }
+      </p>
+    </hgroup>
+    <button
+      class="ghost icon small"
+      aria-label="Edit scene"
+      data-tip="Edit scene"
+      on.click={editing.open_form(:scene(id))}
+    >
+      <Icon name={icons.pencil}/>
+    </button>
+  </header>
+  <div class="segmented" role="group" aria-label="Timing">
+    for timing in Timing.all {
+      <button class="small" aria-pressed={@scene.timing == timing} on.click={mark(id, timing)}>
+        {timing.label}
+      </button>
+    }
+  </div>
+  <div class="scene-actions">
+    <button
+      class="small"
+      disabled={not editing.can_split}
+      data-tip="Split the scene at the playhead"
+      on.click={editing.split_at_playhead()}
+    >
+      <Icon name={icons.square_split_horizontal}/>
+      "Split"
+    </button>
+    <button class="small" on.click={editing.drop_or_restore()}>
+      <Icon name={if @scene.is_cut { icons.archive_restore } else { icons.scissors }}/>
+      if @scene.is_cut { "Restore" } else { "Drop" }
+    </button>
+  </div>
+  if @moments.is_empty() { <p class="muted">"No moments are tagged in this scene."</p> }
+  <ul>
+    for moment in @moments { <MomentRow id={moment}/> }
+  </ul>
+}
+
+fn mark(id: SceneId, timing: Timing) { project.apply(film => film.set_timing(id, timing)) }
+
+view MomentRow(id: TagId) {
+  live tag = project.current.tags[id]
+
+  <li class="moment fact-{color_of(@tag.fact)}">
+    <ActIcon act={@tag.act}/>
+    <button class="plain" on.click={playhead.go_to(@tag.place)}>
+      <small>
+        "+{timecode.format(@tag.place.second)} {wording.act_of(project.current, @tag)} "
+      </small>
+      <b>{project.current.facts[@tag.fact].text}</b>
+      if @tag.is_secret {
+        " "
+        <span class="badge">
+          if @tag.act.discloses() { "Reveal" } else { "Mystery" }
+        </span>
+      }
+    </button>
+  </li>
+}
