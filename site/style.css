@@ -1,4 +1,5 @@
 @import "stet/look";
+@import "./styles/forms.css";
 @import "./styles/lanes.css";
 @import "./styles/monitor.css";
 @import "./styles/side.css";
@@ -68,5 +69,3 @@ body { background: var(--sidebar) }
 
 .legend { --fact: #cfc8bd; display: flex; flex-wrap: wrap; gap: 0.1rem 0.9rem; margin: 0; color: var(--muted-foreground); font-size: 0.76rem }
 .legend > span { display: inline-flex; align-items: center; gap: 0.35rem }
-
-dialog footer .apart { margin-right: auto }

@@ -1,5 +1,6 @@
 import widgets/toasts
 import widgets/tooltips
+import ./views/moment_form { MomentForm }
 import ./views/monitor { Monitor }
 import ./views/who_knows { WhoKnows }
 import ./views/notes { Notes }
@@ -28,5 +29,7 @@ view OpenForm(form: editing.Form) {
   match form {
     :new_scene => <SceneForm/>
     :scene(id) => <SceneForm id={id}/>
+    :new_moment(place) => <MomentForm place={place}/>
+    :moment(place, id) => <MomentForm place={place} id={id}/>
   }
 }

@@ -3,9 +3,10 @@ import widgets/toasts
 import ./playhead
 import ./project
 import ./rules/scenes { SceneId }
+import ./rules/tags { Place, TagId }
 import ./wording
 
-pub type Form = new_scene | scene(SceneId)
+pub type Form = new_scene | scene(SceneId) | new_moment(Place) | moment(Place, TagId)
 
 pub var form: Form? = none
 
@@ -20,6 +21,13 @@ pub fn open_form(wanted: Form) {
 }
 
 pub fn close_form() { @form = none }
+
+// The moment goes at the playhead, or at the start of a cut scene that's open.
+pub fn tag_a_moment() {
+  scene = playhead.open_scene else return
+  second = if playhead.place is some(place) and place.scene == scene { place.second } else { 0 }
+  open_form(:new_moment(Place { scene, second }))
+}
 
 pub fn split_at_playhead() {
   if not @can_split { return }

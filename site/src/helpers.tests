@@ -1,5 +1,5 @@
 // Steps and questions that the page tests share.
-import test_tabs { BrowserTab, css }
+import test_tabs { BrowserTab, css, role }
 
 pub const sample_screen_order: List<Text> = [
   "Nora comes home", "The clinic", "Theo signs", "Sunday dinner", "The mailbox", "The attic",
@@ -49,3 +49,10 @@ pub fn bands_in(tab: BrowserTab, name: Str, kind: Str) -> List<Text> {
 
 // What each continuity note says.
 pub fn notes(tab: BrowserTab) -> List<Text> { tab.texts(css(".note > p:first-of-type")) }
+
+// Adds a character to a field that picks several.
+pub fn pick(tab: BrowserTab, field: Str, name: Str) {
+  tab.type(field, name)
+  tab.click(role(:option, name))
+  tab.press("tab")
+}

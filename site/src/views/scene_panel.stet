@@ -52,6 +52,9 @@ view SceneDetails(id: SceneId) {
     }
   </div>
   <div class="scene-actions">
+    <button class="small" on.click={editing.tag_a_moment()}>
+      <Icon name={icons.tag}/>"Tag a moment"
+    </button>
     <button
       class="small"
       disabled={not editing.can_split}
@@ -90,6 +93,14 @@ view MomentRow(id: TagId) {
           if @tag.act.discloses() { "Reveal" } else { "Mystery" }
         </span>
       }
+    </button>
+    <button
+      class="ghost icon small"
+      aria-label="Edit {wording.summary(project.current, @tag)}"
+      data-tip="Edit moment"
+      on.click={editing.open_form(:moment(@tag.place, id))}
+    >
+      <Icon name={icons.pencil}/>
     </button>
   </li>
 }

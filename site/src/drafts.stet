@@ -1,0 +1,77 @@
+// A moment as it stands in its form, which may be half filled in.
+import ./rules/film { Film }
+import ./rules/scenes { SceneId }
+import ./rules/tags { Act, CharacterId, Fact, FactId, Place, Tag, TagId }
+import ./rules/timecode
+
+pub table Kind | label: Str {
+  shown        | "Shown"
+  told         | "Told"
+  relied_on    | "Relied on"
+}
+
+pub data Draft {
+  scene: SceneId,
+  time: Text,
+  // If this is none, `new_fact` is added to the film along with the moment.
+  fact: FactId?,
+  new_fact: Text = "",
+  kind: Kind = :shown,
+  actor: CharacterId? = none,
+  present: List<CharacterId> = [],
+  line: Text = "",
+  is_secret: Bool = false,
+}
+
+// Nobody is present at first, so that a character never learns a fact by the form's default.
+pub fn blank(film: Film, place: Place) -> Draft {
+  Draft { scene: place.scene, time: timecode.format(place.second), fact: film.facts.keys().first() }
+}
+
+pub fn of_tag(tag: Tag) -> Draft {
+  Draft {
+    scene: tag.place.scene,
+    time: timecode.format(tag.place.second),
+    fact: tag.fact,
+    kind: match tag.act {
+      :shown => :shown
+      :told(_) => :told
+      :relied_on(_) => :relied_on
+    },
+    actor: tag.act.actor(),
+    present: tag.present,
+    line: tag.line,
+    is_secret: tag.is_secret,
+  }
+}
+
+// This is none while it needs an actor and has none.
+pub fn Draft.act(self) -> Act? {
+  match @kind {
+    :shown => :shown
+    :told => :told(try @actor)
+    :relied_on => :relied_on(try @actor)
+  }
+}
+
+// Says what's still to be filled in, if anything is.
+pub fn Draft.problem(self) -> Text? {
+  if @fact is none and @new_fact.is_blank() { return "Say what the new fact is." }
+  if @act() is none { return "Choose who it’s {@kind.label.lower_ascii()} by." }
+  if timecode.parse(@time) is none {
+    return "Write the time as minutes and seconds, such as 0:45."
+  }
+
+  none
+}
+
+// Puts a draft that has no problem in the film, in place of `old_id` if there is one, and returns
+// where it is.
+pub fn Draft.save(self, edit film: Film, old_id: TagId?) -> Place {
+  (some(act), some(second)) = (@act(), timecode.parse(@time)) else panic("the draft has a problem")
+  place = Place { scene: @scene, second }
+  fact = @fact else film.add_fact(Fact { text: @new_fact.trim() })
+  tag = Tag { place, fact, act, present: @present, line: @line.trim(), is_secret: @is_secret }
+  if old_id is some(id) { film.edit_tag(id, tag) } else { _ = film.add_tag(tag) }
+  place
+}

@@ -1,0 +1,77 @@
+import test_tabs { css, open_tab }
+import ../helpers { clock, notes, pick, who_knows }
+
+with test_tabs
+
+test "a telling teaches those who are there, and not those who are absent" {
+  tab = open_tab("/")
+  tab.click("Tag a moment")
+  expect tab.value("Time into the scene") == "3:00"
+  tab.type("Fact", "The orchard is sold")
+  pick(tab, "Who’s there", "Nora")
+  tab.click("Told")
+  tab.type("By", "Theo")
+  tab.click("Save")
+  expect who_knows(tab)[2] == "The orchard is sold + + ! ! +"
+  expect tab.texts(css(".subtitle")) == ["Theo tells Nora: The orchard is sold"]
+  expect notes(tab).size == 1
+}
+
+test "a half-filled form says what it lacks, and leaves nothing behind" {
+  tab = open_tab("/")
+  tab.click("Tag a moment")
+  tab.type("Fact", "A new fact…")
+  tab.click("Relied on")
+  tab.type("Time into the scene", "later")
+  for (problem, field, entry) in [
+    ("Say what the new fact is.", "New fact", "The well is dry"),
+    ("Choose who it’s relied on by.", "By", "June"),
+    ("Write the time as minutes and seconds, such as 0:45.", "Time into the scene", "4:00"),
+    ("That time is outside the scene.", "Time into the scene", "3:59"),
+  ] {
+    tab.click("Save")
+    expect tab.texts(css("dialog .alert")) == [problem] and who_knows(tab).size == 4
+    tab.type(field, entry)
+  }
+
+  tab.click("Save")
+  expect who_knows(tab)[4..] == ["The well is dry . . . . ."] and clock(tab) == "11:29 / 31:30"
+  expect notes(tab)[..2] == [
+    "June relies on “The well is dry”. June never finds out.",
+    "June relies on “The well is dry”. The audience never finds out.",
+  ]
+  tab.click("Undo")
+  expect who_knows(tab).size == 4 and tab.is_disabled("Undo")
+}
+
+test "a moment that's saved as it was is unchanged" {
+  tab = open_tab("/")
+  tab.click("22:30 June tells Nora: June is Nora’s mother")
+  tab.click("Edit June tells Nora: June is Nora’s mother")
+  expect tab.is_checked("It’s the reveal: the audience mustn’t know sooner")
+  tab.click("Save")
+  expect tab.count(css("dialog")) == 0 and tab.is_disabled("Undo")
+}
+
+test "taking someone out of a moment takes away what she learned there" {
+  tab = open_tab("/")
+  tab.click("4:10 Shown to June and Walter: Walter is dying")
+  tab.click("Edit Shown to June and Walter: Walter is dying")
+  tab.click(css(".chip:first-of-type .chip-remove"))
+  tab.click("Save")
+  expect who_knows(tab)[1] == "Walter is dying + ! ! + !"
+  expect notes(tab)[0] == "June relies on “Walter is dying”. June never finds out."
+}
+
+test "a moment can be deleted, or tagged in a cut scene, where it teaches nothing" {
+  tab = open_tab("/")
+  tab.click("Edit June relies on: Walter is dying")
+  tab.click("Delete moment")
+  expect tab.count(css(".marker")) == 14
+
+  tab.click(css(".clip", showing: "On the porch"))
+  tab.click("Tag a moment")
+  tab.click("Save")
+  expect tab.texts(css(".moment"))[0] == "+0:00 Shown only to the audience June is Nora’s mother"
+  expect tab.count(css(".marker")) == 14 and notes(tab).size == 2
+}
