@@ -1,5 +1,7 @@
+import widgets/dialog
 import widgets/toasts
 import widgets/tooltips
+import ./views/cast_sheet { CastSheet }
 import ./views/moment_form { MomentForm }
 import ./views/monitor { Monitor }
 import ./views/who_knows { WhoKnows }
@@ -20,6 +22,7 @@ view Page() {
       <div class="side-panels"><Notes/><ScenePanel/></div>
     </main>
     if editing.form is some(form) { <OpenForm form={form}/> }
+    <dialog.ConfirmDialog/>
     <toasts.ToastList/>
     <tooltips.Tooltips/>
   </div>
@@ -31,5 +34,6 @@ view OpenForm(form: editing.Form) {
     :scene(id) => <SceneForm id={id}/>
     :new_moment(place) => <MomentForm place={place}/>
     :moment(place, id) => <MomentForm place={place} id={id}/>
+    :cast => <CastSheet/>
   }
 }

@@ -40,7 +40,7 @@ fn bands_of(kind: Kind, knower: Knower, fact: FactId) -> List<Band> {
 
 pub view FactPicker() {
   <div class="fact-picker">
-    <select aria-label="Fact to follow" value={edit @chosen_fact}>
+    <select aria-label="Fact to follow" value={@followed} on.change={@chosen_fact = value}>
       <option value="">"All facts"</option>
       for id, fact in project.current.facts key id {
         <option value="{Int(id)}">{fact.text}</option>

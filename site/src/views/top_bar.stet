@@ -1,10 +1,12 @@
 // The bar along the top, with what applies to the whole film.
 import icons { Icon }
+import ../editing
 import ../project
 
 pub view TopBar() {
   <header class="top-bar">
     <h1><Icon name={icons.clapperboard}/><span>"What the Audience Knows"</span></h1>
+    <p class="film-title">{project.current.title}</p>
     <button
       class="ghost icon end"
       aria-label="Undo"
@@ -22,6 +24,9 @@ pub view TopBar() {
       on.click={project.step_forward()}
     >
       <Icon name={icons.redo_2}/>
+    </button>
+    <button class="ghost" on.click={editing.open_form(:cast)}>
+      <Icon name={icons.users}/><span class="roomy">"Cast & facts"</span>
     </button>
   </header>
 }

@@ -1,0 +1,134 @@
+// The sheet for the film's title, its characters and its facts. Each change is saved as it's made.
+import icons { Icon }
+import unicode
+import widgets/dialog
+import widgets/toasts
+import ../editing
+import ../project
+import ../rules/tags { CharacterId, Fact, FactId }
+import ./marks { color_of }
+import ./people_picker { PeoplePicker }
+
+pub view CastSheet() {
+  <dialog.Sheet
+    side={:right}
+    class="cast-sheet"
+    aria-label="Cast and facts"
+    on.close={editing.close_form()}
+  >
+    <header>
+      <h2>"Cast & facts"</h2>
+      <button on.click={editing.close_form()}>"Done"</button>
+    </header>
+    <label>
+      "Film title" <input value={project.current.title} on.change={retitle(value.trim())}/>
+    </label>
+    <h3>"Characters"</h3>
+    <ul tabindex="-1">
+      for id, name in project.current.characters key id {
+        <li class="entry">
+          <input aria-label="Name of {name}" value={name} on.change={rename(id, value.trim())}/>
+          <DeleteButton name={name} on.click={delete_character(id)}/>
+        </li>
+      }
+    </ul>
+    <Adder noun="character" on.add={add_character(value)}/>
+    <h3>"Facts"</h3>
+    <ul tabindex="-1">
+      for id, fact in project.current.facts key id { <FactEntry id={id} fact={fact}/> }
+    </ul>
+    <Adder noun="fact" on.add={add_fact(value)}/>
+  </dialog.Sheet>
+}
+
+view FactEntry(id: FactId, fact: Fact) {
+  <li class="fact-entry fact-{color_of(id)}">
+    <div class="entry">
+      <input
+        aria-label="Wording of {fact.text}"
+        value={fact.text}
+        on.change={edit_fact(id, Fact { ..fact, text: value.trim() })}
+      />
+      <DeleteButton name={fact.text} on.click={delete_fact(id)}/>
+    </div>
+    <div class="field">
+      <small class="muted">"Known before the story starts by"</small>
+      <PeoplePicker
+        label="Who always knew {fact.text}"
+        chosen={fact.known_to}
+        on.change={edit_fact(id, Fact { ..fact, known_to: value })}
+      />
+    </div>
+  </li>
+}
+
+view DeleteButton(name: Str, ...button) {
+  <button class="ghost icon" aria-label="Delete {name}" ...><Icon name={icons.trash_2}/></button>
+}
+
+view Adder(noun: Str, on.add: Text) {
+  var typed = ""
+
+  fn submit() {
+    if not @typed.is_blank() { on.add(@typed.trim()) }
+    @typed = ""
+  }
+
+  <form class="entry" on.submit={submit()}>
+    <input aria-label="New {noun}" placeholder="New {noun}" value={edit @typed}/>
+    <button aria-label="Add {noun}" disabled={@typed.is_blank()}>"Add"</button>
+  </form>
+}
+
+fn retitle(title: Str) {
+  if not title.is_empty() { project.apply(film => film.title = title) }
+}
+
+// Two characters with one name couldn't be told apart anywhere on the page.
+fn check_name(name: Str, owner: CharacterId? = none) -> Bool {
+  is_taken = project.current.characters.any(
+    (id, other) => id != owner and unicode.name_key(other) == unicode.name_key(name)
+  )
+  if is_taken {
+    toasts.show("There’s already a character called {name}.", kind: :warning)
+  }
+
+  not is_taken and not name.is_empty()
+}
+
+fn add_character(name: Str) {
+  if check_name(name) { project.apply(film => _ = film.add_character(name)) }
+}
+
+fn rename(id: CharacterId, name: Str) {
+  if check_name(name, owner: id) { project.apply(film => film.rename_character(id, name)) }
+}
+
+fn add_fact(text: Str) { project.apply(film => _ = film.add_fact(Fact { text })) }
+
+fn edit_fact(id: FactId, fact: Fact) {
+  if not fact.text.is_empty() { project.apply(film => film.edit_fact(id, fact)) }
+}
+
+action delete_character(id: CharacterId) {
+  skip if running
+
+  moments = project.current.tags.count((_, tag) => tag.act.actor() == id)
+  name = copy project.current.characters[id]
+  if await may_delete(name, moments) { project.apply(film => film.delete_character(id)) }
+}
+
+action delete_fact(id: FactId) {
+  skip if running
+
+  moments = project.current.tags.count((_, tag) => tag.fact == id)
+  name = "“{project.current.facts[id].text}”"
+  if await may_delete(name, moments) { project.apply(film => film.delete_fact(id)) }
+}
+
+// It only asks if moments would go too.
+fn may_delete(name: Str, moments: Int) -> Bool {
+  if moments == 0 { return true }
+  detail = "{moments.with_noun("tagged moment", "tagged moments")} will be deleted too."
+  await dialog.confirm("Delete {name}?", detail: detail, accept: "Delete", is_destructive: true)
+}

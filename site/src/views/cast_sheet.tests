@@ -1,0 +1,59 @@
+import test_tabs { css, open_tab, role }
+import ../helpers { notes, pick, who_knows }
+
+with test_tabs
+
+test "a new character knows only what she's said to have always known" {
+  tab = open_tab("/")
+  tab.click("Cast & facts")
+  tab.type("New character", " Ida ")
+  tab.press("enter")
+  pick(tab, "Who always knew Walter hid the letters", "Ida")
+  tab.click("Done")
+  expect tab.texts(css(".who-knows th")).last() == "Ida"
+  expect who_knows(tab)[2..]
+    == ["The orchard is sold + ! ! ! + !", "Walter hid the letters . . . + . +"]
+}
+
+test "a name can't be blank or someone else's" {
+  tab = open_tab("/")
+  tab.click("Cast & facts")
+  for name in [" ", "june"] {
+    tab.type("Name of Nora", name)
+    tab.press("enter")
+    expect tab.value("Name of Nora") == "Nora"
+  }
+
+  expect tab.is_visible("There’s already a character called june.")
+  tab.type("Name of Nora", "Norah")
+  tab.click("Done")
+  expect notes(tab)[0].starts_with("Norah relies on")
+}
+
+test "deleting a fact asks first, and takes its moments and its notes with it" {
+  tab = open_tab("/")
+  tab.type("Fact to follow", "The orchard is sold")
+  tab.click("Cast & facts")
+  tab.click("Delete The orchard is sold")
+  expect tab.is_visible("5 tagged moments will be deleted too.")
+  tab.click("Cancel")
+  expect who_knows(tab).size == 4
+
+  tab.click("Delete The orchard is sold")
+  tab.click(role(:button, "Delete"))
+  tab.click("Done")
+  expect who_knows(tab).size == 3 and notes(tab).size == 1 and tab.count(css(".marker")) == 11
+  expect tab.value("Fact to follow") == "" and tab.count(css(".stripe.followed")) == 0
+}
+
+test "deleting a character can be undone" {
+  tab = open_tab("/")
+  before = who_knows(tab)
+  tab.click("Cast & facts")
+  tab.click("Delete Nora")
+  tab.click(role(:button, "Delete"))
+  tab.click("Done")
+  expect who_knows(tab)[1] == "Walter is dying + + + !" and tab.count(css(".lane")) == 3
+  tab.click("Undo")
+  expect who_knows(tab) == before
+}
