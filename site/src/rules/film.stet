@@ -12,13 +12,14 @@ pub table Refusal | reason: Str {
   loses_moments   | "The scene has a tagged moment after that. Move or delete the moment first."
 }
 
+// No field has a default, so that some other JSON with a title isn't taken for an empty film.
 pub type Film {
   pub title: Text,
-  pub readonly characters: Map<CharacterId, Text> = Map(),
-  pub readonly facts: Map<FactId, Fact> = Map(),
-  pub readonly scenes: Scenes = Map(),
-  pub readonly tags: Map<TagId, Tag> = Map(),
-  next_id: Int = 1,
+  pub readonly characters: Map<CharacterId, Text>,
+  pub readonly facts: Map<FactId, Fact>,
+  pub readonly scenes: Scenes,
+  pub readonly tags: Map<TagId, Tag>,
+  next_id: Int,
 }
   // allow(slow-guard): even a long film has only a few hundred scenes.
   claim have_no_ties(@scenes)
@@ -34,7 +35,9 @@ pub type Film {
 
 pub Film is Json
 
-pub fn Film.new(title: Str) -> Film { Film { title } }
+pub fn Film.new(title: Str) -> Film {
+  Film { title, characters: Map(), facts: Map(), scenes: Map(), tags: Map(), next_id: 1 }
+}
 
 fn is_inside(all: Scenes, place: Place) -> Bool {
   all.get(place.scene) is some(scene) and 0 <= place.second < scene.length

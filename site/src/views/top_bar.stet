@@ -1,6 +1,9 @@
 // The bar along the top, with what applies to the whole film.
 import icons { Icon }
+import uploads
+import widgets/menus
 import ../editing
+import ../files
 import ../project
 
 pub view TopBar() {
@@ -28,5 +31,24 @@ pub view TopBar() {
     <button class="ghost" on.click={editing.open_form(:cast)}>
       <Icon name={icons.users}/><span class="roomy">"Cast & facts"</span>
     </button>
+    <uploads.FileButton
+      class="ghost"
+      accept=".json,application/json"
+      multiple={false}
+      on.files={for file in value { files.open(file) }}
+    >
+      <Icon name={icons.folder_open}/><span class="roomy">"Open"</span>
+    </uploads.FileButton>
+    <menus.Menu class="ghost icon" aria-label="More">
+      view label() { <Icon name={icons.ellipsis}/> }
+      <menus.MenuItem on.click={files.download()}>"Download this film"</menus.MenuItem>
+      <menus.MenuItem on.click={files.start_new_film()}>"Start a new film"</menus.MenuItem>
+      <menus.MenuItem on.click={files.open_sample()}>"Open the sample"</menus.MenuItem>
+    </menus.Menu>
   </header>
+  if project.is_unreadable {
+    <p class="alert warning" role="alert">
+      "The film that was saved in this browser can’t be read, so this is the sample."
+    </p>
+  }
 }
