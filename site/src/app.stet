@@ -2,10 +2,12 @@ import widgets/dialog
 import widgets/toasts
 import widgets/tooltips
 import ./views/cast_sheet { CastSheet }
+import ./views/help { Help }
 import ./views/moment_form { MomentForm }
 import ./views/monitor { Monitor }
 import ./views/who_knows { WhoKnows }
 import ./views/notes { Notes }
+import ./commands
 import ./editing
 import ./views/scene_form { SceneForm }
 import ./views/scene_panel { ScenePanel }
@@ -13,7 +15,7 @@ import ./views/timeline { Timeline }
 import ./views/top_bar { TopBar }
 
 view Page() {
-  <div class="suite dark">
+  <div class="suite dark" on.keydown={commands.press(event)}>
     <TopBar/>
     <main>
       <Monitor/>
@@ -35,5 +37,6 @@ view OpenForm(form: editing.Form) {
     :new_moment(place) => <MomentForm place={place}/>
     :moment(place, id) => <MomentForm place={place} id={id}/>
     :cast => <CastSheet/>
+    :help => <Help/>
   }
 }

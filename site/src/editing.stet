@@ -6,7 +6,7 @@ import ./rules/scenes { SceneId }
 import ./rules/tags { Place, TagId }
 import ./wording
 
-pub type Form = new_scene | scene(SceneId) | new_moment(Place) | moment(Place, TagId) | cast
+pub type Form = new_scene | scene(SceneId) | new_moment(Place) | moment(Place, TagId) | cast | help
 
 pub var form: Form? = none
 

@@ -43,7 +43,7 @@ pub action open(file: File) {
 // Returns false if they'd rather keep it.
 fn replace_with(next: Film) -> Bool {
   playhead.pause()
-  has_work = project.current != sample.last_harvest() and project.current != empty_film()
+  has_work = not project.is_sample and project.current != empty_film()
   if has_work {
     question = "Replace “{project.current.title}”?"
     detail = "This browser keeps one film at a time. To keep this one, download it first."

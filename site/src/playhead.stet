@@ -67,7 +67,7 @@ pub fn go_to_previous_moment() {
 pub fn pause() { @is_playing = false }
 
 pub fn play_or_pause() {
-  if @is_playing { return pause() }
+  if @is_playing or @place is none { return pause() }
   move_to(if is_at_end() { 0 } else { @time })
   @is_playing = true
 }

@@ -15,6 +15,7 @@ var history = undo.History<Film>.new(max_steps: 200)
 live store = storage.slot("film", sample.last_harvest(), on.outside_change: @history.clear())
 
 pub live current = @store.value
+pub live is_sample = @current == sample.last_harvest()
 pub live is_unreadable = @store.is_unreadable
 pub live screen_reel = Reel(@current, @current.screened())
 pub live story_reel = Reel(@current, scenes.in_order(@current.scenes, :story))

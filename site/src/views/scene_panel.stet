@@ -59,6 +59,7 @@ view SceneDetails(id: SceneId) {
       class="small"
       disabled={not editing.can_split}
       data-tip="Split the scene at the playhead"
+      data-tip-keys="S"
       on.click={editing.split_at_playhead()}
     >
       <Icon name={icons.square_split_horizontal}/>

@@ -10,6 +10,9 @@ pub view TopBar() {
   <header class="top-bar">
     <h1><Icon name={icons.clapperboard}/><span>"What the Audience Knows"</span></h1>
     <p class="film-title">{project.current.title}</p>
+    if project.is_sample {
+      <p class="hint">"Try dragging “Winter, 1994” to the start of the Screen track."</p>
+    }
     <button
       class="ghost icon end"
       aria-label="Undo"
@@ -39,6 +42,15 @@ pub view TopBar() {
     >
       <Icon name={icons.folder_open}/><span class="roomy">"Open"</span>
     </uploads.FileButton>
+    <button
+      class="ghost icon"
+      aria-label="Help"
+      data-tip="How it works"
+      data-tip-keys="?"
+      on.click={editing.open_form(:help)}
+    >
+      <Icon name={icons.circle_question_mark}/>
+    </button>
     <menus.Menu class="ghost icon" aria-label="More">
       view label() { <Icon name={icons.ellipsis}/> }
       <menus.MenuItem on.click={files.download()}>"Download this film"</menus.MenuItem>

@@ -12,6 +12,7 @@ pub view Transport() {
       class="ghost icon"
       aria-label="Previous moment"
       data-tip="Previous moment"
+      data-tip-keys="J"
       disabled={playhead.previous_cue is none}
       on.click={playhead.go_to_previous_moment()}
     >
@@ -21,6 +22,7 @@ pub view Transport() {
       class="primary icon"
       aria-label={@play_label}
       data-tip={@play_label}
+      data-tip-keys="K"
       disabled={playhead.place is none}
       on.click={playhead.play_or_pause()}
     >
@@ -30,6 +32,7 @@ pub view Transport() {
       class="ghost icon"
       aria-label="Next moment"
       data-tip="Next moment"
+      data-tip-keys="L"
       disabled={playhead.next_cue is none}
       on.click={playhead.go_to_next_moment()}
     >
