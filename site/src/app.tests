@@ -1,5 +1,5 @@
 import test_tabs { css, open_tab }
-import ./helpers { move_scene, sample_screen_order, screen_order, story_order }
+import ./helpers { move_scene, sample_screen_order, screen_order, scrub_to, story_order }
 
 with test_tabs
 
@@ -58,4 +58,28 @@ test "two tabs build on each other's changes, and Undo never erases the other's"
   expect screen_order(first)[0] == "The clinic" and screen_order(first)[10] == "The ward"
   expect screen_order(second) == screen_order(first)
   expect first.is_disabled("Undo") and second.is_enabled("Undo")
+}
+
+test "zooming in stretches the clips, and keeps the playhead in sight" {
+  tab = open_tab("/")
+  width = tab.bounding_box(css(".screen-track .clip.open")).width
+  for _ in 0..2 { tab.click("Zoom in") }
+  expect tab.bounding_box(css(".screen-track .clip.open")).width > 4.0 * width
+  for time in [1800, 30] {
+    scrub_to(tab, time)
+    expect tab.bounding_box(css("#needle")).overlaps(tab.bounding_box(css("#scroller")))
+  }
+}
+
+test "the page fits a phone and a tablet" {
+  tab = open_tab("/")
+  for width in [360, 800] {
+    tab.resize(width, 800)
+    expect not tab.overflows_horizontally(css("html"))
+  }
+}
+
+test "random clicks and keys never break the page" {
+  set_time_limit(120s)
+  open_tab("/").run_random_steps(60)
 }

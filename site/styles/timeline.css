@@ -1,11 +1,11 @@
 .timeline { --names: 6.25rem; display: flex; flex-direction: column; overflow: hidden }
-.scroller { overflow: auto; padding-block: 0.75rem; scroll-padding-inline: calc(var(--names) + 2rem) 2rem }
+#scroller { flex: 1; overflow: auto }
+#scroller > div { padding-block: 0.7rem 0.3rem }
 
 .rows {
   position: relative;
   display: grid;
   grid-template-columns: var(--names) minmax(0, 1fr);
-  min-width: 50rem;
   padding-right: 1rem;
 }
 
@@ -99,6 +99,7 @@
 .ribbons .flash_forward { fill: var(--flash-forward); fill-opacity: 0.42; stroke: none }
 
 .toolbar { display: flex; flex-wrap: wrap; align-items: center; gap: 0.4rem; padding: 0.5rem 0.75rem; border-bottom: 1px solid var(--border) }
+.toolbar-end { display: flex; align-items: center; gap: 0.15rem; margin-left: auto }
 .transport { display: flex; align-items: center; gap: 0.15rem }
 .transport .primary { border-radius: 50% }
 .clock { margin: 0 0.5rem; color: var(--muted-foreground); font-variant-numeric: tabular-nums; white-space: nowrap }

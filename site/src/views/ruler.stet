@@ -6,21 +6,22 @@ import ../rules/timecode
 import ../wording
 import ./lanes
 import ./marks { ActIcon, color_of }
+import ./zoom
 
 const tick_gaps = [1, 5, 15, 30, 60, 120, 300, 600, 900, 1800, 3600]
-const max_ticks = 12
+const ticks_in_view = 12
 
 // The round times that the ruler is labeled at.
-fn ticks(length: Int) -> List<Int> {
+fn ticks(length: Int, max_ticks: Int) -> List<Int> {
   gap = tick_gaps.first_where(gap => length / gap <= max_ticks) else (length / max_ticks)
   List.filled_by(length.ceil_div(gap), i => i * gap)
 }
 
-expect ticks(0).is_empty() and ticks(1000) == [0, 120, 240, 360, 480, 600, 720, 840, 960]
+expect ticks(0, 12).is_empty() and ticks(1000, 12) == [0, 120, 240, 360, 480, 600, 720, 840, 960]
 
 pub view Ruler() {
   <div class="ruler">
-    for tick in ticks(project.screen_reel.length) {
+    for tick in ticks(project.screen_reel.length, ticks_in_view * zoom.level) {
       <span aria-hidden="true" style.left="{project.screen_reel.percent(tick)}%">
         {timecode.format(tick)}
       </span>
