@@ -20,7 +20,7 @@ test "a film is built from nothing" {
   tab.press("enter")
   tab.click("Done")
   expect clock(tab) == "0:00 / 0:00" and tab.is_disabled("Play") and notes(tab) == []
-  expect tab.is_visible("No scene is on screen")
+  expect tab.is_visible("No scene is on screen") and tab.is_visible(css(".timeline .empty"))
 
   tab.click("Add scene")
   tab.type("Title", "The study")

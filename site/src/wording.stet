@@ -1,7 +1,7 @@
 // The page's words for what's in a film.
 import ./rules/film { Film }
 import ./rules/knowledge { Knower, Source }
-import ./rules/tags { Tag }
+import ./rules/tags { Place, Tag }
 
 pub fn name_of(film: Film, knower: Knower) -> Text {
   match knower {
@@ -44,6 +44,15 @@ pub fn origin(film: Film, source: Source, is_known: Bool) -> Text {
       if is_known { "Found out in “{title}”" } else { "Finds out in “{title}”" }
     }
   }
+}
+
+// Says when someone does get a fact that they needed at `needed`.
+pub fn lateness(film: Film, source: Source, needed: Place) -> Text {
+  :moment(id) = source else return "never finds out"
+  learned = film.tags[id].place
+  if learned == needed { return "only finds out in the same second" }
+  if learned.scene == needed.scene { return "doesn’t find out until later in the scene" }
+  "doesn’t find out until “{film.scenes[learned.scene].title}”"
 }
 
 // A title that no scene has yet, such as "The attic, part 2".

@@ -5,9 +5,10 @@
 .lane-name { font-weight: 500 }
 .lane { display: flex; flex-direction: column; justify-content: center; gap: 1px; min-height: 1.9rem; padding-block: 2px; cursor: ew-resize; user-select: none }
 
-.stripe { position: relative; height: 0.86rem }
+/* The stripes grow to use a tall window. */
+.stripe { position: relative; height: clamp(0.86rem, 4.6dvh - 1.55rem, 1.4rem) }
 .stripe:not(:has(.band)) { display: none }
-.stripe.followed { height: 2rem }
+.stripe.followed { height: clamp(2rem, 12dvh - 4rem, 3.6rem) }
 
 .band { position: absolute; inset-block: 0; display: flex; align-items: center; min-width: 1px; overflow: hidden; border-radius: 3px; container-type: inline-size }
 .band span { padding-left: 0.35rem; overflow: hidden; color: #fff; font-size: 0.7rem; line-height: 0.86rem; text-overflow: ellipsis; white-space: nowrap }

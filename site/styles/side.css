@@ -1,4 +1,4 @@
-.side-panels { display: grid; grid-area: side; grid-template-rows: minmax(0, 1fr) minmax(0, 1fr); gap: 0.65rem; min-height: 0 }
+.side-panels { display: grid; grid-area: side; grid-template-rows: minmax(0, 1fr) clamp(17rem, 42dvh, 24rem); gap: 0.65rem; min-height: 0 }
 .side-panels .panel { padding: 0.75rem 0.85rem; overflow-y: auto; overflow-wrap: anywhere }
 .side-panels ul { display: grid; gap: 0.5rem; margin: 0.6rem 0 0; padding: 0; list-style: none }
 .side-panels p { margin: 0 }

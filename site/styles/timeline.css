@@ -100,6 +100,7 @@
 
 .toolbar { display: flex; flex-wrap: wrap; align-items: center; gap: 0.4rem; padding: 0.5rem 0.75rem; border-bottom: 1px solid var(--border) }
 .toolbar-end { display: flex; align-items: center; gap: 0.15rem; margin-left: auto }
+.timeline .empty { margin: 1rem }
 .transport { display: flex; align-items: center; gap: 0.15rem }
 .transport .primary { border-radius: 50% }
 .clock { margin: 0 0.5rem; color: var(--muted-foreground); font-variant-numeric: tabular-nums; white-space: nowrap }

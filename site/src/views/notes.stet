@@ -19,7 +19,11 @@ pub view Notes() {
       "Continuity notes "
       <span role="status" class="badge" class.danger={@count > 0}>{@count}</span>
     </h2>
-    if @count == 0 {
+    if project.cues.is_empty() and @count == 0 {
+      <p class="all-clear">
+        "Once some moments are tagged, missing setups and spoiled secrets are listed here."
+      </p>
+    } else if @count == 0 {
       <p class="all-clear">
         <Icon name={icons.circle_check}/>
         "This cut holds together. Drag, split or drop a scene to see what it was carrying."
@@ -60,17 +64,7 @@ view MissingSetup(need: Need) {
     <p>
       "{wording.use_of(project.current, @tag)} "
       <QuotedFact tag={@tag}/>
-      if @source is :moment(id) {
-        learned_in = project.current.tags[id].place.scene
-        when = if learned_in == @tag.place.scene {
-          "later in the scene"
-        } else {
-          "“{title_of(learned_in)}”"
-        }
-        ". {@who} doesn’t find out until {when}."
-      } else {
-        ". {@who} never finds out."
-      }
+      ". {@who} {wording.lateness(project.current, @source, @tag.place)}."
     </p>
     if @suppliers.is_empty() { <p class="muted">"No cut scene could supply it."</p> }
     <footer>

@@ -65,3 +65,13 @@ test "a jump in time is mended by a mark, or by moving the scene in the story to
     == "June relies on “Walter is dying”. June doesn’t find out until “The clinic”."
   expect tab.is_visible("No cut scene could supply it.")
 }
+
+test "a setup has to come before the moment that needs it, and not with it" {
+  tab = open_tab("/")
+  tab.click("17:10 Survey stakes")
+  tab.click("Edit Theo tells Nora, June and Walter: The orchard is sold")
+  tab.type("Time into the scene", "0:40")
+  tab.click("Save")
+  expect notes(tab)[0]
+    == "Nora relies on “The orchard is sold”. Nora only finds out in the same second."
+}

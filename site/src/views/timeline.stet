@@ -17,11 +17,16 @@ pub view Timeline() {
       <div class="toolbar-end">
         <ZoomButtons/>
         <button class="small" on.click={editing.open_form(:new_scene)}>
-          <Icon name={icons.plus}/>"Add scene"
+          <Icon name={icons.plus}/><span class="roomy">"Add scene"</span>
         </button>
       </div>
     </div>
-    <div id="scroller">
+    if project.current.scenes.is_empty() {
+      <p class="empty">
+        "Add your scenes in the order that they happen. Then drag them into the order that they play."
+      </p>
+    }
+    <div id="scroller" hidden={project.current.scenes.is_empty()}>
       <div style.width="{zoom.level * 100}%" style.min-width="{zoom.level * 50}rem">
         <StoryRows/>
         <ScreenRows/>
