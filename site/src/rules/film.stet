@@ -60,6 +60,10 @@ pub fn Film.is_earlier(self, order: Order, a: Place, b: Place) -> Bool {
 
 // The scenes that the audience sees, as they play.
 pub fn Film.screened(self) -> List<SceneId> {
+  claim every id: SceneId {
+    result.has(id) == (@scenes.get(id) is some(scene) and not scene.is_cut)
+  }
+
   scenes.in_order(@scenes, :screen).filter(id => not @scenes[id].is_cut)
 }
 

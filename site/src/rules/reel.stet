@@ -44,6 +44,12 @@ pub fn Reel.clip_of(self, scene: SceneId) -> Clip? {
 pub fn Reel.time_of(self, place: Place) -> Int? { (try @clip_of(place.scene)).start + place.second }
 
 pub fn Reel.place_at(self, time: Int) -> Place? {
+  claim every clip in @clips {
+    if clip.start <= time < clip.end() {
+      result == Place { scene: clip.scene, second: time - clip.start }
+    }
+  }
+
   clip = try @clips.first_where(clip => clip.start <= time < clip.end())
   Place { scene: clip.scene, second: time - clip.start }
 }

@@ -1,0 +1,136 @@
+// Random recuts, checked against a model that knows nothing of ranks. It keeps each order as a list
+// of seconds of footage, and watches them one at a time.
+import ./bands
+import ./helpers { ann, at, bo, film_with, one, three, two, will }
+import ./reel { Reel }
+import ./scenes { Order }
+import ./setups
+import ./tags { Act }
+
+// The three scenes are trimmed to this many seconds, so that moments and splits often collide.
+const scene_length = 4
+
+type Pick = Int where 0 <= it < 12
+type Kind = shown | ann_tells | bo_tells | ann_relies
+type Beat { frame: Pick, kind: Kind, has_ann: Bool, has_bo: Bool }
+
+// Each edit acts on the scene that holds a frame.
+type Edit = move(Order, Pick, Pick?) | split(Pick) | drop(Pick) | restore(Pick)
+
+// A frame is a second of footage, numbered as it was shot. A scene is a run of frames.
+type Model { screen: List<List<Int>>, story: List<List<Int>>, cut: Set<Int>, beats: List<Beat> }
+
+fn index_of(order: [List<Int>], frame: Int) -> Int {
+  order.find_where(scene => scene.has(frame)) else panic("a frame is lost")
+}
+
+fn move_in(edit order: List<List<Int>>, frame: Int, next: Pick?) {
+  if next is some(other) and index_of(order, other) == index_of(order, frame) { return }
+  scene = order.remove(index_of(order, frame))
+  order.insert(if next is some(other) { index_of(order, other) } else { order.size }, scene)
+}
+
+fn split_in(edit order: List<List<Int>>, frame: Int) {
+  index = index_of(order, frame)
+  if order[index][0] == frame { return }
+  order.insert(index + 1, order[index].filter(other => other >= frame))
+  order[index].retain(other => other < frame)
+}
+
+fn Model.apply(edit self, change: Edit) {
+  match change {
+    :move(:screen, frame, next) => move_in(edit @screen, frame, next)
+    :move(:story, frame, next) => move_in(edit @story, frame, next)
+    :split(frame) => {
+      split_in(edit @screen, frame)
+      split_in(edit @story, frame)
+    }
+    :drop(frame) => for other in @story[index_of(@story, frame)] { @cut.add(other) }
+    :restore(frame) => for other in @story[index_of(@story, frame)] { @cut.swap_remove(other) }
+  }
+}
+
+fn Model.frames(self, order: [List<Int>]) -> List<Int> {
+  order.flat_map(scene => scene.filter(frame => not @cut.has(frame)))
+}
+
+// Whether the audience, and whether Ann, knew before this frame.
+fn Model.knew(self, frame: Int) -> (Bool, Bool) {
+  (played, lived) = (@frames(@screen), @frames(@story))
+  seen = @beats.filter(beat => played[..played.find(frame) else 0].has(beat.frame))
+  past = @beats.filter(beat => lived[..lived.find(frame) else 0].has(beat.frame))
+  (seen.any(beat => beat.kind != :ann_relies), past.any(teaches_ann))
+}
+
+fn teaches_ann(beat: Beat) -> Bool { beat.has_ann and beat.kind is :shown | :bo_tells }
+
+// Where the real film has a frame, going by where the model has it in the story.
+fn place_of(made: Film, model: Model, frame: Int) -> Place {
+  index = index_of(model.story, frame)
+  at(scenes.in_order(made.scenes, :story)[index], frame - model.story[index][0])
+}
+
+fn apply(edit made: Film, model: Model, change: Edit) {
+  match change {
+    :move(order, frame, next) => {
+      next_scene = next.map(other => place_of(made, model, other).scene)
+      made.move_scene(order, place_of(made, model, frame).scene, next_scene)
+    }
+    :split(frame) => {
+      cut = place_of(made, model, frame)
+      if made.can_split(cut) { _ = made.split_scene(cut, "Half") }
+    }
+    :drop(frame) => made.set_cut(place_of(made, model, frame).scene, true)
+    :restore(frame) => made.set_cut(place_of(made, model, frame).scene, false)
+  }
+}
+
+fn tag_for(beat: Beat) -> Tag {
+  act: Act = match beat.kind {
+    :shown => :shown
+    :ann_tells => :told(ann)
+    :bo_tells => :told(bo)
+    :ann_relies => :relied_on(ann)
+  }
+
+  var present = List<CharacterId>()
+  if beat.has_ann { present.push(ann) }
+  if beat.has_bo { present.push(bo) }
+  place = at([one, two, three][beat.frame / scene_length], beat.frame % scene_length)
+  Tag { place, fact: will, act, present }
+}
+
+test "after any recut, the bands and the missing setups are those of the model" (
+  beats: List<Beat>,
+  edits: List<Edit>,
+) {
+  var made = film_with(beats.map(tag_for))
+  for scene in [one, two, three] { made.edit_scene(scene, "Scene", scene_length) }
+  shot = List.filled_by(3, scene => List.filled_by(scene_length, i => scene * scene_length + i))
+  var model = Model { screen: shot, story: shot, cut: Set(), beats }
+  for change in edits {
+    apply(edit made, model, change)
+    model.apply(change)
+  }
+
+  screened = Reel(made, made.screened())
+  played = model.frames(model.screen)
+  suspense = bands.ahead(made, screened, will, :audience, :character(ann))
+  missing = setups.missing_setups(made)
+  cues = screened.cues(made)
+  expect screened.length == played.size
+  for time, frame in played {
+    (audience_knew, ann_knew) = model.knew(frame)
+    here = beats.filter(beat => beat.frame == frame)
+    audience_knows = audience_knew or here.any(beat => beat.kind != :ann_relies)
+    ann_knows = ann_knew or here.any(teaches_ann)
+    expect screened.place_at(time) == place_of(made, model, frame)
+    expect suspense.any(band => band.from <= time < band.to) == (audience_knows and not ann_knows)
+
+    ids = cues.filter(cue => cue.time == time).map(cue => cue.id)
+    hers = missing.count(need => ids.has(need.tag) and need.knower == :character(ann))
+    expect ids.size == here.size
+    expect hers
+      == if ann_knew { 0 } else { here.count(beat => beat.kind is :ann_tells | :ann_relies) }
+  }
+}
