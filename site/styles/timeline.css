@@ -73,7 +73,10 @@
   font-size: clamp(0.66rem, 1.25cqw, 0.78rem);
   line-height: 1.12;
   text-align: left;
+  container-type: inline-size;
 }
+
+@container (width < 1.7rem) { .clip > span { opacity: 0 } }
 
 .clip > span { margin-inline: 0.25rem 0 }
 .clip-title { max-height: 2.24em; margin-top: 0.35rem; overflow: hidden; font-weight: 600 }
@@ -116,7 +119,7 @@
 
 .with-needle { position: relative }
 .over-rows { position: absolute; inset: 0 1rem 0 var(--names); pointer-events: none }
-.needle { position: absolute; inset-block: 0; z-index: 2; width: 2px; margin-left: -1px; background: var(--primary); pointer-events: none }
+.needle { position: absolute; inset-block: 0; z-index: 2; width: 2px; margin-left: -1px; background: var(--primary); pointer-events: none; will-change: transform }
 .needle.in-story { opacity: 0.7 }
 
 #needle::before {
@@ -166,3 +169,7 @@
   font: 700 0.65rem / 0.85rem var(--font-sans);
   text-align: center;
 }
+
+.crowded .marker { width: 4px; min-width: 0; margin-left: -2px; border-width: 1px; border-radius: 2px }
+.crowded .marker svg { display: none }
+.crowded .marker.flagged::after { content: ""; right: -1px; width: 4px; height: 4px }

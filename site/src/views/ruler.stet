@@ -11,6 +11,9 @@ import ./zoom
 const tick_gaps = [1, 5, 15, 30, 60, 120, 300, 600, 900, 1800, 3600]
 const ticks_in_view = 12
 
+// With more moments than this in view, their icons would hide each other.
+const markers_in_view = 36
+
 // The round times that the ruler is labeled at.
 fn ticks(length: Int, max_ticks: Int) -> List<Int> {
   gap = tick_gaps.first_where(gap => length / gap <= max_ticks) else (length / max_ticks)
@@ -39,7 +42,7 @@ pub view Ruler() {
 }
 
 pub view Moments() {
-  <div class="moments">
+  <div class="moments" class.crowded={project.cues.size > markers_in_view * zoom.level}>
     for cue in project.cues {
       tag = project.current.tags.get(cue.id) else continue
       label = "{timecode.format(cue.time)} {wording.summary(project.current, tag)}"

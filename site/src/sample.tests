@@ -1,0 +1,32 @@
+import json
+import test_tabs { css, open_blank_tab }
+import ./helpers { clock, move_scene, scrub_to, who_knows }
+
+// Two hours, in 120 scenes, with 12 characters, 24 facts and 360 moments.
+fn feature_film() -> Film {
+  var made = Film("A feature")
+  cast = List.filled_by(12, i => made.add_character("Actor {i}"))
+  facts = List.filled_by(24, i => made.add_fact(Fact { text: "Secret number {i}" }))
+  for i in 0..120 {
+    (her, him) = (cast[i % 12], cast[i * 5 % 11])
+    _ = add(edit made, "Scene {i}", 60, [
+      beat(10, facts[i % 24], :shown, [her], ""),
+      beat(30, facts[i % 24], :told(her), [him], ""),
+      beat(50, facts[i / 6], :relied_on(him), [her], ""),
+    ])
+  }
+
+  made
+}
+
+test "a feature-length film can be opened, scrubbed and recut" with test_tabs {
+  set_time_limit(120s)
+  tab = open_blank_tab()
+  tab.store(:local, "film", json.encode(feature_film()))
+  tab.visit("/")
+  expect clock(tab) == "40:00 / 2:00:00" and tab.count(css(".marker")) == 360
+  scrub_to(tab, 95)
+  expect who_knows(tab)[1] == "Secret number 1 + ! + ! ! ! + ! ! ! ! ! !"
+  move_scene(tab, "Scene 1", "screen", -1)
+  expect clock(tab) == "0:35 / 2:00:00"
+}
