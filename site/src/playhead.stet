@@ -22,14 +22,12 @@ pub live time = (anchored_time() else @last_time).clamp(0, max(project.screen_re
 // This is none only if there's no scene on screen.
 pub live place = project.screen_reel.place_at(@time)
 
-pub live open_scene: SceneId? = if @opened_cut is some(id) and project.current.scenes.has(id) {
-  id
-} else {
-  @place?.scene
-}
+pub live open_scene: SceneId? = if @opened_cut is some(id) and is_cut(id) { id } else { @place?.scene }
 
 pub live next_cue = project.cues.first_where(cue => cue.time > @time)
 pub live previous_cue = project.cues.last_where(cue => cue.time < @time)
+
+fn is_cut(id: SceneId) -> Bool { project.current.scenes.get(id)?.is_cut == true }
 
 fn anchored_time() -> Int? {
   held = try @anchor
@@ -51,7 +49,7 @@ pub fn seek(target: Int) {
 // Goes to a place, or just opens its scene if that's cut.
 pub fn go_to(target: Place) {
   seek(project.screen_reel.time_of(target) else @time)
-  if project.screen_reel.clip_of(target.scene) is none { @opened_cut = target.scene }
+  if is_cut(target.scene) { @opened_cut = target.scene }
 }
 
 pub fn open(scene: SceneId) { go_to(Place { scene, second: 0 }) }

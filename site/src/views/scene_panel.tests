@@ -95,3 +95,11 @@ test "a form whose scene another tab has deleted says so" {
   expect first.is_visible("That's no longer in the film.")
   expect not story_order(second).has("Sunday dinner")
 }
+
+test "once a drop is undone, the panel shows the scene at the playhead again" {
+  tab = open_tab("/")
+  tab.click("Drop")
+  tab.click("Undo")
+  expect tab.texts(css(".scene-panel h2")) == tab.texts(css(".screen-track .open .clip-title"))
+  expect clock(tab) == "11:30 / 31:30" and tab.texts(css(".scene-panel h2")) == ["The mailbox"]
+}
