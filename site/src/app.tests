@@ -1,5 +1,5 @@
 import test_tabs { css, open_tab }
-import ./helpers { move_scene, sample_screen_order, screen_order, scrub_to, story_order }
+import ./helpers { clock, move_scene, sample_screen_order, screen_order, scrub_to, story_order }
 
 with test_tabs
 
@@ -37,6 +37,7 @@ test "a clip is dragged with the pointer, and Escape calls the drag off" {
     if is_called_off { tab.press("escape") }
     tab.pointer_up()
     expect screen_order(tab)[0] == if is_called_off { "Nora comes home" } else { "The clinic" }
+    expect clock(tab) == "10:30 / 31:30"
   }
 }
 
@@ -82,4 +83,17 @@ test "the page fits a phone and a tablet" {
 test "random clicks and keys never break the page" {
   set_time_limit(120s)
   open_tab("/").run_random_steps(60)
+}
+
+test "each ribbon joins a scene's two clips, and each marker sits at its moment" {
+  tab = open_tab("/")
+
+  // The mailbox is 2:30 to 4:30 of the story's 35:30, and 11:30 to 13:30 of the screen's 31:30.
+  scrub_to(tab, 750)
+  expect tab.attribute(css(".ribbons .open"), "d")
+    == "M7.04 0C7.04 5 36.51 5 36.51 10H42.86C42.86 5 12.68 5 12.68 0Z"
+
+  clip = tab.bounding_box(css(".screen-track .clip.open"))
+  marker = tab.bounding_box("12:30 Shown to Walter: Walter hid the letters")
+  expect (marker.x + marker.width / 2.0 - (clip.x + clip.width / 2.0)).abs() < 1.0
 }

@@ -22,7 +22,11 @@ pub live time = (anchored_time() else @last_time).clamp(0, max(project.screen_re
 // This is none only if there's no scene on screen.
 pub live place = project.screen_reel.place_at(@time)
 
-pub live open_scene: SceneId? = if @opened_cut is some(id) and is_cut(id) { id } else { @place?.scene }
+pub live open_scene: SceneId? = if @opened_cut is some(id) and is_cut(id) {
+  id
+} else {
+  @place?.scene
+}
 
 pub live next_cue = project.cues.first_where(cue => cue.time > @time)
 pub live previous_cue = project.cues.last_where(cue => cue.time < @time)

@@ -52,3 +52,17 @@ test "the monitor shows who's in the moment, with a dot for each fact that they 
   expect tab.texts(css(".subtitle")) == ["“I was never your sister.”"]
   expect (tab.count(css(".figure:first-child i")), tab.count(css(".seat i"))) == (3, 4)
 }
+
+test "each cell says where its knowledge comes from" {
+  tab = open_tab("/")
+  tips = [(1, 3), (1, 4), (1, 6), (2, 2)].map(((row, column)) => {
+    tab.attribute(css("tr:nth-child({row}) td:nth-child({column}) .verdict"), "data-tip") else ""
+  })
+
+  expect tips == [
+    "Finds out in “The kitchen”",
+    "Has known from the start",
+    "Never finds out",
+    "Found out in “The clinic”",
+  ]
+}
