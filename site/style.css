@@ -47,5 +47,14 @@ body { background: var(--sidebar) }
   background: var(--fact);
 }
 
-.legend { --fact: #cfc8bd; display: flex; flex-wrap: wrap; gap: 0.1rem 0.9rem; margin: 0; color: var(--muted-foreground); font-size: 0.76rem }
+.legend {
+  --fact: #cfc8bd;
+  display: flex;
+  flex-wrap: wrap;
+  gap: 0.1rem 0.9rem;
+  margin: 0;
+  color: var(--muted-foreground);
+  font-size: 0.76rem;
+}
+
 .legend > span { display: inline-flex; align-items: center; gap: 0.35rem }

@@ -8,12 +8,33 @@ dialog footer .apart { margin-right: auto }
 .field-row > label { flex: 1 1 8rem; min-width: 0 }
 .field-row > .wide { flex: 3 1 14rem }
 
-:is(.cast-sheet, .help) > header { display: flex; align-items: center; justify-content: space-between }
+:is(.cast-sheet, .help) > header {
+  display: flex;
+  align-items: center;
+  justify-content: space-between;
+}
+
 .cast-sheet :is(h2, h3) { margin-bottom: 0 }
 .cast-sheet ul { display: grid; gap: 0.5rem; margin-block: 0.5rem; padding: 0; list-style: none }
-.cast-sheet .entry { display: flex; flex-direction: row; align-items: center; gap: 0.4rem; margin-top: 0 }
+
+.cast-sheet .entry {
+  display: flex;
+  flex-direction: row;
+  align-items: center;
+  gap: 0.4rem;
+  margin-top: 0;
+}
+
 .cast-sheet .entry input { flex: 1; min-width: 0 }
-.fact-entry { display: grid; gap: 0.3rem; margin-bottom: 0.4rem; padding-left: 0.7rem; border-left: 3px solid var(--fact) }
+
+.fact-entry {
+  display: grid;
+  gap: 0.3rem;
+  margin-bottom: 0.4rem;
+  padding-left: 0.7rem;
+  border-left: 3px solid var(--fact);
+}
+
 .fact-entry .field { gap: 0.15rem }
 
 dialog.help { width: 48rem; max-width: calc(100vw - 2rem) }

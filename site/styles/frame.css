@@ -1,9 +1,45 @@
-.suite { display: flex; flex-direction: column; height: 100dvh; min-height: 40rem; padding: 0 0.75rem 0.75rem }
+.suite {
+  display: flex;
+  flex-direction: column;
+  height: 100dvh;
+  min-height: 40rem;
+  padding: 0 0.75rem 0.75rem;
+}
 
 .top-bar { display: flex; align-items: center; gap: 0.25rem; min-height: 3.25rem }
-.top-bar h1 { display: flex; align-items: center; gap: 0.5rem; margin: 0 0.75rem 0 0.25rem; font: 600 1.2rem var(--font-story) }
-.film-title { min-width: 0; margin: 0; padding-left: 0.9rem; overflow: hidden; border-left: 1px solid var(--input); color: var(--muted-foreground); font: italic 1.1rem var(--font-story); text-overflow: ellipsis; white-space: nowrap }
-.hint { flex: 1; min-width: 0; margin: 0 0.5rem; overflow: hidden; color: var(--primary-text); font-size: 0.88rem; text-align: center; text-overflow: ellipsis; white-space: nowrap }
+
+.top-bar h1 {
+  display: flex;
+  align-items: center;
+  gap: 0.5rem;
+  margin: 0 0.75rem 0 0.25rem;
+  font: 600 1.2rem var(--font-story);
+}
+
+.film-title {
+  min-width: 0;
+  margin: 0;
+  padding-left: 0.9rem;
+  overflow: hidden;
+  border-left: 1px solid var(--input);
+  color: var(--muted-foreground);
+  font: italic 1.1rem var(--font-story);
+  text-overflow: ellipsis;
+  white-space: nowrap;
+}
+
+.hint {
+  flex: 1;
+  min-width: 0;
+  margin: 0 0.5rem;
+  overflow: hidden;
+  color: var(--primary-text);
+  font-size: 0.88rem;
+  text-align: center;
+  text-overflow: ellipsis;
+  white-space: nowrap;
+}
+
 .top-bar button { flex: none }
 .top-bar h1 svg { color: var(--primary-text) }
 
@@ -28,7 +64,11 @@
 @media (width < 1150px) {
   .suite { height: auto }
   .hint { display: none }
-  .suite > main { grid-template: "monitor who-knows" 16.5rem "timeline timeline" "side side" / minmax(0, 5fr) minmax(0, 6fr) }
+
+  .suite > main {
+    grid-template: "monitor who-knows" 16.5rem "timeline timeline" "side side" / minmax(0, 5fr) minmax(0, 6fr);
+  }
+
   .suite .side-panels { grid-template: auto / repeat(auto-fit, minmax(min(19rem, 100%), 1fr)) }
 }
 

@@ -22,17 +22,73 @@
 .picture.flashback { --light: #d6b27c; --shade: #4a3218 }
 .picture.flash_forward { --light: #a9d8f5; --shade: #1b3a66 }
 
-.slate { margin: 0.45rem 0.7rem 0; overflow: hidden; font-size: 1.05rem; text-overflow: ellipsis; white-space: nowrap }
-.slate small { margin-left: 0.6rem; color: inherit; font: 0.62rem var(--font-sans); letter-spacing: 0.12em; text-transform: uppercase }
+.slate {
+  margin: 0.45rem 0.7rem 0;
+  overflow: hidden;
+  font-size: 1.05rem;
+  text-overflow: ellipsis;
+  white-space: nowrap;
+}
 
-.figures { display: flex; align-items: flex-end; justify-content: center; gap: 3%; padding-inline: 4%; min-height: 0 }
-.figure { position: relative; display: flex; flex: 0 1 20%; flex-direction: column; justify-content: flex-end; min-width: 0; height: 84%; transition: height 0.3s }
+.slate small {
+  margin-left: 0.6rem;
+  color: inherit;
+  font: 0.62rem var(--font-sans);
+  letter-spacing: 0.12em;
+  text-transform: uppercase;
+}
+
+.figures {
+  display: flex;
+  align-items: flex-end;
+  justify-content: center;
+  gap: 3%;
+  padding-inline: 4%;
+  min-height: 0;
+}
+
+.figure {
+  position: relative;
+  display: flex;
+  flex: 0 1 20%;
+  flex-direction: column;
+  justify-content: flex-end;
+  min-width: 0;
+  height: 84%;
+  transition: height 0.3s;
+}
+
 .figure.acting { height: 100% }
 .figure svg { flex: 0 1 auto; width: 100%; min-height: 0; fill: #14161a }
-.figure-name { position: absolute; inset: auto 0 0.1rem; overflow: hidden; font: 600 0.7rem var(--font-sans); text-align: center; text-overflow: ellipsis; white-space: nowrap }
 
-.thoughts { display: flex; flex: none; flex-wrap: wrap-reverse; justify-content: center; gap: 2px; min-height: 0.9rem; padding-bottom: 0.2rem }
-.thoughts i { width: 0.7rem; height: 0.7rem; border: 1px solid #14161a; border-radius: 50%; background: var(--fact); animation: dawn 0.5s }
+.figure-name {
+  position: absolute;
+  inset: auto 0 0.1rem;
+  overflow: hidden;
+  font: 600 0.7rem var(--font-sans);
+  text-align: center;
+  text-overflow: ellipsis;
+  white-space: nowrap;
+}
+
+.thoughts {
+  display: flex;
+  flex: none;
+  flex-wrap: wrap-reverse;
+  justify-content: center;
+  gap: 2px;
+  min-height: 0.9rem;
+  padding-bottom: 0.2rem;
+}
+
+.thoughts i {
+  width: 0.7rem;
+  height: 0.7rem;
+  border: 1px solid #14161a;
+  border-radius: 50%;
+  background: var(--fact);
+  animation: dawn 0.5s;
+}
 
 @keyframes dawn { from { scale: 2.4; opacity: 0 } }
 @media (prefers-reduced-motion) { .thoughts i { animation: none } }
@@ -51,7 +107,14 @@
   text-align: center;
 }
 
-.stalls { position: absolute; inset: auto 0 -0.45rem; display: flex; align-items: flex-end; justify-content: space-evenly }
+.stalls {
+  position: absolute;
+  inset: auto 0 -0.45rem;
+  display: flex;
+  align-items: flex-end;
+  justify-content: space-evenly;
+}
+
 .seat { position: relative; width: 2.1rem }
 .seat svg { display: block; fill: #050505 }
 .seat:nth-child(even) { translate: 0 0.2rem }

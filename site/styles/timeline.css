@@ -80,7 +80,14 @@
 
 .clip > span { margin-inline: 0.25rem 0 }
 .clip-title { max-height: 2.24em; margin-top: 0.35rem; overflow: hidden; font-weight: 600 }
-.clip-detail { margin-bottom: 0.25rem; color: var(--muted-foreground); font-size: 0.86em; white-space: nowrap }
+
+.clip-detail {
+  margin-bottom: 0.25rem;
+  color: var(--muted-foreground);
+  font-size: 0.86em;
+  white-space: nowrap;
+}
+
 .clip-detail svg { margin-right: 0.2em }
 .clip.flashback { --tone: var(--flashback) }
 .clip.flash_forward { --tone: var(--flash-forward) }
@@ -96,30 +103,91 @@
 .track .clip.open { outline: 1.5px solid var(--foreground); outline-offset: -1.5px }
 
 .ribbons { width: 100%; height: 2.5rem }
-.ribbons path { fill: #ffffff0c; stroke: var(--card); stroke-width: 2; vector-effect: non-scaling-stroke }
+
+.ribbons path {
+  fill: #ffffff0c;
+  stroke: var(--card);
+  stroke-width: 2;
+  vector-effect: non-scaling-stroke;
+}
+
 .ribbons .open { fill: #ffffff2b }
 .ribbons .flashback { fill: var(--flashback); fill-opacity: 0.42; stroke: none }
 .ribbons .flash_forward { fill: var(--flash-forward); fill-opacity: 0.42; stroke: none }
 
-.toolbar { display: flex; flex-wrap: wrap; align-items: center; gap: 0.4rem; padding: 0.5rem 0.75rem; border-bottom: 1px solid var(--border) }
+.toolbar {
+  display: flex;
+  flex-wrap: wrap;
+  align-items: center;
+  gap: 0.4rem;
+  padding: 0.5rem 0.75rem;
+  border-bottom: 1px solid var(--border);
+}
+
 .toolbar-end { display: flex; align-items: center; gap: 0.15rem; margin-left: auto }
 .timeline .empty { margin: 1rem }
 .transport { display: flex; align-items: center; gap: 0.15rem }
 .transport .primary { border-radius: 50% }
-.clock { margin: 0 0.5rem; color: var(--muted-foreground); font-variant-numeric: tabular-nums; white-space: nowrap }
+
+.clock {
+  margin: 0 0.5rem;
+  color: var(--muted-foreground);
+  font-variant-numeric: tabular-nums;
+  white-space: nowrap;
+}
+
 .clock b { color: var(--foreground); font-size: 1.15rem }
 
 /* The slider is invisible, and the needle is drawn in place of its thumb. */
-.ruler { position: relative; height: 1.5rem; margin-top: 0.2rem; overflow: hidden; border-radius: 3px; background: var(--muted) }
-.ruler span { position: absolute; padding-left: 0.25rem; border-left: 1px solid var(--input); color: var(--muted-foreground); font-size: 0.68rem; line-height: 1.5rem }
-.ruler input { position: absolute; inset: 0; width: 100%; height: 100%; min-height: 0; margin: 0; padding: 0; appearance: none; opacity: 0; cursor: ew-resize }
+.ruler {
+  position: relative;
+  height: 1.5rem;
+  margin-top: 0.2rem;
+  overflow: hidden;
+  border-radius: 3px;
+  background: var(--muted);
+}
+
+.ruler span {
+  position: absolute;
+  padding-left: 0.25rem;
+  border-left: 1px solid var(--input);
+  color: var(--muted-foreground);
+  font-size: 0.68rem;
+  line-height: 1.5rem;
+}
+
+.ruler input {
+  position: absolute;
+  inset: 0;
+  width: 100%;
+  height: 100%;
+  min-height: 0;
+  margin: 0;
+  padding: 0;
+  appearance: none;
+  opacity: 0;
+  cursor: ew-resize;
+}
+
 .ruler input::-webkit-slider-thumb { width: 1px; height: 1.5rem; border: 0; appearance: none }
 .ruler input::-moz-range-thumb { width: 1px; height: 1.5rem; border: 0 }
 .ruler:has(:focus-visible) { outline: 2px solid var(--ring) }
 
 .with-needle { position: relative }
 .over-rows { position: absolute; inset: 0 1rem 0 var(--names); pointer-events: none }
-.needle { position: absolute; inset-block: 0; z-index: 2; width: 2px; margin-left: -1px; background: var(--primary); pointer-events: none; will-change: transform }
+
+.needle {
+  position: absolute;
+  inset-block: 0;
+  z-index: 2;
+  width: 2px;
+  margin-left: -1px;
+  background: var(--primary);
+  pointer-events: none;
+  will-change: transform;
+}
+
 .needle.in-story { opacity: 0.7 }
 
 #needle::before {
@@ -170,6 +238,13 @@
   text-align: center;
 }
 
-.crowded .marker { width: 4px; min-width: 0; margin-left: -2px; border-width: 1px; border-radius: 2px }
+.crowded .marker {
+  width: 4px;
+  min-width: 0;
+  margin-left: -2px;
+  border-width: 1px;
+  border-radius: 2px;
+}
+
 .crowded .marker svg { display: none }
 .crowded .marker.flagged::after { content: ""; right: -1px; width: 4px; height: 4px }

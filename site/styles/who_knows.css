@@ -1,11 +1,35 @@
 .who-knows { display: flex; flex-direction: column; overflow: hidden }
-.who-knows header { display: flex; flex-wrap: wrap; align-items: center; justify-content: space-between; gap: 0.2rem 1rem; padding: 0.7rem 0.85rem 0.2rem }
+
+.who-knows header {
+  display: flex;
+  flex-wrap: wrap;
+  align-items: center;
+  justify-content: space-between;
+  gap: 0.2rem 1rem;
+  padding: 0.7rem 0.85rem 0.2rem;
+}
+
 .who-knows h2 { font-variant-numeric: tabular-nums }
 .who-knows table:has(.fact-name) { height: 100% }
-.who-knows > div { --row-background: var(--card); flex: 1; min-height: 0; border: 0; border-radius: 0 }
+
+.who-knows > div {
+  --row-background: var(--card);
+  flex: 1;
+  min-height: 0;
+  border: 0;
+  border-radius: 0;
+}
+
 .who-knows :is(th, td) { height: auto; padding: 0.3rem 0.4rem; text-align: center }
 .who-knows th { background: var(--card); font-size: 0.78rem }
-.who-knows :is(th, td):first-child { min-width: 8rem; max-width: 14rem; padding-left: 0.85rem; white-space: normal; text-align: left }
+
+.who-knows :is(th, td):first-child {
+  min-width: 8rem;
+  max-width: 14rem;
+  padding-left: 0.85rem;
+  white-space: normal;
+  text-align: left;
+}
 
 .verdict {
   position: relative;
