@@ -48,3 +48,13 @@ test "a click on a clip goes to that second, and both needles point at it" {
     expect (line.x + line.width / 2.0 - (clip.x + clip.width / 2.0)).abs() < 2.0
   }
 }
+
+test "the ruler's labels stand at their times" {
+  tab = open_tab("/")
+  expect tab.texts(css(".ruler span"))
+    == ["0:00", "5:00", "10:00", "15:00", "20:00", "25:00", "30:00"]
+  scrub_to(tab, 900)
+  (label, line) =
+    (tab.bounding_box(css(".ruler span", text: "15:00")), tab.bounding_box(css("#needle")))
+  expect (line.x + line.width / 2.0 - label.x).abs() < 1.0
+}

@@ -51,6 +51,7 @@ test "deleting a character can be undone" {
   before = who_knows(tab)
   tab.click("Cast & facts")
   tab.click("Delete Nora")
+  expect tab.is_visible("3 tagged moments will be deleted too.")
   tab.click(role(:button, "Delete"))
   tab.click("Done")
   expect who_knows(tab)[1] == "Walter is dying + + + !" and tab.count(css(".lane")) == 3

@@ -32,6 +32,7 @@ test "a flashback that plays too early gives the secret away" {
   expect notes(tab)[0]
     == "The audience learns “June is Nora’s mother” before the reveal in “The kitchen” at 25:00."
   expect tab.texts(css(".note .link"))[0] == "20:50 Winter, 1994"
+  expect tab.count(css(".marker.flagged[aria-label^='20:50']")) == 1
 }
 
 test "a setup that plays too late fails the audience, unless that's meant as a mystery" {
