@@ -71,7 +71,10 @@ pub fn Draft.save(self, edit film: Film, old_id: TagId?) -> Place {
   (some(act), some(second)) = (@act(), timecode.parse(@time)) else panic("the draft has a problem")
   place = Place { scene: @scene, second }
   fact = @fact else film.add_fact(Fact { text: @new_fact.trim() })
-  tag = Tag { place, fact, act, present: @present, line: @line.trim(), is_secret: @is_secret }
+
+  // Another tab may have deleted someone since she was picked, and the form no longer shows her.
+  present = @present.filter(her => film.characters.has(her))
+  tag = Tag { place, fact, act, present, line: @line.trim(), is_secret: @is_secret }
   if old_id is some(id) { film.edit_tag(id, tag) } else { _ = film.add_tag(tag) }
   place
 }

@@ -1,5 +1,7 @@
 import test_tabs { BrowserTab, css, open_blank_tab, open_tab }
-import ./helpers { clock, move_scene, notes, pick, sample_screen_order, screen_order, who_knows }
+import ./helpers {
+  clock, move_scene, notes, pick, sample_screen_order, screen_order, scrub_to, who_knows,
+}
 
 with test_tabs
 
@@ -75,4 +77,37 @@ test "the page says so if what was saved can't be read" {
   tab.store(:local, "film", "not a film")
   tab.visit("/")
   expect tab.has_text(css(".alert"), "can’t be read") and screen_order(tab) == sample_screen_order
+}
+
+// The sample's file, with the id that the next character will get added to one of its lists.
+fn with_stranger(list: Str) -> Text {
+  text = json.encode(sample.last_harvest())
+  expect text.contains(`"next_id":39`) and text.contains("\"{list}\":[2,3]")
+  text.replace("\"{list}\":[2,3]", "\"{list}\":[2,3,39]")
+}
+
+test "a file that lists someone who isn't in its cast is refused" {
+  tab = open_tab("/")
+  open_file(tab, with_stranger(each("present", "known_to")))
+  expect tab.is_visible("That isn’t a film that this page saved, or it’s damaged.")
+}
+
+test "a first-version film that lists a stranger opens, and the next character inherits nothing" {
+  text = with_stranger(each("present", "known_to")).replace(`"stet_version":2,`, "")
+  tab = open_blank_tab()
+  is_file = each(true, false)
+  if not is_file {
+    tab.store(:local, "film", text.replace("The Last Harvest", "Old"))
+  }
+
+  tab.visit("/")
+  if is_file { open_file(tab, text.replace("The Last Harvest", "Old")) }
+  expect tab.texts(css(".film-title")) == ["Old"]
+
+  tab.click("Cast & facts")
+  tab.type("New character", "Ida")
+  tab.press("enter")
+  tab.click("Done")
+  scrub_to(tab, 630)
+  expect who_knows(tab)[..2] == ["June is Nora’s mother . . + + . .", "Walter is dying + ! + + ! !"]
 }

@@ -2,6 +2,8 @@
 // write them, so the claims below hold whatever the page does, and a file that breaks one isn't
 // opened.
 import json { Json }
+import ./cast { are_facts_recast, are_in_cast, are_moments_recast, recast_facts, recast_moments }
+import ./film_v1 { FilmV1 }
 import ./scenes { Length, Order, Scene, SceneId, Scenes, Timing, have_no_ties, is_only_moved }
 import ./tags { CharacterId, Fact, FactId, Place, Tag, TagId }
 
@@ -28,12 +30,41 @@ pub type Film {
   claim every _, tag in @tags {
     if tag.act.actor() is some(actor) { @characters.has(actor) }
   }
+  // Everyone who's listed is in the cast, so a character who's added later inherits nothing.
+  // allow(slow-guard): each list is read once, so the time only grows with the file's size.
+  claim every _, tag in @tags { are_in_cast(@characters, tag.present) }
+  // allow(slow-guard): the same goes for these lists.
+  claim every _, fact in @facts { are_in_cast(@characters, fact.known_to) }
   claim every id, _ in @characters { Int(id) < @next_id }
   claim every id, _ in @facts { Int(id) < @next_id }
   claim every id, _ in @scenes { Int(id) < @next_id }
   claim every id, _ in @tags { Int(id) < @next_id }
 
-pub Film is Json
+pub Film is Json {
+  is_saved = true
+  version = 2
+  fn upgrade(take old: FilmV1) -> Film { without_strangers(old) }
+}
+
+// Takes those who aren't in the cast off an old film's lists, and leaves the rest as it was.
+fn without_strangers(saved: FilmV1) -> Film {
+  claim result.title == saved.title and identical(result.characters, saved.characters)
+  claim identical(result.scenes, saved.scenes)
+  claim are_facts_recast(result.facts, saved.facts, saved.characters)
+  claim are_moments_recast(result.tags, saved.tags, saved.characters)
+
+  var facts = copy saved.facts, moments = copy saved.tags
+  recast_facts(edit facts, saved.characters)
+  recast_moments(edit moments, saved.characters)
+  Film {
+    title: saved.title,
+    characters: saved.characters,
+    facts,
+    scenes: saved.scenes,
+    tags: moments,
+    next_id: saved.next_id,
+  }
+}
 
 pub fn Film.new(title: Str) -> Film {
   Film { title, characters: Map(), facts: Map(), scenes: Map(), tags: Map(), next_id: 1 }
@@ -184,6 +215,8 @@ pub fn Film.delete_scene(edit self, id: SceneId) {
 }
 
 pub fn Film.add_character(edit self, name: Str) -> CharacterId {
+  claim not (old @characters).has(result) and @tags == old @tags and @facts == old @facts
+
   id = CharacterId(@next_id)
   @characters[id] = name
   @next_id += 1
@@ -198,12 +231,13 @@ pub fn Film.rename_character(edit self, id: CharacterId, name: Str) {
 // The moments where she tells a fact or relies on one go with her.
 pub fn Film.delete_character(edit self, id: CharacterId) {
   @tags.retain((_, tag) => tag.act.actor() != id)
-  for _, edit tag in @tags { tag.present.retain(other => other != id) }
-  for _, edit fact in @facts { fact.known_to.retain(other => other != id) }
   @characters.retain((other, _) => other != id)
+  recast_moments(edit @tags, @characters)
+  recast_facts(edit @facts, @characters)
 }
 
 pub fn Film.add_fact(edit self, fact: Fact) -> FactId {
+  if not are_in_cast(@characters, fact.known_to) { fail Refusal.gone }
   id = FactId(@next_id)
   @facts[id] = fact
   @next_id += 1
@@ -211,7 +245,7 @@ pub fn Film.add_fact(edit self, fact: Fact) -> FactId {
 }
 
 pub fn Film.edit_fact(edit self, id: FactId, fact: Fact) {
-  if not @facts.has(id) { fail Refusal.gone }
+  if not @facts.has(id) or not are_in_cast(@characters, fact.known_to) { fail Refusal.gone }
   @facts[id] = fact
 }
 
@@ -226,6 +260,7 @@ pub fn Film.delete_fact(edit self, id: FactId) {
 fn Film.check_tag(self, tag: Tag) {
   if not @scenes.has(tag.place.scene) or not @facts.has(tag.fact) { fail Refusal.gone }
   if tag.act.actor() is some(actor) and not @characters.has(actor) { fail Refusal.gone }
+  if not are_in_cast(@characters, tag.present) { fail Refusal.gone }
   if not @has_place(tag.place) { fail Refusal.outside_scene }
 }
 

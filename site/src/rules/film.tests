@@ -86,3 +86,35 @@ test "a split can't leave a half empty" {
     expect film.split_scene(Place { scene: a, second }, "A2") fails :empty_half
   }
 }
+
+test "someone who isn't in the cast can't be present, or know a fact from the start" {
+  var (film, a, _, _) = three_scenes()
+  (ann, stranger) = (film.add_character("Ann"), CharacterId(99))
+  known = Fact { text: "The will is forged", known_to: [ann] }
+  fact = film.add_fact(known)
+  seen = Tag { place: Place { scene: a, second: 5 }, fact, act: :shown, present: [ann] }
+  moment = film.add_tag(seen)
+
+  before = copy film
+  expect film.add_fact(Fact { ..known, known_to: [ann, stranger] }) fails :gone
+  expect film.edit_fact(fact, Fact { ..known, known_to: [ann, stranger] }) fails :gone
+  expect film.add_tag(Tag { ..seen, present: [ann, stranger] }) fails :gone
+  expect film.edit_tag(moment, Tag { ..seen, present: [ann, stranger] }) fails :gone
+  expect film == before
+}
+
+// As the first version of the page wrote it, but for the 7s. That's the next id to be given out.
+const first_version = """
+  \{"title":"Old","characters":[[1,"Ann"],[2,"Bo"]],
+  "facts":[[3,\{"text":"The will is forged","known_to":[7,2]}]],
+  "scenes":[[4,\{"title":"A","length":60,"timing":"flashback","is_cut":true,
+  "screen_rank":3,"story_rank":0}]],
+  "tags":[[5,\{"place":\{"scene":4,"second":9},"fact":3,"act":\{"told":2},"present":[1,7],
+  "line":"Look","is_secret":true}]],"next_id":7}
+  """
+
+test "a film from the first version opens, and loses only those who aren't in its cast" {
+  film = json.try_decode<Film>(first_version) else panic("it wasn't read")
+  rest = first_version.replace("\n", "").replace("7,2", "2").replace("1,7", "1")[1..]
+  expect json.encode(film) == `{"stet_version":2,` + rest
+}

@@ -42,6 +42,17 @@ pub proof fn cut_scenes_teach_nothing(was: Film, now: Film, knower: Knower) {
   claim knows_the_same(was, now, knower)
 }
 
+// A character who has just been added knows nothing, at any second.
+pub proof fn a_newcomer_knows_nothing(was: Film, now: Film, her: CharacterId) {
+  require not was.characters.has(her) and now.tags == was.tags and now.facts == was.facts
+
+  claim every fact, _ in now.facts {
+    every place: Place {
+      if now.scenes.has(place.scene) { not knew_before(now, :character(her), fact, place) }
+    }
+  }
+}
+
 // A split changes nothing that anyone knows, at any second of the film.
 pub proof fn a_split_changes_no_knowledge(
   was: Film,

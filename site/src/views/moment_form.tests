@@ -1,4 +1,4 @@
-import test_tabs { css, open_tab }
+import test_tabs { css, open_tab, role }
 import ../helpers { clock, notes, pick, who_knows }
 
 with test_tabs
@@ -74,4 +74,18 @@ test "a moment can be deleted, or tagged in a cut scene, where it teaches nothin
   tab.click("Save")
   expect tab.texts(css(".moment"))[0] == "+0:00 Shown only to the audience June is Nora’s mother"
   expect tab.count(css(".marker")) == 14 and notes(tab).size == 2
+}
+
+test "a moment is saved without someone whom another tab has deleted since she was picked" {
+  (first, second) = (open_tab("/"), open_tab("/"))
+  first.click("Tag a moment")
+  for name in ["Nora", "Theo"] { pick(first, "Who’s there", name) }
+  second.click("Cast & facts")
+  second.click("Delete Nora")
+  second.click(role(:button, "Delete"))
+
+  first.click("Save")
+  expect first.texts(css(".subtitle")) == ["Shown to Theo: June is Nora’s mother"]
+  first.reload()
+  expect who_knows(first)[0] == "June is Nora’s mother + + + +"
 }
