@@ -111,3 +111,36 @@ test "a first-version film that lists a stranger opens, and the next character i
   scrub_to(tab, 630)
   expect who_knows(tab)[..2] == ["June is Nora’s mother . . + + . .", "Walter is dying + ! + + ! !"]
 }
+
+test "a film whose ids or ranks have run out says so, and is left as it was" {
+  (field, number) = each(("next_id", 39), ("screen_rank", 12), ("story_rank", 12))
+  text = json.encode(sample.last_harvest())
+    .replace("\"{field}\":{number}", "\"{field}\":{Int.max_value()}")
+  tab = open_tab("/")
+  open_file(tab, text)
+  scrub_to(tab, 630)
+  tab.click("Split")
+  expect tab.is_visible("This film's file has an id or a rank that's too large to go on from.")
+  expect tab.stored(:local, "film") == text
+}
+
+test "a film with very large ids is edited like any other" {
+  tab = open_tab("/")
+  open_file(
+    tab,
+    json.encode(sample.last_harvest()).replace(`"next_id":39`, `"next_id":9223372036854775000`),
+  )
+  tab.click("Cast & facts")
+  for (field, entry) in [("New character", "Ida"), ("New fact", "The well is dry")] {
+    tab.type(field, entry)
+    tab.press("enter")
+  }
+
+  tab.click("Done")
+  tab.click("Tag a moment")
+  tab.type("Fact", "The well is dry")
+  pick(tab, "Who’s there", "Ida")
+  tab.click("Save")
+  tab.reload()
+  expect who_knows(tab)[4] == "The well is dry + ! ! ! ! +"
+}

@@ -4,19 +4,25 @@
 import json { Json }
 import ./cast { are_facts_recast, are_in_cast, are_moments_recast, recast_facts, recast_moments }
 import ./film_v1 { FilmV1 }
-import ./scenes { Length, Order, Scene, SceneId, Scenes, Timing, have_no_ties, is_only_moved }
+import ./scenes {
+  Length, Order, Scene, SceneId, Scenes, Timing, has_spare_rank, have_no_ties, is_only_moved,
+}
 import ./tags { CharacterId, Fact, FactId, Place, Tag, TagId }
+
+// Whatever a file holds, an edit of it is either made or refused.
+must not panic
 
 pub table Refusal | reason: Str {
   gone            | "That's no longer in the film."
   outside_scene   | "That time is outside the scene."
   empty_half      | "Put the playhead inside the scene, so that both halves have something in them."
   loses_moments   | "The scene has a tagged moment after that. Move or delete the moment first."
+  full            | "This film's file has an id or a rank that's too large to go on from."
 }
 
 // No field has a default, so that some other JSON with a title isn't taken for an empty film.
 pub type Film {
-  pub title: Text,
+  pub readonly title: Text,
   pub readonly characters: Map<CharacterId, Text>,
   pub readonly facts: Map<FactId, Fact>,
   pub readonly scenes: Scenes,
@@ -76,16 +82,42 @@ fn is_inside(all: Scenes, place: Place) -> Bool {
 
 pub fn Film.has_place(self, place: Place) -> Bool { is_inside(@scenes, place) }
 
+// Only a file that was edited by hand gets near the last id.
+pub spec fn has_spare_id(film: Film) -> Bool { film.next_id < Int.max_value() }
+
+pub spec fn has_room_for_scene(film: Film) -> Bool {
+  has_spare_id(film) and every order: Order { has_spare_rank(film.scenes, order) }
+}
+
+fn Film.check_spare_ranks(self) {
+  if not has_spare_rank(@scenes, :screen) or not has_spare_rank(@scenes, :story) {
+    fail Refusal.full
+  }
+}
+
+// Gives out an id that nothing in the film has.
+fn Film.take_id(edit self) -> Int {
+  if @next_id == Int.max_value() { fail Refusal.full }
+  @next_id += 1
+  @next_id - 1
+}
+
 pub fn Film.comes_before(self, order: Order, a: SceneId, b: SceneId) -> Bool {
+  require @scenes.has(a) and @scenes.has(b)
+
   @scenes[a].rank(order) < @scenes[b].rank(order)
 }
 
 // A key by which places sort in an order.
 pub fn Film.position(self, order: Order, place: Place) -> (Int, Int) {
+  require @scenes.has(place.scene)
+
   (@scenes[place.scene].rank(order), place.second)
 }
 
 pub fn Film.is_earlier(self, order: Order, a: Place, b: Place) -> Bool {
+  require @scenes.has(a.scene) and @scenes.has(b.scene)
+
   @position(order, a) < @position(order, b)
 }
 
@@ -104,16 +136,19 @@ pub fn Film.moments_of(self, scene: SceneId) -> List<TagId> {
   found.sorted_by(id => @tags[id].place.second)
 }
 
+pub fn Film.retitle(edit self, title: Str) { @title = title }
+
 // Adds a scene at the end of both orders.
 pub fn Film.add_scene(edit self, title: Str, length: Length) -> SceneId {
-  claim not (old @scenes).has(result) and @scenes.has(result)
+  claim succeeds == has_room_for_scene(old self)
+  claim if succeeds { not (old @scenes).has(result) and @scenes.has(result) }
   claim every id, was in old @scenes { @scenes.get(id) == was }
 
-  id = SceneId(@next_id)
+  @check_spare_ranks()
+  id = SceneId(@take_id())
   screen_rank = scenes.rank_at_end(@scenes, :screen)
   story_rank = scenes.rank_at_end(@scenes, :story)
   @scenes[id] = Scene { title, length, screen_rank, story_rank }
-  @next_id += 1
   id
 }
 
@@ -128,7 +163,8 @@ pub spec fn is_reordered(now: Film, was: Film, order: Order) -> Bool {
 
 // Moves a scene, in one order only, to just before `next`, or to the end if that's none.
 pub fn Film.move_scene(edit self, order: Order, id: SceneId, next: SceneId?) {
-  claim succeeds == ((old @scenes).has(id) and (if next is some(n) { (old @scenes).has(n) }))
+  spec are_there = (old @scenes).has(id) and (if next is some(n) { (old @scenes).has(n) })
+  claim succeeds == (are_there and has_spare_rank(old @scenes, order))
   claim if fails { identical(self, old self) }
   claim is_reordered(self, old self, order)
 
@@ -149,6 +185,7 @@ pub fn Film.move_scene(edit self, order: Order, id: SceneId, next: SceneId?) {
 
   if not @scenes.has(id) { fail Refusal.gone }
   if next is some(other) and not @scenes.has(other) { fail Refusal.gone }
+  if not has_spare_rank(@scenes, order) { fail Refusal.full }
   scenes.put_before(edit @scenes, order, id, next)
 }
 
@@ -195,12 +232,14 @@ pub spec fn is_split(now: Film, was: Film, cut: Place, second_half: SceneId) -> 
 // Splits a scene in two, side by side in both orders. The first half keeps the scene's id, and the
 // second's is returned. A moment that's exactly at the cut opens the second half.
 pub fn Film.split_scene(edit self, cut: Place, second_title: Str) -> SceneId {
-  claim succeeds == ((old @scenes).get(cut.scene) is some(whole) and 0 < cut.second < whole.length)
+  spec has_two_halves =
+    (old @scenes).get(cut.scene) is some(whole) and 0 < cut.second < whole.length
+  claim succeeds == (has_two_halves and has_room_for_scene(old self))
   claim if fails { identical(self, old self) } else { is_split(self, old self, cut, result) }
 
   if not @can_split(cut) { fail Refusal.empty_half }
-  second_half = SceneId(@next_id)
-  @next_id += 1
+  @check_spare_ranks()
+  second_half = SceneId(@take_id())
   scenes.split(edit @scenes, cut.scene, cut.second, second_half, second_title)
   for _, edit tag in @tags { tag.place = tag.place.after_split(cut, second_half) }
   second_half
@@ -215,11 +254,11 @@ pub fn Film.delete_scene(edit self, id: SceneId) {
 }
 
 pub fn Film.add_character(edit self, name: Str) -> CharacterId {
-  claim not (old @characters).has(result) and @tags == old @tags and @facts == old @facts
+  claim if succeeds { not (old @characters).has(result) }
+  claim @tags == old @tags and @facts == old @facts
 
-  id = CharacterId(@next_id)
+  id = CharacterId(@take_id())
   @characters[id] = name
-  @next_id += 1
   id
 }
 
@@ -238,9 +277,8 @@ pub fn Film.delete_character(edit self, id: CharacterId) {
 
 pub fn Film.add_fact(edit self, fact: Fact) -> FactId {
   if not are_in_cast(@characters, fact.known_to) { fail Refusal.gone }
-  id = FactId(@next_id)
+  id = FactId(@take_id())
   @facts[id] = fact
-  @next_id += 1
   id
 }
 
@@ -269,9 +307,8 @@ pub fn Film.add_tag(edit self, tag: Tag) -> TagId {
   claim every id, was in old @tags { @tags.get(id) == was }
 
   @check_tag(tag)
-  id = TagId(@next_id)
+  id = TagId(@take_id())
   @tags[id] = tag
-  @next_id += 1
   id
 }
 

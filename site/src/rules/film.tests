@@ -118,3 +118,37 @@ test "a film from the first version opens, and loses only those who aren't in it
   rest = first_version.replace("\n", "").replace("7,2", "2").replace("1,7", "1")[1..]
   expect json.encode(film) == `{"stet_version":2,` + rest
 }
+
+test "the last id is given out, and after that nothing more can be added" {
+  var (film, a, b, c) = three_scenes()
+  fact = film.add_fact(Fact { text: "The will is forged" })
+  text = json.encode(film).replace(`"next_id":5`, "\"next_id\":{Int.max_value() - 1}")
+  film = json.decode<Film>(text)
+  half = film.split_scene(Place { scene: a, second: 20 }, "A2")
+  expect film.screened() == [a, half, b, c]
+
+  before = copy film
+  expect film.split_scene(Place { scene: b, second: 20 }, "B2") fails :full
+  expect film.add_scene("D", 60) fails :full
+  expect film.add_character("Ann") fails :full
+  expect film.add_fact(Fact { text: "The well is dry" }) fails :full
+  expect film.add_tag(Tag { place: Place { scene: a, second: 0 }, fact, act: :shown }) fails :full
+  expect film == before
+}
+
+test "the last rank is given out, and after that only the other order can change" {
+  (order, other) = each((Order.screen, Order.story), (Order.story, Order.screen))
+  var (film, a, b, c) = three_scenes()
+  field = "\"{order.name}_rank\":"
+  film = json.decode<Film>(json.encode(film).replace("{field}2", "{field}{Int.max_value() - 1}"))
+  film.move_scene(order, a, none)
+  expect scenes.in_order(film.scenes, order) == [b, c, a]
+
+  before = copy film
+  expect film.move_scene(order, c, b) fails :full
+  expect film.split_scene(Place { scene: b, second: 20 }, "B2") fails :full
+  expect film.add_scene("D", 60) fails :full
+  expect film == before
+  film.move_scene(other, c, a)
+  expect scenes.in_order(film.scenes, other) == [c, a, b]
+}

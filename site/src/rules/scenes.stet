@@ -75,8 +75,17 @@ pub fn in_order(scenes: Scenes, order: Order) -> List<SceneId> {
   scenes.keys().sorted_by(id => scenes[id].rank(order))
 }
 
+// Whether every rank in this order can go up by one. Only a file that was edited by hand gets near.
+pub fn has_spare_rank(scenes: Scenes, order: Order) -> Bool {
+  claim result == every _, scene in scenes { scene.rank(order) < Int.max_value() }
+
+  scenes.all((_, scene) => scene.rank(order) < Int.max_value())
+}
+
 // A rank that comes after every scene's.
 pub fn rank_at_end(scenes: Scenes, order: Order) -> Int {
+  proved require has_spare_rank(scenes, order)
+
   claim every _, scene in scenes { scene.rank(order) < result }
 
   var rank = 0
@@ -86,6 +95,8 @@ pub fn rank_at_end(scenes: Scenes, order: Order) -> Int {
 
 // Frees a rank, by pushing back the scene that has it and all that come later.
 pub fn make_room(edit scenes: Scenes, order: Order, rank: Int) {
+  proved require has_spare_rank(scenes, order)
+
   claim every id: SceneId { scenes.has(id) == (old scenes).has(id) }
   claim every id, was in old scenes {
     is_only_moved(scenes[id], was, order)
@@ -101,6 +112,7 @@ pub fn make_room(edit scenes: Scenes, order: Order, rank: Int) {
 pub fn put_before(edit scenes: Scenes, order: Order, id: SceneId, next: SceneId?) {
   require scenes.has(id)
   require if next is some(other) { scenes.has(other) }
+  proved require has_spare_rank(scenes, order)
 
   rank = if next is some(other) { scenes[other].rank(order) } else { rank_at_end(scenes, order) }
   make_room(edit scenes, order, rank)
@@ -128,7 +140,8 @@ pub spec fn are_split(now: Scenes, was: Scenes, id: SceneId, second: Int, rest: 
 
 // Ends a scene at this second, and puts the rest of it straight afterward in both orders.
 pub fn split(edit scenes: Scenes, id: SceneId, second: Int, rest: SceneId, rest_title: Str) {
-  require scenes.has(id) and 0 < second < scenes[id].length
+  require scenes.get(id) is some(scene) and 0 < second < scene.length
+  proved require has_spare_rank(scenes, :screen) and has_spare_rank(scenes, :story)
 
   whole = copy scenes[id]
   (screen_rank, story_rank) = (whole.screen_rank + 1, whole.story_rank + 1)

@@ -1,8 +1,10 @@
 // Moments that lean on a fact before it has been set up, and the cut scenes that could mend them.
 import ./film { Film, Refusal }
 import ./knowledge { Knower, knew_before, source_of, teaches }
-import ./scenes { SceneId }
+import ./scenes { SceneId, has_spare_rank }
 import ./tags { Tag, TagId }
+
+must not panic
 
 // Someone has to know this moment's fact by the time that it comes.
 pub data Need { tag: TagId, knower: Knower }
@@ -50,6 +52,8 @@ spec fn is_missing(film: Film, need: Need) -> Bool {
 }
 
 fn lacks(film: Film, tag: Tag, knower: Knower) -> Bool {
+  require film.scenes.has(tag.place.scene) and film.facts.has(tag.fact)
+
   needs(tag, knower)
     and not film.scenes[tag.place.scene].is_cut
     and not source_of(film, knower, tag.fact).is_before(film, knower, tag.place)
@@ -77,12 +81,18 @@ pub fn suppliers(film: Film, need: Need) -> List<SceneId> {
 
 // Whether a supplier's old place on screen is too late, so that it has to be brought forward.
 pub fn has_to_move(film: Film, scene: SceneId, need: Need) -> Bool {
+  require film.scenes.has(scene) and film.tags.has(need.tag)
+
   need.knower is :audience and film.comes_before(:screen, film.tags[need.tag].place.scene, scene)
 }
 
 // Restores a supplier, where it will do its job.
 pub fn supply(edit film: Film, scene: SceneId, need: Need) {
-  claim succeeds == can_supply(old film, scene, need)
+  claim if succeeds { can_supply(old film, scene, need) }
+  claim if can_supply(old film, scene, need) {
+    fails == (has_to_move(old film, scene, need) and not has_spare_rank(old film.scenes, :screen))
+  }
+
   claim if fails { identical(film, old film) }
 
   // The editor is never offered a scene that leaves the setup missing.

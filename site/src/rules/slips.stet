@@ -1,9 +1,11 @@
 // Two other things that a recut can get wrong: a secret that's given away, and a jump back in time
 // that isn't marked.
-import ./film { Film }
+import ./film { Film, Refusal }
 import ./knowledge { knew_before, source_of }
 import ./scenes { SceneId, Timing }
 import ./tags { TagId }
+
+must not panic
 
 // The audience wasn't meant to know before `secret`, but it finds out at `leak`.
 pub data Giveaway { secret: TagId, leak: TagId }
@@ -52,6 +54,8 @@ pub fn jumps(film: Film) -> List<Jump> {
 
 // This is false if either index is off an end of the list.
 fn runs_backward(film: Film, ids: [SceneId], from: Int, to: Int) -> Bool {
+  require from < ids.size and to >= 0 and ids.all(id => film.scenes.has(id))
+
   from >= 0 and to < ids.size and film.comes_before(:story, ids[to], ids[from])
 }
 
@@ -66,6 +70,8 @@ pub fn Jump.timing(self) -> Timing {
 
 // Changes the story, so that the stray scene happens where it plays.
 pub fn retime(edit film: Film, jump: Jump) {
+  // Another tab may have deleted either scene since the note was drawn.
+  if not film.scenes.has(jump.first) or not film.scenes.has(jump.second) { fail Refusal.gone }
   if jump.is_first_early { return film.move_scene(:story, jump.first, jump.second) }
 
   story = scenes.in_order(film.scenes, :story)

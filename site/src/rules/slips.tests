@@ -38,3 +38,11 @@ test "after any one move, retiming makes the story follow the screen" {
   if jumps(made).first() is some(jump) { retime(edit made, jump) }
   expect scenes.in_order(made.scenes, :story) == made.screened()
 }
+
+test "a note about a scene that has since been deleted is refused" {
+  var made = small_film()
+  made.move_scene(:screen, one, none)
+  jump = jumps(made)[0]
+  made.delete_scene(each(jump.first, jump.second))
+  expect retime(edit made, jump) fails :gone
+}

@@ -81,7 +81,7 @@ view Adder(noun: Str, on.add: Text) {
 }
 
 fn retitle(title: Str) {
-  if not title.is_empty() { project.apply(film => film.title = title) }
+  if not title.is_empty() { project.apply(film => film.retitle(title)) }
 }
 
 // Two characters with one name couldn't be told apart anywhere on the page.

@@ -58,3 +58,23 @@ test "deleting a character can be undone" {
   tab.click("Undo")
   expect who_knows(tab) == before
 }
+
+test "the title and the facts can be reworded but not left blank, and a fact can be added" {
+  tab = open_tab("/")
+  tab.click("Cast & facts")
+  for (field, entry) in [
+    ("Film title", " Windfall "),
+    ("Film title", " "),
+    ("Wording of June is Nora’s mother", " Nora is June’s child "),
+    ("Wording of Nora is June’s child", " "),
+    ("New fact", " The well is dry "),
+  ] {
+    tab.type(field, entry)
+    tab.press("enter")
+  }
+
+  tab.click("Done")
+  expect tab.texts(css(".film-title")) == ["Windfall"]
+  expect who_knows(tab)[0] == "Nora is June’s child . . + + ."
+  expect who_knows(tab)[4..] == ["The well is dry . . . . ."]
+}
