@@ -138,11 +138,45 @@ pub fn Film.moments_of(self, scene: SceneId) -> List<TagId> {
 
 pub fn Film.retitle(edit self, title: Str) { @title = title }
 
+// Whether two films have the same title, characters and facts, in the same order.
+pub spec fn has_same_premise(now: Film, was: Film) -> Bool {
+  now.title == was.title
+    and identical(now.characters, was.characters)
+    and identical(now.facts, was.facts)
+}
+
+pub spec fn differs_only_in_scenes(now: Film, was: Film) -> Bool {
+  has_same_premise(now, was) and identical(now.tags, was.tags)
+}
+
+// Whether `now` is `was` with `scene` at this id, and nothing else changed.
+pub spec fn is_scene_set(now: Film, was: Film, id: SceneId, scene: Scene) -> Bool {
+  differs_only_in_scenes(now, was) and now.scenes.get(id) == scene and every other: SceneId {
+    other == id or now.scenes.get(other) == was.scenes.get(other)
+  }
+}
+
 // Adds a scene at the end of both orders.
 pub fn Film.add_scene(edit self, title: Str, length: Length) -> SceneId {
   claim succeeds == has_room_for_scene(old self)
   claim if succeeds { not (old @scenes).has(result) and @scenes.has(result) }
   claim every id, was in old @scenes { @scenes.get(id) == was }
+  claim if fails {
+    identical(self, old self)
+  } else {
+    added = @scenes[result]
+    is_scene_set(self, old self, result, added)
+      and added.title == title
+      and added.length == length
+      and added.timing == :in_order
+      and not added.is_cut
+  }
+
+  claim if succeeds {
+    every id, _ in old @scenes {
+      @comes_before(:screen, id, result) and @comes_before(:story, id, result)
+    }
+  }
 
   @check_spare_ranks()
   id = SceneId(@take_id())
@@ -166,7 +200,7 @@ pub fn Film.move_scene(edit self, order: Order, id: SceneId, next: SceneId?) {
   spec are_there = (old @scenes).has(id) and (if next is some(n) { (old @scenes).has(n) })
   claim succeeds == (are_there and has_spare_rank(old @scenes, order))
   claim if fails { identical(self, old self) }
-  claim is_reordered(self, old self, order)
+  claim is_reordered(self, old self, order) and differs_only_in_scenes(self, old self)
 
   // The rest keep their order, and those that were ahead of `next` are now ahead of this one.
   claim every a, _ in @scenes {
@@ -191,17 +225,41 @@ pub fn Film.move_scene(edit self, order: Order, id: SceneId, next: SceneId?) {
 
 // Drops a scene from the film, or restores it to where it was.
 pub fn Film.set_cut(edit self, id: SceneId, is_cut: Bool) {
+  claim succeeds == (old @scenes).has(id)
+  claim if fails {
+    identical(self, old self)
+  } else {
+    is_scene_set(self, old self, id, Scene { ..(old @scenes)[id], is_cut })
+  }
+
   if not @scenes.has(id) { fail Refusal.gone }
   @scenes[id].is_cut = is_cut
 }
 
 pub fn Film.set_timing(edit self, id: SceneId, timing: Timing) {
+  claim succeeds == (old @scenes).has(id)
+  claim if fails {
+    identical(self, old self)
+  } else {
+    is_scene_set(self, old self, id, Scene { ..(old @scenes)[id], timing })
+  }
+
   if not @scenes.has(id) { fail Refusal.gone }
   @scenes[id].timing = timing
 }
 
 pub fn Film.edit_scene(edit self, id: SceneId, title: Str, length: Length) {
   claim identical(@tags, old @tags)
+  spec keeps_moments = every _, tag in old @tags {
+    tag.place.scene != id or tag.place.second < length
+  }
+
+  claim succeeds == ((old @scenes).has(id) and keeps_moments)
+  claim if fails {
+    identical(self, old self)
+  } else {
+    is_scene_set(self, old self, id, Scene { ..(old @scenes)[id], title, length })
+  }
 
   if not @scenes.has(id) { fail Refusal.gone }
   if @tags.any((_, tag) => tag.place.scene == id and tag.place.second >= length) {
@@ -212,7 +270,11 @@ pub fn Film.edit_scene(edit self, id: SceneId, title: Str, length: Length) {
   @scenes[id].length = length
 }
 
-pub fn Film.can_split(self, cut: Place) -> Bool { @has_place(cut) and cut.second > 0 }
+pub fn Film.can_split(self, cut: Place) -> Bool {
+  claim result == (@scenes.get(cut.scene) is some(whole) and 0 < cut.second < whole.length)
+
+  @has_place(cut) and cut.second > 0
+}
 
 // Whether `now` is `was` with a scene split at `cut`.
 pub spec fn is_split(now: Film, was: Film, cut: Place, second_half: SceneId) -> Bool {
@@ -224,7 +286,7 @@ pub spec fn is_split(now: Film, was: Film, cut: Place, second_half: SceneId) -> 
       now.tags[id] == if is_after_cut { Tag { ..tag, place: moved } } else { tag }
     }
 
-  now.facts == was.facts
+  has_same_premise(now, was)
     and has_same_moments
     and scenes.are_split(now.scenes, was.scenes, cut.scene, cut.second, second_half)
 }
@@ -236,6 +298,7 @@ pub fn Film.split_scene(edit self, cut: Place, second_title: Str) -> SceneId {
     (old @scenes).get(cut.scene) is some(whole) and 0 < cut.second < whole.length
   claim succeeds == (has_two_halves and has_room_for_scene(old self))
   claim if fails { identical(self, old self) } else { is_split(self, old self, cut, result) }
+  claim if succeeds { @scenes[result].title == second_title }
 
   if not @can_split(cut) { fail Refusal.empty_half }
   @check_spare_ranks()
@@ -248,6 +311,11 @@ pub fn Film.split_scene(edit self, cut: Place, second_title: Str) -> SceneId {
 // Deletes a scene for good, along with its moments.
 pub fn Film.delete_scene(edit self, id: SceneId) {
   claim every tag_id, tag in old @tags { tag.place.scene == id or @tags.get(tag_id) == tag }
+  claim every tag_id, tag in @tags { (old @tags).get(tag_id) == tag }
+  claim has_same_premise(self, old self) and not @scenes.has(id)
+  claim every other: SceneId {
+    other == id or @scenes.get(other) == (old @scenes).get(other)
+  }
 
   @tags.retain((_, tag) => tag.place.scene != id)
   @scenes.retain((other, _) => other != id)

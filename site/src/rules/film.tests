@@ -152,3 +152,12 @@ test "the last rank is given out, and after that only the other order can change
   film.move_scene(other, c, a)
   expect scenes.in_order(film.scenes, other) == [c, a, b]
 }
+
+test "a flashback keeps its mark when it's split, dropped and restored" {
+  var (film, a, _, _) = three_scenes()
+  film.set_timing(a, :flashback)
+  half = film.split_scene(Place { scene: a, second: 20 }, "A2")
+  for is_cut in [true, false] { film.set_cut(a, is_cut) }
+  expect [a, half].map(id => (film.scenes[id].title, film.scenes[id].timing))
+    == [("A", :flashback), ("A2", :flashback)]
+}

@@ -1,7 +1,7 @@
 // The brief's rules, as claims that compare a film before and after an edit. Nothing here runs.
-import ./film { Film, is_reordered, is_split }
+import ./film { Film, is_reordered, is_scene_set, is_split }
 import ./knowledge { Knower, knew_before, knows_at, taught_before }
-import ./scenes { SceneId }
+import ./scenes { Scene, SceneId, Timing }
 import ./tags { CharacterId, FactId, Place, Tag }
 
 // Characters learn in story order, so no move on screen changes what one of them knows.
@@ -16,6 +16,20 @@ pub proof fn audience_ignores_story_order(was: Film, now: Film) {
   require is_reordered(now, was, :story)
 
   claim knows_the_same(was, now, :audience)
+}
+
+// Marking a scene as a flashback or a flash-forward, or taking the mark off, changes nothing that
+// anyone knows.
+pub proof fn a_mark_changes_no_knowledge(
+  was: Film,
+  now: Film,
+  id: SceneId,
+  timing: Timing,
+  knower: Knower,
+) {
+  require was.scenes.has(id) and is_scene_set(now, was, id, Scene { ..was.scenes[id], timing })
+
+  claim knows_the_same(was, now, knower)
 }
 
 // Moments that a character is absent from can be added, changed or deleted at will, and she knows

@@ -36,6 +36,8 @@ pub Timing is Json
 pub Scene is Json
 
 pub fn Scene.rank(self, order: Order) -> Int {
+  claim result == if order == :screen { @screen_rank } else { @story_rank }
+
   match order {
     :screen => @screen_rank
     :story => @story_rank
@@ -120,17 +122,20 @@ pub fn put_before(edit scenes: Scenes, order: Order, id: SceneId, next: SceneId?
 }
 
 // Whether `rest` is new, has the part of scene `id` from this second on, and follows it at once in
-// both orders, with every other scene as it was.
+// both orders. Both halves keep the scene's marks, and every other scene is as it was.
 pub spec fn are_split(now: Scenes, was: Scenes, id: SceneId, second: Int, rest: SceneId) -> Bool {
   was.has(id)
     and not was.has(rest)
     and (every other: SceneId { now.has(other) == (was.has(other) or other == rest) })
     and now[rest].length == was[id].length - second
     and now[rest].is_cut == was[id].is_cut
+    and now[rest].timing == was[id].timing
     and (every order: Order { now[rest].rank(order) == was[id].rank(order) + 1 })
     and every other, scene in was {
       now[other].length == (if other == id { second } else { scene.length })
+        and now[other].title == scene.title
         and now[other].is_cut == scene.is_cut
+        and now[other].timing == scene.timing
         and every order: Order {
           shift = if scene.rank(order) > was[id].rank(order) { 1 } else { 0 }
           now[other].rank(order) == scene.rank(order) + shift

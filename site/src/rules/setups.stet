@@ -1,7 +1,7 @@
 // Moments that lean on a fact before it has been set up, and the cut scenes that could mend them.
-import ./film { Film, Refusal }
+import ./film { Film, Refusal, differs_only_in_scenes }
 import ./knowledge { Knower, knew_before, source_of, teaches }
-import ./scenes { SceneId, has_spare_rank }
+import ./scenes { Scene, SceneId, has_spare_rank }
 import ./tags { Tag, TagId }
 
 must not panic
@@ -86,6 +86,23 @@ pub fn has_to_move(film: Film, scene: SceneId, need: Need) -> Bool {
   need.knower is :audience and film.comes_before(:screen, film.tags[need.tag].place.scene, scene)
 }
 
+// Whether `now` is `was` with this scene put back, anywhere on screen, and nothing else changed.
+pub spec fn is_restored(now: Film, was: Film, scene: SceneId) -> Bool {
+  differs_only_in_scenes(now, was)
+    and (every id: SceneId { now.scenes.has(id) == was.scenes.has(id) })
+    and (every id, before in was.scenes {
+      is_cut = before.is_cut and id != scene
+      now.scenes[id] == Scene { ..before, is_cut, screen_rank: now.scenes[id].screen_rank }
+    })
+    and every a, _ in was.scenes {
+      every b, _ in was.scenes {
+        a == scene
+          or b == scene
+          or now.comes_before(:screen, a, b) == was.comes_before(:screen, a, b)
+      }
+    }
+}
+
 // Restores a supplier, where it will do its job.
 pub fn supply(edit film: Film, scene: SceneId, need: Need) {
   claim if succeeds { can_supply(old film, scene, need) }
@@ -98,6 +115,19 @@ pub fn supply(edit film: Film, scene: SceneId, need: Need) {
   // The editor is never offered a scene that leaves the setup missing.
   claim if succeeds {
     knew_before(film, need.knower, film.tags[need.tag].fact, film.tags[need.tag].place)
+  }
+
+  // The scene is back, and only its place on screen may have changed. It stays where it was if
+  // that's soon enough, and otherwise plays just before the scene that needs it.
+  claim if succeeds { is_restored(film, old film, scene) }
+  claim if succeeds {
+    wanting = film.tags[need.tag].place.scene
+    is_late = need.knower == :audience and (old film).comes_before(:screen, wanting, scene)
+    every other, _ in film.scenes {
+      other == scene
+        or film.comes_before(:screen, other, scene)
+          == (old film).comes_before(:screen, other, if is_late { wanting } else { scene })
+    }
   }
 
   if not can_supply(film, scene, need) { fail Refusal.gone }
