@@ -2,7 +2,9 @@
 // write them, so the claims below hold whatever the page does, and a file that breaks one isn't
 // opened.
 import json { Json }
-import ./cast { are_facts_recast, are_in_cast, are_moments_recast, recast_facts, recast_moments }
+import ./cast {
+  are_facts_recast, are_in_cast, are_moments_recast, is_moment_recast, recast_facts, recast_moments,
+}
 import ./film_v1 { FilmV1 }
 import ./scenes {
   Length, Order, Scene, SceneId, Scenes, Timing, has_spare_rank, have_no_ties, is_only_moved,
@@ -136,24 +138,35 @@ pub fn Film.moments_of(self, scene: SceneId) -> List<TagId> {
   found.sorted_by(id => @tags[id].place.second)
 }
 
-pub fn Film.retitle(edit self, title: Str) { @title = title }
+pub type Part = title | characters | facts | scenes | tags
 
-// Whether two films have the same title, characters and facts, in the same order.
-pub spec fn has_same_premise(now: Film, was: Film) -> Bool {
-  now.title == was.title
-    and identical(now.characters, was.characters)
-    and identical(now.facts, was.facts)
+// Whether all the other parts of a film are just as they were, down to their order.
+pub spec fn changes_only(now: Film, was: Film, parts: [Part]) -> Bool {
+  (parts.has(:title) or now.title == was.title)
+    and (parts.has(:characters) or identical(now.characters, was.characters))
+    and (parts.has(:facts) or identical(now.facts, was.facts))
+    and (parts.has(:scenes) or identical(now.scenes, was.scenes))
+    and (parts.has(:tags) or identical(now.tags, was.tags))
 }
 
-pub spec fn differs_only_in_scenes(now: Film, was: Film) -> Bool {
-  has_same_premise(now, was) and identical(now.tags, was.tags)
+// Whether `now` is `was` with `value` at this id, and every other entry as it was.
+spec fn is_put<K: Key, V: Equal>(now: Map<K, V>, was: Map<K, V>, id: K, value: V) -> Bool {
+  now.get(id) == value and every other: K { other == id or now.get(other) == was.get(other) }
+}
+
+spec fn is_removed<K: Key, V: Equal>(now: Map<K, V>, was: Map<K, V>, id: K) -> Bool {
+  not now.has(id) and every other: K { other == id or now.get(other) == was.get(other) }
 }
 
 // Whether `now` is `was` with `scene` at this id, and nothing else changed.
 pub spec fn is_scene_set(now: Film, was: Film, id: SceneId, scene: Scene) -> Bool {
-  differs_only_in_scenes(now, was) and now.scenes.get(id) == scene and every other: SceneId {
-    other == id or now.scenes.get(other) == was.scenes.get(other)
-  }
+  changes_only(now, was, [:scenes]) and is_put(now.scenes, was.scenes, id, scene)
+}
+
+pub fn Film.retitle(edit self, title: Str) {
+  claim @title == title and changes_only(self, old self, [:title])
+
+  @title = title
 }
 
 // Adds a scene at the end of both orders.
@@ -200,7 +213,7 @@ pub fn Film.move_scene(edit self, order: Order, id: SceneId, next: SceneId?) {
   spec are_there = (old @scenes).has(id) and (if next is some(n) { (old @scenes).has(n) })
   claim succeeds == (are_there and has_spare_rank(old @scenes, order))
   claim if fails { identical(self, old self) }
-  claim is_reordered(self, old self, order) and differs_only_in_scenes(self, old self)
+  claim is_reordered(self, old self, order) and changes_only(self, old self, [:scenes])
 
   // The rest keep their order, and those that were ahead of `next` are now ahead of this one.
   claim every a, _ in @scenes {
@@ -286,7 +299,7 @@ pub spec fn is_split(now: Film, was: Film, cut: Place, second_half: SceneId) -> 
       now.tags[id] == if is_after_cut { Tag { ..tag, place: moved } } else { tag }
     }
 
-  has_same_premise(now, was)
+  changes_only(now, was, [:scenes, :tags])
     and has_same_moments
     and scenes.are_split(now.scenes, was.scenes, cut.scene, cut.second, second_half)
 }
@@ -312,18 +325,21 @@ pub fn Film.split_scene(edit self, cut: Place, second_title: Str) -> SceneId {
 pub fn Film.delete_scene(edit self, id: SceneId) {
   claim every tag_id, tag in old @tags { tag.place.scene == id or @tags.get(tag_id) == tag }
   claim every tag_id, tag in @tags { (old @tags).get(tag_id) == tag }
-  claim has_same_premise(self, old self) and not @scenes.has(id)
-  claim every other: SceneId {
-    other == id or @scenes.get(other) == (old @scenes).get(other)
-  }
+  claim is_removed(@scenes, old @scenes, id) and changes_only(self, old self, [:scenes, :tags])
 
   @tags.retain((_, tag) => tag.place.scene != id)
   @scenes.retain((other, _) => other != id)
 }
 
 pub fn Film.add_character(edit self, name: Str) -> CharacterId {
-  claim if succeeds { not (old @characters).has(result) }
-  claim @tags == old @tags and @facts == old @facts
+  claim succeeds == has_spare_id(old self)
+  claim if fails {
+    identical(self, old self)
+  } else {
+    not (old @characters).has(result) and is_put(@characters, old @characters, result, name)
+  }
+
+  claim changes_only(self, old self, [:characters])
 
   id = CharacterId(@take_id())
   @characters[id] = name
@@ -331,12 +347,33 @@ pub fn Film.add_character(edit self, name: Str) -> CharacterId {
 }
 
 pub fn Film.rename_character(edit self, id: CharacterId, name: Str) {
+  claim succeeds == (old @characters).has(id)
+  claim if fails {
+    identical(self, old self)
+  } else {
+    is_put(@characters, old @characters, id, name)
+  }
+
+  claim changes_only(self, old self, [:characters])
+
   if not @characters.has(id) { fail Refusal.gone }
   @characters[id] = name
 }
 
 // The moments where she tells a fact or relies on one go with her.
 pub fn Film.delete_character(edit self, id: CharacterId) {
+  claim changes_only(self, old self, [:characters, :facts, :tags])
+  claim is_removed(@characters, old @characters, id)
+  claim are_facts_recast(@facts, old @facts, @characters)
+  claim every tag_id, _ in @tags { (old @tags).has(tag_id) }
+  claim every tag_id, tag in old @tags {
+    if tag.act.actor() == id {
+      not @tags.has(tag_id)
+    } else {
+      @tags.get(tag_id) is some(kept) and is_moment_recast(kept, tag, @characters)
+    }
+  }
+
   @tags.retain((_, tag) => tag.act.actor() != id)
   @characters.retain((other, _) => other != id)
   recast_moments(edit @tags, @characters)
@@ -344,6 +381,15 @@ pub fn Film.delete_character(edit self, id: CharacterId) {
 }
 
 pub fn Film.add_fact(edit self, fact: Fact) -> FactId {
+  claim succeeds == (are_in_cast(old @characters, fact.known_to) and has_spare_id(old self))
+  claim if fails {
+    identical(self, old self)
+  } else {
+    not (old @facts).has(result) and is_put(@facts, old @facts, result, fact)
+  }
+
+  claim changes_only(self, old self, [:facts])
+
   if not are_in_cast(@characters, fact.known_to) { fail Refusal.gone }
   id = FactId(@take_id())
   @facts[id] = fact
@@ -351,6 +397,10 @@ pub fn Film.add_fact(edit self, fact: Fact) -> FactId {
 }
 
 pub fn Film.edit_fact(edit self, id: FactId, fact: Fact) {
+  claim succeeds == ((old @facts).has(id) and are_in_cast(old @characters, fact.known_to))
+  claim if fails { identical(self, old self) } else { is_put(@facts, old @facts, id, fact) }
+  claim changes_only(self, old self, [:facts])
+
   if not @facts.has(id) or not are_in_cast(@characters, fact.known_to) { fail Refusal.gone }
   @facts[id] = fact
 }
@@ -358,9 +408,19 @@ pub fn Film.edit_fact(edit self, id: FactId, fact: Fact) {
 // The moments that are about it go with it.
 pub fn Film.delete_fact(edit self, id: FactId) {
   claim every tag_id, tag in old @tags { tag.fact == id or @tags.get(tag_id) == tag }
+  claim every tag_id, tag in @tags { (old @tags).get(tag_id) == tag }
+  claim is_removed(@facts, old @facts, id) and changes_only(self, old self, [:facts, :tags])
 
   @tags.retain((_, tag) => tag.fact != id)
   @facts.retain((other, _) => other != id)
+}
+
+// Whether a moment lies inside a scene, and names only what's in the film.
+spec fn fits(film: Film, tag: Tag) -> Bool {
+  film.has_place(tag.place)
+    and film.facts.has(tag.fact)
+    and are_in_cast(film.characters, tag.present)
+    and (if tag.act.actor() is some(actor) { film.characters.has(actor) })
 }
 
 fn Film.check_tag(self, tag: Tag) {
@@ -371,8 +431,14 @@ fn Film.check_tag(self, tag: Tag) {
 }
 
 pub fn Film.add_tag(edit self, tag: Tag) -> TagId {
-  claim if succeeds { @tags.get(result) == tag }
-  claim every id, was in old @tags { @tags.get(id) == was }
+  claim succeeds == (fits(old self, tag) and has_spare_id(old self))
+  claim if fails {
+    identical(self, old self)
+  } else {
+    not (old @tags).has(result) and is_put(@tags, old @tags, result, tag)
+  }
+
+  claim changes_only(self, old self, [:tags])
 
   @check_tag(tag)
   id = TagId(@take_id())
@@ -381,9 +447,17 @@ pub fn Film.add_tag(edit self, tag: Tag) -> TagId {
 }
 
 pub fn Film.edit_tag(edit self, id: TagId, tag: Tag) {
+  claim succeeds == ((old @tags).has(id) and fits(old self, tag))
+  claim if fails { identical(self, old self) } else { is_put(@tags, old @tags, id, tag) }
+  claim changes_only(self, old self, [:tags])
+
   if not @tags.has(id) { fail Refusal.gone }
   @check_tag(tag)
   @tags[id] = tag
 }
 
-pub fn Film.delete_tag(edit self, id: TagId) { @tags.retain((other, _) => other != id) }
+pub fn Film.delete_tag(edit self, id: TagId) {
+  claim is_removed(@tags, old @tags, id) and changes_only(self, old self, [:tags])
+
+  @tags.retain((other, _) => other != id)
+}

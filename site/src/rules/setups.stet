@@ -1,5 +1,5 @@
 // Moments that lean on a fact before it has been set up, and the cut scenes that could mend them.
-import ./film { Film, Refusal, differs_only_in_scenes }
+import ./film { Film, Refusal, changes_only }
 import ./knowledge { Knower, knew_before, source_of, teaches }
 import ./scenes { Scene, SceneId, has_spare_rank }
 import ./tags { Tag, TagId }
@@ -88,7 +88,7 @@ pub fn has_to_move(film: Film, scene: SceneId, need: Need) -> Bool {
 
 // Whether `now` is `was` with this scene put back, anywhere on screen, and nothing else changed.
 pub spec fn is_restored(now: Film, was: Film, scene: SceneId) -> Bool {
-  differs_only_in_scenes(now, was)
+  changes_only(now, was, [:scenes])
     and (every id: SceneId { now.scenes.has(id) == was.scenes.has(id) })
     and (every id, before in was.scenes {
       is_cut = before.is_cut and id != scene

@@ -37,6 +37,10 @@ pub Tag is Json
 
 // The character who tells the fact or relies on it, and so has to know it already.
 pub fn Act.actor(self) -> CharacterId? {
+  claim every her: CharacterId {
+    (result == her) == (self == :told(her) or self == :relied_on(her))
+  }
+
   match self {
     :shown => none
     :told(by) | :relied_on(by) => by
