@@ -2,6 +2,7 @@
 import ./film { Film, is_reordered, is_scene_set, is_split }
 import ./knowledge { Knower, knew_before, knows_at, taught_before }
 import ./scenes { Scene, SceneId, Timing }
+import ./setups { Need, can_supply, is_missing, is_restored }
 import ./tags { CharacterId, FactId, Place, Tag }
 
 // Characters learn in story order, so no move on screen changes what one of them knows.
@@ -63,6 +64,40 @@ pub proof fn a_newcomer_knows_nothing(was: Film, now: Film, her: CharacterId) {
   claim every fact, _ in now.facts {
     every place: Place {
       if now.scenes.has(place.scene) { not knew_before(now, :character(her), fact, place) }
+    }
+  }
+}
+
+// If putting a cut scene back, anywhere on screen, would mend a missing setup, then it's offered.
+pub proof fn no_useful_scene_goes_unoffered(was: Film, now: Film, scene: SceneId, need: Need) {
+  require is_missing(was, need) and is_restored(now, was, scene) and not is_missing(now, need)
+  require was.scenes.get(scene) is some(found) and found.is_cut
+
+  claim can_supply(was, scene, need)
+
+  // Only the scene's own moments teach anything that they didn't before.
+  wanting = was.tags[need.tag]
+  prove every _, tag in was.tags {
+    if tag.place.scene != scene {
+      taught_before(now, tag, need.knower, wanting.place)
+        == taught_before(was, tag, need.knower, wanting.place)
+    }
+  }
+}
+
+// Restoring a scene leaves no setup missing that wasn't before, unless it's for one of its own
+// moments.
+pub proof fn restoring_breaks_no_other_setup(was: Film, now: Film, scene: SceneId, need: Need) {
+  require was.scenes.get(scene) is some(found) and found.is_cut
+  require is_restored(now, was, scene) and is_missing(now, need)
+
+  claim is_missing(was, need) or now.tags[need.tag].place.scene == scene
+
+  // Every moment that taught in time still does.
+  wanting = now.tags[need.tag]
+  prove every _, tag in was.tags {
+    if wanting.place.scene != scene and taught_before(was, tag, need.knower, wanting.place) {
+      taught_before(now, tag, need.knower, wanting.place)
     }
   }
 }

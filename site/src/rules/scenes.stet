@@ -67,12 +67,23 @@ pub spec fn have_no_ties(scenes: Scenes) -> Bool {
   }
 }
 
+// Whether each of these scenes comes before all that follow it in the list.
+pub spec fn are_in_order(scenes: Scenes, order: Order, ids: [SceneId]) -> Bool {
+  (every id in ids { scenes.has(id) }) and every later in 0..ids.size {
+    every earlier in 0..later {
+      scenes[ids[earlier]].rank(order) < scenes[ids[later]].rank(order)
+    }
+  }
+}
+
 // Every scene, cut or not, from first to last.
 pub fn in_order(scenes: Scenes, order: Order) -> List<SceneId> {
   claim is_permutation(result, scenes.keys())
   claim every i in 1..result.size {
     scenes[result[i - 1]].rank(order) <= scenes[result[i]].rank(order)
   }
+
+  claim if have_no_ties(scenes) { are_in_order(scenes, order, result) }
 
   scenes.keys().sorted_by(id => scenes[id].rank(order))
 }

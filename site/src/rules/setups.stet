@@ -1,7 +1,7 @@
 // Moments that lean on a fact before it has been set up, and the cut scenes that could mend them.
 import ./film { Film, Refusal, changes_only }
 import ./knowledge { Knower, knew_before, source_of, teaches }
-import ./scenes { Scene, SceneId, has_spare_rank }
+import ./scenes { Scene, SceneId, are_in_order, has_spare_rank }
 import ./tags { Tag, TagId }
 
 must not panic
@@ -27,6 +27,9 @@ pub fn needs(tag: Tag, knower: Knower) -> Bool {
 // Every need that isn't met, in screen order.
 pub fn missing_setups(film: Film) -> List<Need> {
   claim every need: Need { result.has(need) == is_missing(film, need) }
+  claim every i in 1..result.size {
+    not film.is_earlier(:screen, film.tags[result[i].tag].place, film.tags[result[i - 1].tag].place)
+  }
 
   var missing = List<Need>()
   for id, tag in film.tags {
@@ -44,7 +47,7 @@ pub fn missing_setups(film: Film) -> List<Need> {
   missing.sorted_by(need => film.position(:screen, film.tags[need.tag].place))
 }
 
-spec fn is_missing(film: Film, need: Need) -> Bool {
+pub spec fn is_missing(film: Film, need: Need) -> Bool {
   film.tags.get(need.tag) is some(tag)
     and needs(tag, need.knower)
     and not film.scenes[tag.place.scene].is_cut
@@ -75,6 +78,8 @@ pub fn can_supply(film: Film, scene: SceneId, need: Need) -> Bool {
 // The cut scenes that could meet a need, in story order.
 pub fn suppliers(film: Film, need: Need) -> List<SceneId> {
   claim every scene: SceneId { result.has(scene) == can_supply(film, scene, need) }
+  claim every scene in result { film.scenes.get(scene) is some(found) and found.is_cut }
+  claim are_in_order(film.scenes, :story, result)
 
   scenes.in_order(film.scenes, :story).filter(scene => can_supply(film, scene, need))
 }
@@ -82,6 +87,10 @@ pub fn suppliers(film: Film, need: Need) -> List<SceneId> {
 // Whether a supplier's old place on screen is too late, so that it has to be brought forward.
 pub fn has_to_move(film: Film, scene: SceneId, need: Need) -> Bool {
   require film.scenes.has(scene) and film.tags.has(need.tag)
+
+  spec wanting = film.scenes[film.tags[need.tag].place.scene]
+  claim result
+    == (need.knower == :audience and film.scenes[scene].screen_rank > wanting.screen_rank)
 
   need.knower is :audience and film.comes_before(:screen, film.tags[need.tag].place.scene, scene)
 }

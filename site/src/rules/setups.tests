@@ -53,3 +53,21 @@ test "a cut scene that she isn't in can't supply her, and its own needs don't co
   expect who_lacks(made) == [:character(ann), :audience]
   expect suppliers(made, missing_setups(made)[0]) == []
 }
+
+test "every cut scene that would do is offered, whatever its mark, and comes back with that mark" {
+  timing = each(scenes.Timing.in_order, scenes.Timing.flashback, scenes.Timing.flash_forward)
+  var made = film_with([
+    tag_at(two, 0, :told(bo), present: [ann]),
+    tag_at(one, 0, :shown, present: [ann]),
+    tag_at(three, 0, :relied_on(ann)),
+  ])
+  made.set_timing(one, timing)
+  made.move_scene(:screen, one, none)
+  for scene in [one, two] { made.set_cut(scene, true) }
+
+  need = missing_setups(made)[each(0, 1)]
+  expect suppliers(made, need) == [one, two]
+  supply(edit made, one, need)
+  expect made.scenes[one].timing == timing
+  expect made.screened() == if need.knower == :audience { [one, three] } else { [three, one] }
+}

@@ -1,5 +1,5 @@
 import test_tabs { css, open_tab }
-import ../helpers { bands_in, clock, move_scene, notes, screen_order, story_order }
+import ../helpers { bands_in, clock, move_scene, notes, screen_order, scrub_to, story_order }
 
 with test_tabs
 
@@ -75,4 +75,41 @@ test "a setup has to come before the moment that needs it, and not with it" {
   tab.click("Save")
   expect notes(tab)[0]
     == "Nora relies on “The orchard is sold”. Nora only finds out in the same second."
+}
+
+test "a note offers each of its suppliers, and a flashback comes back as one" {
+  tab = open_tab("/")
+
+  // All three scenes that have the letters are dropped, and then Walter relies on them.
+  scrub_to(tab, 700)
+  tab.click("Drop")
+  for scene in ["The attic", "The kitchen"] {
+    tab.click(css(".story-track .clip", showing: scene))
+    tab.click("Drop")
+  }
+
+  tab.click(css(".screen-track .clip", showing: "Survey stakes"))
+  tab.click("Tag a moment")
+  tab.type("Fact", "Walter hid the letters")
+  tab.click("Relied on")
+  tab.type("By", "Walter")
+  tab.click("Save")
+  expect notes(tab)[1..3] == [
+    "Walter relies on “Walter hid the letters”. Walter never finds out.",
+    "Walter relies on “Walter hid the letters”. The audience never finds out.",
+  ]
+  expect tab.texts(css(".note:nth-child(2) footer button")) == ["Restore “The mailbox”"]
+  expect tab.texts(css(".note:nth-child(3) footer button")) == [
+    "Restore “The mailbox”",
+    "Restore “The attic”",
+    "Restore “The kitchen” ahead of it",
+    "It’s meant to be a mystery",
+  ]
+
+  // Each button restores its own scene.
+  tab.click("Restore “The attic”")
+  expect screen_order(tab)[3..7] == ["Sunday dinner", "The attic", "Survey stakes", "Winter, 1994"]
+  tab.click("Restore “The mailbox”")
+  expect tab.texts(css(".screen-track .flashback .clip-title")) == ["The mailbox", "Winter, 1994"]
+  expect not notes(tab).any(note => note.starts_with("Walter"))
 }
