@@ -4,7 +4,6 @@ import extra/undo
 import widgets/toasts
 import ./rules/film { Film, Refusal }
 import ./rules/reel { Reel }
-import ./rules/scenes
 import ./rules/setups
 import ./rules/slips
 import ./sample
@@ -17,8 +16,8 @@ live store = storage.slot("film", sample.last_harvest(), on.outside_change: @his
 pub live current = @store.value
 pub live is_sample = @current == sample.last_harvest()
 pub live is_unreadable = @store.is_unreadable
-pub live screen_reel = Reel(@current, @current.screened())
-pub live story_reel = Reel(@current, scenes.in_order(@current.scenes, :story))
+pub live screen_reel = Reel.of_screen(@current)
+pub live story_reel = Reel.of_story(@current)
 pub live cues = @screen_reel.cues(@current)
 pub live missing_setups = setups.missing_setups(@current)
 pub live giveaways = slips.giveaways(@current)

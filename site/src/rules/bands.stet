@@ -14,6 +14,12 @@ pub spec fn covers(bands: [Band], time: Int) -> Bool {
   any band in bands { band.from <= time < band.to }
 }
 
+// Whether each band is a whole stretch of the reel: none is empty, and none touches the next.
+spec fn are_stretches(bands: [Band], length: Int) -> Bool {
+  (every band in bands { 0 <= band.from < band.to <= length })
+    and every i in 1..bands.size { bands[i - 1].to < bands[i].from }
+}
+
 // Where `leader` knows the fact and `trailer` doesn't.
 pub fn ahead(film: Film, reel: Reel, fact: FactId, leader: Knower, trailer: Knower) -> List<Band> {
   require film.facts.has(fact) and reel.is_of(film)
@@ -25,6 +31,8 @@ pub fn ahead(film: Film, reel: Reel, fact: FactId, leader: Knower, trailer: Know
         == (knows_at(film, leader, fact, place) and not knows_at(film, trailer, fact, place))
     }
   }
+
+  claim are_stretches(result, reel.length)
 
   (led, trailed) = (source_of(film, leader, fact), source_of(film, trailer, fact))
   joined(reel.clips.map(clip => Band {
@@ -43,6 +51,8 @@ pub fn known(film: Film, reel: Reel, fact: FactId, knower: Knower) -> List<Band>
       covers(result, clip.start + second) == knows_at(film, knower, fact, place)
     }
   }
+
+  claim are_stretches(result, reel.length)
 
   source = source_of(film, knower, fact)
   joined(reel.clips.map(clip => Band {
@@ -63,7 +73,18 @@ fn seconds_unknown(film: Film, knower: Knower, source: Source, clip: Clip) -> In
 
 // Leaves out the bands that are empty, and joins those that touch.
 fn joined(pieces: [Band]) -> List<Band> {
+  proved require every later in 0..pieces.size {
+    every earlier in 0..later { pieces[earlier].to <= pieces[later].from }
+  }
+
   claim every time: Int { covers(result, time) == covers(pieces, time) }
+  claim every band in result {
+    band.from < band.to
+      and (any piece in pieces { piece.from == band.from })
+      and (any piece in pieces { piece.to == band.to })
+  }
+
+  claim every i in 1..result.size { result[i - 1].to < result[i].from }
 
   var bands = List<Band>()
   for piece in pieces {

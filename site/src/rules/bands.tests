@@ -1,7 +1,7 @@
 import ./helpers { ann, at, bo, film_with, one, tag_at, three, two, will }
 
 fn bands_of(made: Film, leader: Knower, trailer: Knower) -> List<(Int, Int)> {
-  ahead(made, Reel(made, made.screened()), will, leader, trailer).map(band => (band.from, band.to))
+  ahead(made, Reel.of_screen(made), will, leader, trailer).map(band => (band.from, band.to))
 }
 
 test "suspense runs across scenes, from when the audience learns to when she does" {
@@ -26,7 +26,7 @@ test "she's ahead of the audience until the flashback in which she learned" {
 test "a dropped scene takes no time on the reel" {
   var made = film_with([])
   made.set_cut(two, true)
-  screened = Reel(made, made.screened())
+  screened = Reel.of_screen(made)
   expect screened.length == 120 and screened.time_of(at(two, 0)) is none
   expect screened.place_at(60) == at(three, 0) and screened.time_of(at(three, 7)) == 67
   expect screened.place_at(120) is none and screened.place_at(-1) is none

@@ -7,7 +7,8 @@ import ./cast {
 }
 import ./film_v1 { FilmV1 }
 import ./scenes {
-  Length, Order, Scene, SceneId, Scenes, Timing, has_spare_rank, have_no_ties, is_only_moved,
+  Length, Order, Scene, SceneId, Scenes, Timing, are_in_order, has_spare_rank, have_no_ties,
+  is_only_moved,
 }
 import ./tags { CharacterId, Fact, FactId, Place, Tag, TagId }
 
@@ -129,11 +130,18 @@ pub fn Film.screened(self) -> List<SceneId> {
     result.has(id) == (@scenes.get(id) is some(scene) and not scene.is_cut)
   }
 
+  claim are_in_order(@scenes, :screen, result)
+
   scenes.in_order(@scenes, :screen).filter(id => not @scenes[id].is_cut)
 }
 
 // A scene's moments, from first to last.
 pub fn Film.moments_of(self, scene: SceneId) -> List<TagId> {
+  claim is_permutation(result, @tags.keys().filter(id => @tags[id].place.scene == scene))
+  claim every i in 1..result.size {
+    @tags[result[i - 1]].place.second <= @tags[result[i]].place.second
+  }
+
   found = @tags.keys().filter(id => @tags[id].place.scene == scene)
   found.sorted_by(id => @tags[id].place.second)
 }

@@ -1,7 +1,8 @@
 // The brief's rules, as claims that compare a film before and after an edit. Nothing here runs.
 import ./film { Film, is_reordered, is_scene_set, is_split }
 import ./knowledge { Knower, knew_before, knows_at, taught_before }
-import ./scenes { Scene, SceneId, Timing }
+import ./reel { Reel }
+import ./scenes { Order, Scene, SceneId, Timing }
 import ./setups { Need, can_supply, is_missing, is_restored }
 import ./tags { CharacterId, FactId, Place, Tag }
 
@@ -17,6 +18,32 @@ pub proof fn audience_ignores_story_order(was: Film, now: Film) {
   require is_reordered(now, was, :story)
 
   claim knows_the_same(was, now, :audience)
+}
+
+// Further along a reel means later in its order, and the other way around.
+pub proof fn time_follows_the_order(film: Film, reel: Reel, order: Order, first: Int, second: Int) {
+  require reel.follows(film, order)
+
+  claim if reel.place_at(first) is some(a) and reel.place_at(second) is some(b) {
+    film.has_place(a) and film.has_place(b) and film.is_earlier(order, a, b) == (first < second)
+  }
+}
+
+// Whatever the audience knows at the playhead, it still knows when the playhead has moved on.
+pub proof fn the_audience_never_forgets(
+  film: Film,
+  reel: Reel,
+  fact: FactId,
+  time: Int,
+  later: Int,
+) {
+  require reel.follows(film, :screen) and film.facts.has(fact) and time <= later
+
+  claim if reel.place_at(time) is some(a) and reel.place_at(later) is some(b) {
+    if knows_at(film, :audience, fact, a) { knows_at(film, :audience, fact, b) }
+  }
+
+  time_follows_the_order(film, reel, :screen, later, time)
 }
 
 // Marking a scene as a flashback or a flash-forward, or taking the mark off, changes nothing that

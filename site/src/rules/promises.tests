@@ -2,8 +2,6 @@
 // of seconds of footage, and watches them one at a time.
 import ./bands
 import ./helpers { ann, at, bo, film_with, one, three, two, will }
-import ./reel { Reel }
-import ./scenes { Order }
 import ./setups
 import ./tags { Act }
 
@@ -113,7 +111,7 @@ test "after any recut, the bands and the missing setups are those of the model" 
     model.apply(change)
   }
 
-  screened = Reel(made, made.screened())
+  screened = Reel.of_screen(made)
   played = model.frames(model.screen)
   suspense = bands.ahead(made, screened, will, :audience, :character(ann))
   missing = setups.missing_setups(made)
