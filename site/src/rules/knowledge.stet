@@ -54,6 +54,16 @@ pub fn source_of(film: Film, knower: Knower, fact: FactId) -> Source {
   require film.facts.has(fact)
 
   claim if result is :moment(id) { film.tags.has(id) }
+  claim (result == :backstory) == (knower is :character(her) and film.facts[fact].known_to.has(her))
+
+  // The moment that's named is one that taught it, and nothing earlier had.
+  claim if result is :moment(id) {
+    tag = film.tags[id]
+    tag.fact == fact
+      and taught_before(film, tag, knower, Place { ..tag.place, second: tag.place.second + 1 })
+      and not knew_before(film, knower, fact, tag.place)
+  }
+
   claim every place: Place {
     if film.scenes.has(place.scene) {
       result.is_before(film, knower, place) == knew_before(film, knower, fact, place)

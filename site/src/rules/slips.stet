@@ -1,8 +1,8 @@
 // Two other things that a recut can get wrong: a secret that's given away, and a jump back in time
 // that isn't marked.
-import ./film { Film, Refusal }
-import ./knowledge { knew_before, source_of }
-import ./scenes { SceneId, Timing }
+import ./film { Film, Refusal, changes_only, is_reordered }
+import ./knowledge { knew_before, source_of, taught_before }
+import ./scenes { SceneId, Timing, are_in_order, has_spare_rank }
 import ./tags { TagId }
 
 must not panic
@@ -10,14 +10,27 @@ must not panic
 // The audience wasn't meant to know before `secret`, but it finds out at `leak`.
 pub data Giveaway { secret: TagId, leak: TagId }
 
+spec fn is_given_away(film: Film, secret: TagId) -> Bool {
+  film.tags.get(secret) is some(moment)
+    and moment.is_secret
+    and not film.scenes[moment.place.scene].is_cut
+    and knew_before(film, :audience, moment.fact, moment.place)
+}
+
+// Whether the moment that's blamed gave the audience the fact too soon, and was the first to.
+spec fn is_first_leak(film: Film, giveaway: Giveaway) -> Bool {
+  film.tags.get(giveaway.secret) is some(secret)
+    and film.tags.get(giveaway.leak) is some(leak)
+    and leak.fact == secret.fact
+    and taught_before(film, leak, :audience, secret.place)
+    and not knew_before(film, :audience, leak.fact, leak.place)
+}
+
 pub fn giveaway_of(film: Film, secret: TagId) -> Giveaway? {
   require film.tags.has(secret)
 
-  spec moment = film.tags[secret]
-  claim (result is not none)
-    == (moment.is_secret
-      and not film.scenes[moment.place.scene].is_cut
-      and knew_before(film, :audience, moment.fact, moment.place))
+  claim (result is not none) == is_given_away(film, secret)
+  claim if result is some(giveaway) { giveaway.secret == secret and is_first_leak(film, giveaway) }
 
   tag = film.tags[secret]
   if not tag.is_secret or film.scenes[tag.place.scene].is_cut { return none }
@@ -29,6 +42,12 @@ pub fn giveaway_of(film: Film, secret: TagId) -> Giveaway? {
 
 // In screen order.
 pub fn giveaways(film: Film) -> List<Giveaway> {
+  claim every id: TagId {
+    result.any(giveaway => giveaway.secret == id) == is_given_away(film, id)
+  }
+
+  claim every giveaway in result { is_first_leak(film, giveaway) }
+
   found = film.tags.filter_map((id, _) => giveaway_of(film, id))
   found.sorted_by(giveaway => film.position(:screen, film.tags[giveaway.secret].place))
 }
@@ -37,10 +56,42 @@ pub fn giveaways(film: Film) -> List<Giveaway> {
 // likelier reading is either that `first` is a flash-forward, or that `second` is a flashback.
 pub data Jump { first: SceneId, second: SceneId, is_first_early: Bool }
 
+spec fn plays_unmarked(film: Film, id: SceneId) -> Bool {
+  film.scenes.get(id) is some(scene) and not scene.is_cut and scene.timing == :in_order
+}
+
+spec fn is_jump(film: Film, first: SceneId, second: SceneId) -> Bool {
+  plays_unmarked(film, first)
+    and plays_unmarked(film, second)
+    and film.comes_before(:screen, first, second)
+    and film.comes_before(:story, second, first)
+    and not any between, _ in film.scenes {
+      plays_unmarked(film, between)
+        and film.comes_before(:screen, first, between)
+        and film.comes_before(:screen, between, second)
+    }
+}
+
 pub fn jumps(film: Film) -> List<Jump> {
+  claim every jump in result { is_jump(film, jump.first, jump.second) }
+  claim every first, _ in film.scenes {
+    every second, _ in film.scenes {
+      if is_jump(film, first, second) {
+        result.any(jump => jump.first == first and jump.second == second)
+      }
+    }
+  }
+
   unmarked = film.screened().filter(id => film.scenes[id].timing == :in_order)
+  proof jumps_are_side_by_side(film, unmarked)
   var found = List<Jump>()
   for i in 1..unmarked.size {
+    invariant every done in 1..min(i, unmarked.size) {
+      if film.comes_before(:story, unmarked[done], unmarked[done - 1]) {
+        found.any(jump => jump.first == unmarked[done - 1] and jump.second == unmarked[done])
+      }
+    }
+
     if not runs_backward(film, unmarked, i - 1, i) { continue }
 
     // The first is to blame only if leaving it out would mend the order, and the second wouldn't.
@@ -50,6 +101,27 @@ pub fn jumps(film: Film) -> List<Jump> {
   }
 
   found
+}
+
+proof fn jumps_are_side_by_side(film: Film, unmarked: [SceneId]) {
+  require are_in_order(film.scenes, :screen, unmarked)
+  require every id: SceneId { unmarked.has(id) == plays_unmarked(film, id) }
+
+  claim every first, _ in film.scenes {
+    every second, _ in film.scenes {
+      if is_jump(film, first, second) {
+        any i in 1..unmarked.size { unmarked[i - 1] == first and unmarked[i] == second }
+      }
+    }
+  }
+
+  prove every a in 0..unmarked.size {
+    every b in 0..unmarked.size {
+      if is_jump(film, unmarked[a], unmarked[b]) {
+        a < b and plays_unmarked(film, unmarked[b - 1]) and a == b - 1
+      }
+    }
+  }
 }
 
 // This is false if either index is off an end of the list.
@@ -70,6 +142,23 @@ pub fn Jump.timing(self) -> Timing {
 
 // Changes the story, so that the stray scene happens where it plays.
 pub fn retime(edit film: Film, jump: Jump) {
+  spec are_there = (old film).scenes.has(jump.first) and (old film).scenes.has(jump.second)
+  claim succeeds == (are_there and has_spare_rank(old film.scenes, :story))
+  claim is_reordered(film, old film, :story) and changes_only(film, old film, [:scenes])
+
+  // The two then happen in the order that they play, and only the stray one has moved.
+  claim if succeeds and jump.first != jump.second {
+    film.comes_before(:story, jump.first, jump.second)
+  }
+
+  claim every a, _ in film.scenes {
+    every b, _ in film.scenes {
+      a == jump.stray()
+        or b == jump.stray()
+        or film.comes_before(:story, a, b) == (old film).comes_before(:story, a, b)
+    }
+  }
+
   // Another tab may have deleted either scene since the note was drawn.
   if not film.scenes.has(jump.first) or not film.scenes.has(jump.second) { fail Refusal.gone }
   if jump.is_first_early { return film.move_scene(:story, jump.first, jump.second) }

@@ -46,3 +46,22 @@ test "a note about a scene that has since been deleted is refused" {
   made.delete_scene(each(jump.first, jump.second))
   expect retime(edit made, jump) fails :gone
 }
+
+test "giveaways are listed in screen order, and each blames the first leak" {
+  var made = film_with([
+    Tag { ..tag_at(three, 0, :shown), is_secret: true },
+    tag_at(one, 30, :shown),
+    Tag { ..tag_at(two, 0, :relied_on(ann)), is_secret: true },
+    tag_at(one, 10, :told(ann)),
+  ])
+  made.move_scene(:story, three, one)
+  [late, _, early, leak] = made.tags.keys() else panic("there are four moments")
+  expect giveaways(made) == [Giveaway { secret: early, leak }, Giveaway { secret: late, leak }]
+}
+
+test "a jump is noticed across a scene that's marked or cut" {
+  var made = small_film()
+  made.move_scene(:story, three, one)
+  if each(true, false) { made.set_cut(two, true) } else { made.set_timing(two, :flash_forward) }
+  expect jumps(made).map(jump => (jump.first, jump.second)) == [(one, three)]
+}
