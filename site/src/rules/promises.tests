@@ -1,5 +1,6 @@
 // Random recuts, checked against a model that knows nothing of ranks. It keeps each order as a list
 // of seconds of footage, and watches them one at a time.
+import json
 import ./bands
 import ./helpers { ann, at, bo, film_with, one, three, two, will }
 import ./setups
@@ -13,10 +14,16 @@ type Kind = shown | ann_tells | bo_tells | ann_relies
 type Beat { frame: Pick, kind: Kind, has_ann: Bool, has_bo: Bool }
 
 // Each edit acts on the scene that holds a frame.
-type Edit = move(Order, Pick, Pick?) | split(Pick) | drop(Pick) | restore(Pick)
+type Edit = move(Order, Pick, Pick?) | split(Pick) | drop(Pick) | restore(Pick) | flash_back(Pick)
 
 // A frame is a second of footage, numbered as it was shot. A scene is a run of frames.
-type Model { screen: List<List<Int>>, story: List<List<Int>>, cut: Set<Int>, beats: List<Beat> }
+type Model {
+  screen: List<List<Int>>,
+  story: List<List<Int>>,
+  cut: Set<Int>,
+  flashbacks: Set<Int>,
+  beats: List<Beat>,
+}
 
 fn index_of(order: [List<Int>], frame: Int) -> Int {
   order.find_where(scene => scene.has(frame)) else panic("a frame is lost")
@@ -45,6 +52,7 @@ fn Model.apply(edit self, change: Edit) {
     }
     :drop(frame) => for other in @story[index_of(@story, frame)] { @cut.add(other) }
     :restore(frame) => for other in @story[index_of(@story, frame)] { @cut.swap_remove(other) }
+    :flash_back(frame) => for other in @story[index_of(@story, frame)] { @flashbacks.add(other) }
   }
 }
 
@@ -80,6 +88,7 @@ fn apply(edit made: Film, model: Model, change: Edit) {
     }
     :drop(frame) => made.set_cut(place_of(made, model, frame).scene, true)
     :restore(frame) => made.set_cut(place_of(made, model, frame).scene, false)
+    :flash_back(frame) => made.set_timing(place_of(made, model, frame).scene, :flashback)
   }
 }
 
@@ -98,19 +107,24 @@ fn tag_for(beat: Beat) -> Tag {
   Tag { place, fact: will, act, present }
 }
 
-test "after any recut, the bands and the missing setups are those of the model" (
-  beats: List<Beat>,
-  edits: List<Edit>,
-) {
+fn recut(beats: List<Beat>, edits: [Edit]) -> (Film, Model) {
   var made = film_with(beats.map(tag_for))
   for scene in [one, two, three] { made.edit_scene(scene, "Scene", scene_length) }
   shot = List.filled_by(3, scene => List.filled_by(scene_length, i => scene * scene_length + i))
-  var model = Model { screen: shot, story: shot, cut: Set(), beats }
+  var model = Model { screen: shot, story: shot, cut: Set(), flashbacks: Set(), beats }
   for change in edits {
     apply(edit made, model, change)
     model.apply(change)
   }
 
+  (made, model)
+}
+
+test "after any recut, the bands and the missing setups are those of the model" (
+  beats: List<Beat>,
+  edits: List<Edit>,
+) {
+  (made, model) = recut(beats, edits)
   screened = Reel.of_screen(made)
   played = model.frames(model.screen)
   suspense = bands.ahead(made, screened, will, :audience, :character(ann))
@@ -127,8 +141,56 @@ test "after any recut, the bands and the missing setups are those of the model" 
 
     ids = cues.filter(cue => cue.time == time).map(cue => cue.id)
     hers = missing.count(need => ids.has(need.tag) and need.knower == :character(ann))
+    theirs = missing.count(need => ids.has(need.tag) and need.knower == :audience)
     expect ids.size == here.size
+    expect theirs == if audience_knew { 0 } else { here.count(beat => beat.kind == :ann_relies) }
     expect hers
       == if ann_knew { 0 } else { here.count(beat => beat.kind is :ann_tells | :ann_relies) }
+  }
+}
+
+test "after any recut, each frame has its mark, and the film reads back from its file" (
+  beats: List<Beat>,
+  edits: List<Edit>,
+) {
+  (made, model) = recut(beats, edits)
+  for frame in 0..3 * scene_length {
+    timing = made.scenes[place_of(made, model, frame).scene].timing
+    expect timing == if model.flashbacks.has(frame) { :flashback } else { :in_order }
+  }
+
+  text = json.encode(made)
+  expect json.try_decode<Film>(text).map(opened => json.encode(opened)) == text
+}
+
+// Whether this cut scene would set up a frame, if it were put back at the very start of the screen.
+fn Model.would_supply(self, scene: [Int], frame: Int, knower: Knower) -> Bool {
+  var mended = copy self
+  mended.apply(:restore(scene[0]))
+  mended.apply(:move(:screen, scene[0], @screen[0][0]))
+  (audience_knew, ann_knew) = mended.knew(frame)
+  if knower == :audience { audience_knew } else { ann_knew }
+}
+
+test "after any recut, the scenes that are offered are those that would mend the model" (
+  beats: List<Beat>,
+  edits: List<Edit>,
+  dropped: (Pick, Pick),
+  reliance: Pick,
+) {
+  relied = Beat { frame: reliance, kind: :ann_relies, has_ann: false, has_bo: false }
+  (made, model) = recut([relied] + beats, edits + [:drop(dropped.0), :drop(dropped.1)])
+  for need in setups.missing_setups(made).filter(need => need.tag == made.tags.keys()[0]) {
+    useful = model.story.filter(scene => {
+      model.cut.has(scene[0]) and model.would_supply(scene, reliance, need.knower)
+    })
+
+    offered = setups.suppliers(made, need)
+    expect offered == useful.map(scene => place_of(made, model, scene[0]).scene)
+    for scene in offered {
+      var mended = copy made
+      setups.supply(edit mended, scene, need)
+      expect not setups.missing_setups(mended).has(need)
+    }
   }
 }
