@@ -144,3 +144,14 @@ test "a film with very large ids is edited like any other" {
   tab.reload()
   expect who_knows(tab)[4] == "The well is dry + ! ! ! ! +"
 }
+
+test "a film that has only a cast isn't replaced without asking either" {
+  tab = open_tab("/")
+  choose(tab, "Start a new film")
+  tab.type("New character", "Ida")
+  tab.press("enter")
+  tab.click("Done")
+  open_file(tab, json.encode(sample.last_harvest()))
+  tab.click("Cancel")
+  expect tab.texts(css(".film-title")) == ["Untitled film"]
+}

@@ -113,3 +113,20 @@ test "a note offers each of its suppliers, and a flashback comes back as one" {
   expect tab.texts(css(".screen-track .flashback .clip-title")) == ["The mailbox", "Winter, 1994"]
   expect not notes(tab).any(note => note.starts_with("Walter"))
 }
+
+test "with two notes of each kind, all six are listed and counted" {
+  tab = open_tab("/")
+  scrub_to(tab, 700)
+  tab.click("In order")
+  move_scene(tab, "Winter, 1994", "screen", -8)
+  move_scene(tab, "Last harvest", "screen", -1)
+  expect notes(tab) == [
+    "The audience learns “June is Nora’s mother” before the mystery in “Nora comes home” at 4:20.",
+    "The audience learns “June is Nora’s mother” before the reveal in “The kitchen” at 25:00.",
+    "Nora relies on “The orchard is sold”. Nora doesn’t find out until later in the scene.",
+    "Theo relies on “Walter is dying”. Theo doesn’t find out until later in the scene.",
+    "“The mailbox” plays after “Sunday dinner”, but happens before it.",
+    "“The ward” plays after “Last harvest”, but happens before it.",
+  ]
+  expect tab.texts(css(".notes .badge")) == ["6"]
+}

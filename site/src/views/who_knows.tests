@@ -66,3 +66,12 @@ test "each cell says where its knowledge comes from" {
     "Found out in “The clinic”",
   ]
 }
+
+test "those who are waiting for a scene's first moment don't yet know its fact" {
+  tab = open_tab("/")
+  for (time, dots) in [(249, 1), (250, 2)] {
+    scrub_to(tab, time)
+    expect tab.texts(css(".figure-name")) == ["June", "Walter"]
+    expect tab.count(css(".figure:first-child i")) == dots
+  }
+}
