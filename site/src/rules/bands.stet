@@ -63,6 +63,15 @@ pub fn known(film: Film, reel: Reel, fact: FactId, knower: Knower) -> List<Band>
 
 // How much of a clip plays before someone knows. Nobody forgets within a scene.
 fn seconds_unknown(film: Film, knower: Knower, source: Source, clip: Clip) -> Int {
+  proved require film.scenes.get(clip.scene) is some(scene) and scene.length == clip.length
+  proved require if source is :moment(id) { film.tags.has(id) }
+
+  claim 0 <= result <= clip.length
+  claim every second in 0..clip.length {
+    (second >= result)
+      == source.is_before(film, knower, Place { scene: clip.scene, second: second + 1 })
+  }
+
   if source.is_before(film, knower, Place { scene: clip.scene, second: 0 }) { return 0 }
   if source is :moment(id) and film.tags[id].place.scene == clip.scene {
     return film.tags[id].place.second

@@ -11,6 +11,8 @@ pub proof fn characters_ignore_screen_order(was: Film, now: Film, her: Character
   require is_reordered(now, was, :screen)
 
   claim knows_the_same(was, now, :character(her))
+
+  same_lessons_give_same_knowledge(was, now, :character(her))
 }
 
 // The audience learns in screen order, so no move in the story changes what it knows.
@@ -18,6 +20,8 @@ pub proof fn audience_ignores_story_order(was: Film, now: Film) {
   require is_reordered(now, was, :story)
 
   claim knows_the_same(was, now, :audience)
+
+  same_lessons_give_same_knowledge(was, now, :audience)
 }
 
 // Further along a reel means later in its order, and the other way around.
@@ -153,6 +157,22 @@ pub proof fn a_split_changes_no_knowledge(
       and taught_before(now, tag, knower, Place { ..moved, second: moved.second + 1 })
         == taught_before(was, was.tags[id], knower, Place { ..place, second: place.second + 1 })
   }
+}
+
+// If each moment teaches someone just when it did, they know just what they did.
+proof fn same_lessons_give_same_knowledge(was: Film, now: Film, knower: Knower) {
+  require now.facts == was.facts and (every id, _ in was.scenes { now.scenes.has(id) })
+  require every id, _ in now.tags { was.tags.has(id) }
+  require every id, tag in was.tags { now.tags.has(id) and now.tags[id].fact == tag.fact }
+  require every id, tag in was.tags {
+    every place: Place {
+      if was.scenes.has(place.scene) {
+        taught_before(now, now.tags[id], knower, place) == taught_before(was, tag, knower, place)
+      }
+    }
+  }
+
+  claim knows_the_same(was, now, knower)
 }
 
 spec fn knows_the_same(was: Film, now: Film, knower: Knower) -> Bool {
