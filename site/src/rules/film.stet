@@ -106,20 +106,20 @@ fn Film.take_id(edit self) -> Int {
 }
 
 pub fn Film.comes_before(self, order: Order, a: SceneId, b: SceneId) -> Bool {
-  require @scenes.has(a) and @scenes.has(b)
+  proved require @scenes.has(a) and @scenes.has(b)
 
   @scenes[a].rank(order) < @scenes[b].rank(order)
 }
 
 // A key by which places sort in an order.
 pub fn Film.position(self, order: Order, place: Place) -> (Int, Int) {
-  require @scenes.has(place.scene)
+  proved require @scenes.has(place.scene)
 
   (@scenes[place.scene].rank(order), place.second)
 }
 
 pub fn Film.is_earlier(self, order: Order, a: Place, b: Place) -> Bool {
-  require @scenes.has(a.scene) and @scenes.has(b.scene)
+  proved require @scenes.has(a.scene) and @scenes.has(b.scene)
 
   @position(order, a) < @position(order, b)
 }

@@ -78,14 +78,14 @@ pub fn source_of(film: Film, knower: Knower, fact: FactId) -> Source {
 }
 
 fn is_lesson(film: Film, tag: Tag, knower: Knower, fact: FactId) -> Bool {
-  require film.scenes.has(tag.place.scene)
+  proved require film.scenes.has(tag.place.scene)
 
   tag.fact == fact and teaches(tag, knower) and not film.scenes[tag.place.scene].is_cut
 }
 
 pub fn Source.is_before(self, film: Film, knower: Knower, place: Place) -> Bool {
-  require film.scenes.has(place.scene)
-  require if self is :moment(id) { film.tags.has(id) }
+  proved require film.scenes.has(place.scene)
+  proved require if self is :moment(id) { film.tags.has(id) }
 
   match self {
     :backstory => true

@@ -1,4 +1,4 @@
-// The brief's rules, as claims that compare a film before and after an edit. Nothing here runs.
+// The rules that compare a film before and after an edit, or at two times. Nothing here runs.
 import ./film { Film, is_reordered, is_scene_set, is_split }
 import ./knowledge { Knower, knew_before, knows_at, taught_before }
 import ./reel { Reel }

@@ -55,7 +55,7 @@ pub spec fn is_missing(film: Film, need: Need) -> Bool {
 }
 
 fn lacks(film: Film, tag: Tag, knower: Knower) -> Bool {
-  require film.scenes.has(tag.place.scene) and film.facts.has(tag.fact)
+  proved require film.scenes.has(tag.place.scene) and film.facts.has(tag.fact)
 
   needs(tag, knower)
     and not film.scenes[tag.place.scene].is_cut

@@ -126,7 +126,7 @@ proof fn jumps_are_side_by_side(film: Film, unmarked: [SceneId]) {
 
 // This is false if either index is off an end of the list.
 fn runs_backward(film: Film, ids: [SceneId], from: Int, to: Int) -> Bool {
-  require from < ids.size and to >= 0 and ids.all(id => film.scenes.has(id))
+  proved require from < ids.size and to >= 0 and ids.all(id => film.scenes.has(id))
 
   from >= 0 and to < ids.size and film.comes_before(:story, ids[to], ids[from])
 }

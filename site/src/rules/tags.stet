@@ -52,7 +52,7 @@ pub fn Act.discloses(self) -> Bool { self is not :relied_on(_) }
 
 // Where this place is once its scene has been split at `cut`, with `second_half` taking the rest.
 pub fn Place.after_split(self, cut: Place, second_half: SceneId) -> Place {
-  require cut.second >= 0
+  proved require cut.second >= 0
 
   if @scene != cut.scene or @second < cut.second { return self }
   Place { scene: second_half, second: @second - cut.second }
