@@ -89,3 +89,14 @@ test "a moment is saved without someone whom another tab has deleted since she w
   first.reload()
   expect who_knows(first)[0] == "June is Nora’s mother + + + +"
 }
+
+test "a moment is retimed, and keeps the line that another tab gave it meanwhile" {
+  (first, second) = (open_tab("/"), open_tab("/"))
+  for tab in [first, second] { tab.click("Edit June relies on: Walter is dying") }
+  second.type("What happens", "June hides the bottle.")
+  second.click("Save")
+  first.type("Time into the scene", "2:40")
+  first.click("Save")
+  expect clock(first) == "10:10 / 31:30"
+  expect first.texts(css(".subtitle")) == ["June hides the bottle."]
+}

@@ -103,3 +103,13 @@ test "once a drop is undone, the panel shows the scene at the playhead again" {
   expect tab.texts(css(".scene-panel h2")) == tab.texts(css(".screen-track .open .clip-title"))
   expect clock(tab) == "11:30 / 31:30" and tab.texts(css(".scene-panel h2")) == ["The mailbox"]
 }
+
+test "a scene that another tab has split is renamed, and doesn't get its old length back" {
+  (first, second) = (open_tab("/"), open_tab("/"))
+  first.click("Edit scene")
+  second.click("Split")
+  first.type("Title", "Supper")
+  first.click("Save")
+  expect screen_order(second)[3..5] == ["Supper", "Sunday dinner, part 2"]
+  expect clock(second) == "10:30 / 31:30"
+}
