@@ -1,16 +1,13 @@
 // What a control does to the film is proved of the rules, but not that the page calls the right
 // one. So these compare the whole film that's saved with the sample after just that edit.
-import json
-import test_tabs { BrowserTab, css, open_tab, role }
-import ./helpers { move_scene, scrub_to }
+import test_tabs { css, open_tab, role }
+import ./helpers { move_scene, saved_film, scrub_to }
 import ./rules/film { Film }
 import ./rules/scenes { Timing }
 import ./rules/tags { Fact, Tag }
 import ./sample
 
 with test_tabs
-
-fn saved_film(tab: BrowserTab) -> Film { json.decode<Film>(tab.stored(:local, "film") else "") }
 
 fn titled(made: Film, title: Str) -> SceneId {
   made.scenes.keys().first_where(id => made.scenes[id].title == title) else panic("no such scene")

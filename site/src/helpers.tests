@@ -1,10 +1,14 @@
 // Steps and questions that the page tests share.
+import json
 import test_tabs { BrowserTab, css, role }
+import ./rules/film { Film }
 
 pub const sample_screen_order: List<Text> = [
   "Nora comes home", "The clinic", "Theo signs", "Sunday dinner", "The mailbox", "The attic",
   "Survey stakes", "The kitchen", "Winter, 1994", "The ward", "Last harvest",
 ]
+
+pub fn saved_film(tab: BrowserTab) -> Film { json.decode<Film>(tab.stored(:local, "film") else "") }
 
 pub fn screen_order(tab: BrowserTab) -> List<Text> { tab.texts(css(".screen-track .clip-title")) }
 

@@ -1,0 +1,60 @@
+// Two tabs that work on the one film.
+import test_tabs { BrowserTab, css, open_tab }
+import ./helpers { saved_film, scrub_to }
+
+with test_tabs
+
+// Each field of the forms for Sunday dinner, and for its moment with the wine.
+table Field | label: Str            | entry: Str {
+  title     | "Title"               | "Supper"
+  length    | "Length"              | "3:30"
+  fact      | "Fact"                | "The orchard is sold"
+  present   | "Who’s there"         | ""
+  actor     | "By"                  | "Theo"
+  line      | "What happens"        | "June hides the bottle."
+  time      | "Time into the scene" | "2:40"
+  secret    | "It’s a mystery: the audience isn’t meant to know yet" | ""
+}
+
+fn Field.form(self) -> Str {
+  if self is :title | :length { "Edit scene" } else { "Edit June relies on: Walter is dying" }
+}
+
+fn fill_in(tab: BrowserTab, field: Field) {
+  match field {
+    :present => tab.click(css(".chip:first-of-type .chip-remove"))
+    :secret => tab.click(field.label)
+    else => tab.type(field.label, field.entry)
+  }
+}
+
+test "whichever field a form changes, it keeps all the others that another tab has changed" {
+  mine = each(Field.all)
+  (first, second, alone) = (open_tab("/"), open_tab("/"), open_tab("/", browser: "laptop"))
+  for tab in [first, second, alone] { tab.click(mine.form()) }
+  for field in Field.all.filter(field => field.form() == mine.form()) {
+    fill_in(if field == mine { first } else { second }, field)
+    fill_in(alone, field)
+  }
+
+  for tab in [second, first, alone] { tab.click("Save") }
+
+  // It comes out as if one form had made all the changes.
+  expect first.count(css("dialog")) == 0 and saved_film(first) == saved_film(alone)
+}
+
+test "whatever a form saves, it doesn't undo another tab's split" {
+  mine = each(Field.all)
+  (first, second) = (open_tab("/"), open_tab("/"))
+  first.click(mine.form())
+  scrub_to(second, 615)
+  second.click("Split")
+  before = saved_film(second)
+  fill_in(first, mine)
+  first.click("Save")
+  after = saved_film(first)
+  for id, scene in before.scenes { expect after.scenes[id].length == scene.length }
+  for id, tag in before.tags { expect after.tags[id].place == tag.place }
+  expect (after == before) == (mine is :length | :time)
+  expect first.is_visible(css("dialog .alert")) == (after == before)
+}
