@@ -1,5 +1,6 @@
 // A moment as it stands in its form, which may be half filled in.
 import ./rules/film { Film }
+import ./rules/revisions
 import ./rules/scenes { SceneId }
 import ./rules/tags { Act, CharacterId, Fact, FactId, Place, Tag, TagId }
 import ./rules/timecode
@@ -11,6 +12,8 @@ pub table Kind | label: Str {
 }
 
 pub data Draft {
+  // The moment that's being edited, as it was when the form opened.
+  opened: (TagId, Tag)? = none,
   scene: SceneId,
   time: Text,
   // If this is none, `new_fact` is added to the film along with the moment.
@@ -28,8 +31,9 @@ pub fn blank(film: Film, place: Place) -> Draft {
   Draft { scene: place.scene, time: timecode.format(place.second), fact: film.facts.keys().first() }
 }
 
-pub fn of_tag(tag: Tag) -> Draft {
+pub fn of_tag(id: TagId, tag: Tag) -> Draft {
   Draft {
+    opened: (id, tag),
     scene: tag.place.scene,
     time: timecode.format(tag.place.second),
     fact: tag.fact,
@@ -65,16 +69,23 @@ pub fn Draft.problem(self) -> Text? {
   none
 }
 
-// Puts a draft that has no problem in the film, in place of `old_id` if there is one, and returns
-// where it is.
-pub fn Draft.save(self, edit film: Film, old_id: TagId?) -> Place {
+// Puts a draft that has no problem in the film, and returns where its moment is.
+pub fn Draft.save(self, edit film: Film) -> Place {
   (some(act), some(second)) = (@act(), timecode.parse(@time)) else panic("the draft has a problem")
   place = Place { scene: @scene, second }
   fact = @fact else film.add_fact(Fact { text: @new_fact.trim() })
+  tag = Tag { place, fact, act, present: @present, line: @line.trim(), is_secret: @is_secret }
+  entered = recast(tag, film)
+  some((id, opened)) = @opened else {
+    _ = film.add_tag(entered)
+    return place
+  }
 
-  // Another tab may have deleted someone since she was picked, and the form no longer shows her.
-  present = @present.filter(her => film.characters.has(her))
-  tag = Tag { place, fact, act, present, line: @line.trim(), is_secret: @is_secret }
-  if old_id is some(id) { film.edit_tag(id, tag) } else { _ = film.add_tag(tag) }
-  place
+  revisions.revise_tag(edit film, id, recast(opened, film), entered)
+  film.tags[id].place
+}
+
+// Another tab may have deleted someone since she was picked, and the form no longer shows her.
+fn recast(tag: Tag, film: Film) -> Tag {
+  Tag { ..tag, present: tag.present.filter(her => film.characters.has(her)) }
 }

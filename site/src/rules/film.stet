@@ -20,6 +20,7 @@ pub table Refusal | reason: Str {
   outside_scene   | "That time is outside the scene."
   empty_half      | "Put the playhead inside the scene, so that both halves have something in them."
   loses_moments   | "The scene has a tagged moment after that. Move or delete the moment first."
+  clash           | "Another tab has changed the same thing. Cancel, and open this again to see how."
   full            | "This film's file has an id or a rank that's too large to go on from."
 }
 
@@ -424,7 +425,7 @@ pub fn Film.delete_fact(edit self, id: FactId) {
 }
 
 // Whether a moment lies inside a scene, and names only what's in the film.
-spec fn fits(film: Film, tag: Tag) -> Bool {
+pub spec fn fits(film: Film, tag: Tag) -> Bool {
   film.has_place(tag.place)
     and film.facts.has(tag.fact)
     and are_in_cast(film.characters, tag.present)

@@ -11,7 +11,7 @@ import ./people_picker { PeoplePicker }
 // With no `id`, it tags a new moment at `place`.
 pub view MomentForm(place: Place, id: TagId? = none) {
   var draft = if id is some(old_id) {
-    drafts.of_tag(project.current.tags[old_id])
+    drafts.of_tag(old_id, project.current.tags[old_id])
   } else {
     drafts.blank(project.current, place)
   }
@@ -23,8 +23,8 @@ pub view MomentForm(place: Place, id: TagId? = none) {
     @problem = @draft.problem() else ""
     if not @problem.is_empty() { return }
 
-    (entered, old_id) = (copy @draft, id)
-    saved_at = project.change(film => entered.save(edit film, old_id)) catch refusal {
+    entered = copy @draft
+    saved_at = project.change(film => entered.save(edit film)) catch refusal {
       @problem = refusal.reason
       return
     }

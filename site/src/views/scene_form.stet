@@ -4,22 +4,23 @@ import widgets/toasts
 import ../editing
 import ../playhead
 import ../project
-import ../rules/scenes { Length, SceneId }
+import ../rules/revisions
+import ../rules/scenes { Length, Scene, SceneId }
 import ../rules/timecode
 
 const usual_length = 120
 
 // With no `id`, it adds a scene.
 pub view SceneForm(id: SceneId? = none) {
-  var title = if id is some(old_id) { project.current.scenes[old_id].title } else { "" }
-  var length = timecode.format(
-    if id is some(old_id) { project.current.scenes[old_id].length } else { usual_length }
-  )
+  var opened = id.map(old_id => (old_id, project.current.scenes[old_id]))
+  var title = if @opened is some((_, scene)) { scene.title } else { "" }
+  var length =
+    timecode.format(if @opened is some((_, scene)) { scene.length } else { usual_length })
   var problem = ""
   live heading = if id is none { "New scene" } else { "Edit scene" }
 
   fn save() {
-    @problem = store(id, @title.trim(), @length) else return editing.close_form()
+    @problem = store(@opened, @title.trim(), @length) else return editing.close_form()
   }
 
   <dialog.AlertDialog aria-label={@heading} on.close={editing.close_form()}>
@@ -42,14 +43,14 @@ pub view SceneForm(id: SceneId? = none) {
 }
 
 // Returns what's wrong, if the scene couldn't be stored.
-fn store(id: SceneId?, title: Str, typed_length: Str) -> Text? {
+fn store(opened: (SceneId, Scene)?, title: Str, typed_length: Str) -> Text? {
   if title.is_empty() { return "Give the scene a title." }
   seconds = timecode.parse(typed_length)
     else return "Write the length as minutes and seconds, such as 2:30."
   length = Length.of(seconds) else return "A scene lasts from one second to ten hours."
   {
-    if id is some(old_id) {
-      project.change(film => film.edit_scene(old_id, title, length))
+    if opened is some((id, scene)) {
+      project.change(film => revisions.revise_scene(edit film, id, scene, title, length))
     } else {
       playhead.open(project.change(film => film.add_scene(title, length)))
     }
