@@ -78,3 +78,19 @@ test "the title and the facts can be reworded but not left blank, and a fact can
   expect who_knows(tab)[0] == "Nora is June’s child . . + + ."
   expect who_knows(tab)[4..] == ["The well is dry . . . . ."]
 }
+
+test "a new name is kept when Escape closes the sheet" {
+  tab = open_tab("/")
+  tab.click("Cast & facts")
+  tab.type("Name of Nora", "Norah")
+  tab.press("escape")
+  expect tab.texts(css(".who-knows th"))[2] == "Norah"
+}
+
+test "a new fact is kept when Done closes the sheet" {
+  tab = open_tab("/")
+  tab.click("Cast & facts")
+  tab.type("New fact", "The well is dry")
+  tab.click("Done")
+  expect who_knows(tab)[4..] == ["The well is dry . . . . ."]
+}
