@@ -1,5 +1,6 @@
+import json
 import test_tabs { css, open_tab, role }
-import ../helpers { notes, pick, who_knows }
+import ../helpers { notes, pick, saved_film, who_knows }
 
 with test_tabs
 
@@ -93,4 +94,24 @@ test "a new fact is kept when Done closes the sheet" {
   tab.type("New fact", "The well is dry")
   tab.click("Done")
   expect who_knows(tab)[4..] == ["The well is dry . . . . ."]
+}
+
+test "however the sheet is closed, what's typed in any of its fields is saved once" {
+  tab = open_tab("/")
+  tab.click("Cast & facts")
+  field =
+    each("Film title", "Name of Nora", "New character", "Wording of Walter is dying", "New fact")
+  tab.type(field, "Quince")
+  match each("Done", "Escape", "outside") {
+    "Done" => tab.click("Done")
+    "Escape" => tab.press("escape")
+    else => {
+      tab.point_at(css("dialog"), -100.0, 100.0)
+      tab.pointer_down()
+      tab.pointer_up()
+    }
+  }
+
+  expect tab.count(css("dialog")) == 0 and tab.is_enabled("Undo")
+  expect json.encode(saved_film(tab)).split_text("Quince").list().size == 2
 }
