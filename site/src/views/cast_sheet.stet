@@ -10,15 +10,25 @@ import ./marks { color_of }
 import ./people_picker { PeoplePicker }
 
 pub view CastSheet() {
-  <dialog.Sheet
-    side={:right}
-    class="cast-sheet"
-    aria-label="Cast and facts"
-    on.close={editing.close_form()}
-  >
+  var new_character = ""
+  var new_fact = ""
+
+  // The sheet has no Cancel, so whatever is still being typed is saved. A field saves as it loses
+  // the focus, but not if it's removed first.
+  action close() {
+    skip if running
+
+    Window.focus("cast-done")
+    await next_draw()
+    if not @new_character.is_blank() { add_character(@new_character.trim()) }
+    if not @new_fact.is_blank() { add_fact(@new_fact.trim()) }
+    editing.close_form()
+  }
+
+  <dialog.Sheet side={:right} class="cast-sheet" aria-label="Cast and facts" on.close={close()}>
     <header>
       <h2>"Cast & facts"</h2>
-      <button on.click={editing.close_form()}>"Done"</button>
+      <button id="cast-done" on.click={close()}>"Done"</button>
     </header>
     <label>
       "Film title" <input value={project.current.title} on.change={retitle(value.trim())}/>
@@ -32,12 +42,12 @@ pub view CastSheet() {
         </li>
       }
     </ul>
-    <Adder noun="character" on.add={add_character(value)}/>
+    <Adder noun="character" typed={edit @new_character} on.add={add_character(value)}/>
     <h3>"Facts"</h3>
     <ul tabindex="-1">
       for id, fact in project.current.facts key id { <FactEntry id={id} fact={fact}/> }
     </ul>
-    <Adder noun="fact" on.add={add_fact(value)}/>
+    <Adder noun="fact" typed={edit @new_fact} on.add={add_fact(value)}/>
   </dialog.Sheet>
 }
 
@@ -66,9 +76,7 @@ view DeleteButton(name: Str, ...button) {
   <button class="ghost icon" aria-label="Delete {name}" ...><Icon name={icons.trash_2}/></button>
 }
 
-view Adder(noun: Str, on.add: Text) {
-  var typed = ""
-
+view Adder(noun: Str, edit typed: Text, on.add: Text) {
   fn submit() {
     if not @typed.is_blank() { on.add(@typed.trim()) }
     @typed = ""
