@@ -100,3 +100,16 @@ test "a moment is retimed, and keeps the line that another tab gave it meanwhile
   expect clock(first) == "10:10 / 31:30"
   expect first.texts(css(".subtitle")) == ["June hides the bottle."]
 }
+
+test "a moment isn't saved without someone whose name has been typed but not picked" {
+  tab = open_tab("/")
+  tab.click("Tag a moment")
+  tab.type("Who’s there", "Nora")
+  tab.press_in("What happens", "enter")
+  expect tab.texts(css("dialog .alert")) == ["Pick “Nora” from the list of people, or clear it."]
+  expect tab.is_disabled("Undo")
+
+  pick(tab, "Who’s there", "Nora")
+  tab.click("Save")
+  expect tab.texts(css(".subtitle")) == ["Shown to Nora: June is Nora’s mother"]
+}
