@@ -12,6 +12,7 @@ import ./people_picker { PeoplePicker }
 pub view CastSheet() {
   var new_character = ""
   var new_fact = ""
+  var unpicked = Map<FactId, Text>()
 
   // The sheet has no Cancel, so whatever is still being typed is saved. A field saves as it loses
   // the focus, but not if it's removed first.
@@ -22,6 +23,11 @@ pub view CastSheet() {
     await next_draw()
     if not @new_character.is_blank() { add_character(@new_character.trim()) }
     if not @new_fact.is_blank() { add_fact(@new_fact.trim()) }
+    for id, name in @unpicked {
+      if name.is_blank() or not project.current.facts.has(id) { continue }
+      toasts.show("“{name}” wasn’t picked from the list, so it wasn’t saved.", kind: :warning)
+    }
+
     editing.close_form()
   }
 
@@ -45,13 +51,13 @@ pub view CastSheet() {
     <Adder noun="character" typed={edit @new_character} on.add={add_character(value)}/>
     <h3>"Facts"</h3>
     <ul tabindex="-1">
-      for id, fact in project.current.facts key id { <FactEntry id={id} fact={fact}/> }
+      for id, fact in project.current.facts key id { <FactEntry id={id} fact={fact} on.search={@unpicked[id] = value}/> }
     </ul>
     <Adder noun="fact" typed={edit @new_fact} on.add={add_fact(value)}/>
   </dialog.Sheet>
 }
 
-view FactEntry(id: FactId, fact: Fact) {
+view FactEntry(id: FactId, fact: Fact, on.search: Text) {
   <li class="fact-entry fact-{color_of(id)}">
     <div class="entry">
       <input
@@ -67,6 +73,7 @@ view FactEntry(id: FactId, fact: Fact) {
         label="Who always knew {fact.text}"
         chosen={fact.known_to}
         on.change={edit_fact(id, Fact { ..fact, known_to: value })}
+        on.search={on.search(value)}
       />
     </div>
   </li>

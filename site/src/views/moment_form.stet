@@ -122,6 +122,7 @@ view ActFields(edit draft: Draft) {
       chosen={@draft.present}
       except={@draft.act()?.actor()}
       on.change={@draft.present = value}
+      on.search={@draft.unpicked = value}
     />
     <small class="muted">
       if project.current.characters.is_empty() {

@@ -1,4 +1,5 @@
-// A field for choosing some of the film's characters.
+// A field for choosing some of the film's characters. `on.search` is given the text that's in the
+// field, which looks as if it has been entered but isn't chosen, so a form mustn't just ignore it.
 import text_search
 import widgets/combobox { MultiSelect, Option }
 import ../project
@@ -8,6 +9,7 @@ pub view PeoplePicker(
   label: Str,
   chosen: [CharacterId],
   on.change: List<CharacterId>,
+  on.search: Text,
   except: CharacterId? = none,
 ) {
   var typed = ""
@@ -20,7 +22,10 @@ pub view PeoplePicker(
     placeholder={if @picked.is_empty() { "Nobody" } else { "" }}
     chosen={@picked}
     options={@offered}
-    on.search={@typed = value}
+    on.search={
+      @typed = value
+      on.search(@typed)
+    }
     on.change={on.change(value.map(character_for))}
   />
 }
