@@ -86,3 +86,17 @@ test "someone is taken off those who always knew, and nothing else changes" {
   expected.edit_fact(mother, Fact { text: "June is Nora’s mother", known_to: [walter] })
   expect saved_film(tab) == expected
 }
+
+test "the browser asks before a reload would drop what's typed in a form, and not otherwise" {
+  (opener, field) =
+    each(("Tag a moment", "What happens"), ("Add scene", "Title"), ("Cast & facts", "Name of Nora"))
+  tab = open_tab("/")
+  tab.click("Help")
+  tab.reload()
+  expect tab.browser_messages() == []
+
+  tab.click(opener)
+  tab.type(field, "Quince")
+  tab.reload()
+  expect tab.browser_messages() == ["Leave site?"]
+}
