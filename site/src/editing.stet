@@ -1,4 +1,5 @@
 // Which form is open, and the edits that act on the scene at the playhead.
+import router
 import widgets/toasts
 import ./playhead
 import ./project
@@ -21,6 +22,12 @@ pub fn open_form(wanted: Form) {
 }
 
 pub fn close_form() { @form = none }
+
+task guard_open_form {
+  run while @form is some(open) and open != :help
+
+  await router.ask_before_leaving("Leave without finishing this form?")
+}
 
 // The moment goes at the playhead, or at the start of a cut scene that's open.
 pub fn tag_a_moment() {
