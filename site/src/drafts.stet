@@ -64,7 +64,10 @@ pub fn Draft.act(self) -> Act? {
 pub fn Draft.problem(self) -> Text? {
   if @fact is none and @new_fact.is_blank() { return "Say what the new fact is." }
   if @act() is none { return "Choose who it’s {@kind.label.lower_ascii()} by." }
-  if not @unpicked.is_blank() { return "Pick “{@unpicked}” from the list of people, or clear it." }
+  if not @unpicked.is_blank() {
+    return "Pick “{@unpicked}” from the list of people, or clear it."
+  }
+
   if timecode.parse(@time) is none {
     return "Write the time as minutes and seconds, such as 0:45."
   }

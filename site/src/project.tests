@@ -1,6 +1,8 @@
 // Two tabs that work on the one film.
+import json
 import test_tabs { BrowserTab, css, open_tab }
 import ./helpers { saved_film, scrub_to }
+import ./sample
 
 with test_tabs
 
@@ -57,4 +59,18 @@ test "whatever a form saves, it doesn't undo another tab's split" {
   for id, tag in before.tags { expect after.tags[id].place == tag.place }
   expect (after == before) == (mine is :length | :time)
   expect first.is_visible(css("dialog .alert")) == (after == before)
+}
+
+// Saves a film as another tab would, whose news has yet to reach this one.
+fn save_unheard(tab: BrowserTab) {
+  theirs = json.encode(sample.last_harvest()).replace("The Last Harvest", "Theirs")
+  tab.store(:local, "film", theirs, is_heard: false)
+}
+
+test "Undo doesn't erase a change that this tab hasn't heard of yet" {
+  tab = open_tab("/")
+  tab.press("s")
+  save_unheard(tab)
+  tab.click("Undo")
+  expect saved_film(tab).title == "Theirs" and tab.is_disabled("Undo")
 }

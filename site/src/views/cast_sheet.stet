@@ -51,7 +51,9 @@ pub view CastSheet() {
     <Adder noun="character" typed={edit @new_character} on.add={add_character(value)}/>
     <h3>"Facts"</h3>
     <ul tabindex="-1">
-      for id, fact in project.current.facts key id { <FactEntry id={id} fact={fact} on.search={@unpicked[id] = value}/> }
+      for id, fact in project.current.facts key id {
+        <FactEntry id={id} fact={fact} on.search={@unpicked[id] = value}/>
+      }
     </ul>
     <Adder noun="fact" typed={edit @new_fact} on.add={add_fact(value)}/>
   </dialog.Sheet>
