@@ -74,3 +74,23 @@ test "Undo doesn't erase a change that this tab hasn't heard of yet" {
   tab.click("Undo")
   expect saved_film(tab).title == "Theirs" and tab.is_disabled("Undo")
 }
+
+test "nothing that swaps the whole film erases an unheard change without asking" {
+  tab = open_tab("/")
+  tab.press("s")
+  tab.press("ctrl+z")
+  control = each("Redo", "Start a new film", "Open the sample", "Open")
+  tab.add_file("film.json", "application/json", json.encode(sample.last_harvest()))
+  save_unheard(tab)
+  match control {
+    "Redo" => tab.click(control)
+    "Open" => tab.type(css("input[type=file]"), "film.json")
+    else => {
+      tab.click("More")
+      tab.click(control)
+    }
+  }
+
+  expect saved_film(tab).title == "Theirs" and tab.texts(css(".film-title")) == ["Theirs"]
+  expect tab.is_visible("Replace “Theirs”?") == (control != "Redo")
+}
