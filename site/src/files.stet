@@ -43,6 +43,7 @@ pub action open(file: File) {
 // Returns false if they'd rather keep it.
 fn replace_with(next: Film) -> Bool {
   playhead.pause()
+  project.catch_up()
   has_work = not project.is_sample and project.current != empty_film()
   if has_work {
     question = "Replace “{project.current.title}”?"

@@ -38,12 +38,22 @@ pub fn apply(make: pure fn(edit Film) fails Refusal) {
   change(make) catch refusal { toasts.show(refusal.reason, kind: :warning) }
 }
 
+// Takes in a save of another tab's that this one hasn't heard of yet. Whatever swaps the whole film
+// has to do this first, or it would erase that.
+pub fn catch_up() {
+  before = copy @current
+  @store.read_again()
+  if @current != before { @history.clear() }
+}
+
 pub fn step_back() {
+  catch_up()
   var earlier = copy @current
   if @history.undo(edit earlier) { @store.set(earlier) }
 }
 
 pub fn step_forward() {
+  catch_up()
   var later = copy @current
   if @history.redo(edit later) { @store.set(later) }
 }
