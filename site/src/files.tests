@@ -79,6 +79,17 @@ test "the page says so if what was saved can't be read" {
   expect tab.has_text(css(".alert"), "can’t be read") and screen_order(tab) == sample_screen_order
 }
 
+test "a saved film that can't be read can still be downloaded after an edit" {
+  newer = json.encode(sample.last_harvest()).replace(`"stet_version":2`, `"stet_version":3`)
+  tab = open_blank_tab()
+  tab.store(:local, "film", newer)
+  tab.visit("/")
+  tab.press("s")
+  tab.reload()
+  tab.click("Download it")
+  expect tab.downloads()[0].text() == newer
+}
+
 // The sample's file, with the id that the next character will get added to one of its lists.
 fn with_stranger(list: Str) -> Text {
   text = json.encode(sample.last_harvest())
