@@ -1,0 +1,1 @@
+// Saved films that the page could not read.

@@ -1,0 +1,54 @@
+import json
+import test_tabs { BrowserTab, css, open_blank_tab, open_tab }
+import ./helpers { saved_film }
+import ./sample
+
+with test_tabs
+
+fn open_with(key: Str, text: Str) -> BrowserTab {
+  tab = open_blank_tab()
+  tab.store(:local, key, text)
+  tab.visit("/")
+  tab
+}
+
+test "whatever the editor does next, a film that can't be read is offered just as it was" {
+  whole = json.encode(sample.last_harvest())
+  text = each(whole.first_bytes(500), whole.replace(`"length":240`, `"length":2`))
+  tab = open_with("film", text)
+  match each("nothing", "edit", "replace", "another tab edits") {
+    "nothing" => {}
+    "edit" => tab.press("s")
+    "replace" => {
+      for step in ["More", "Start a new film", "Done"] { tab.click(step) }
+    }
+    else => open_tab("/").press("s")
+  }
+
+  tab.click("Download it")
+  tab.reload()
+  tab.click("Download it")
+  expect tab.downloads().map(file => file.text()) == [text, text]
+}
+
+test "a film that an older page set aside is offered too" {
+  text = json.encode(sample.last_harvest())
+  tab = open_with("film.unread", text)
+  tab.click("Download it")
+  expect tab.downloads()[0].text() == text
+}
+
+test "it's discarded only when the editor agrees, and the open film stays" {
+  tab = open_with("film", "not a film")
+  is_edited = each(true, false)
+  if is_edited { tab.press("s") }
+  for step in ["Discard it", "Cancel"] { tab.click(step) }
+  expect tab.count(css(".set-aside")) == 1
+  for step in ["Discard it", "Discard"] { tab.click(step) }
+  expect tab.count(css(".set-aside")) == 0
+
+  tab.press("d")
+  tab.reload()
+  expect tab.count(css(".set-aside")) == 0
+  expect saved_film(tab).scenes.size == if is_edited { 14 } else { 13 }
+}
