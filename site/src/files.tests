@@ -76,7 +76,8 @@ test "the page says so if what was saved can't be read" {
   tab = open_blank_tab()
   tab.store(:local, "film", "not a film")
   tab.visit("/")
-  expect tab.has_text(css(".alert"), "can’t be read") and screen_order(tab) == sample_screen_order
+  expect tab.has_text(css(".alert"), "couldn’t be read")
+    and screen_order(tab) == sample_screen_order
 }
 
 test "a saved film that can't be read can still be downloaded after an edit" {

@@ -8,14 +8,15 @@ import ./rules/setups
 import ./rules/slips
 import ./sample
 
+pub const film_key = "film"
+
 var history = undo.History<Film>.new(max_steps: 200)
 
 // Undo would erase what another tab has saved, so its change clears the history.
-live store = storage.slot("film", sample.last_harvest(), on.outside_change: @history.clear())
+live store = storage.slot(film_key, sample.last_harvest(), on.outside_change: @history.clear())
 
 pub live current = @store.value
 pub live is_sample = @current == sample.last_harvest()
-pub live is_unreadable = @store.is_unreadable
 pub live screen_reel = Reel.of_screen(@current)
 pub live story_reel = Reel.of_story(@current)
 pub live cues = @screen_reel.cues(@current)

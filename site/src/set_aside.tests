@@ -38,6 +38,12 @@ test "a film that an older page set aside is offered too" {
   expect tab.downloads()[0].text() == text
 }
 
+test "so is one that a newer page saves in another tab" {
+  tab = open_tab("/")
+  tab.store(:local, "film", `{"stet_version": 3}`)
+  expect tab.count(css(".set-aside")) == 1
+}
+
 test "it's discarded only when the editor agrees, and the open film stays" {
   tab = open_with("film", "not a film")
   is_edited = each(true, false)

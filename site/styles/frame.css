@@ -43,7 +43,15 @@
 .top-bar button { flex: none }
 .top-bar h1 svg { color: var(--primary-text) }
 
-.suite > .alert { margin-bottom: 0.65rem }
+.suite > .set-aside {
+  display: flex;
+  flex-wrap: wrap;
+  align-items: center;
+  gap: 0.4rem;
+  margin-bottom: 0.65rem;
+}
+
+.set-aside p { flex: 1 1 20rem; margin: 0 }
 
 .suite > main {
   display: grid;

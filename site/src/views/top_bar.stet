@@ -5,6 +5,7 @@ import widgets/menus
 import ../editing
 import ../files
 import ../project
+import ../set_aside
 
 pub view TopBar() {
   <header class="top-bar">
@@ -58,9 +59,11 @@ pub view TopBar() {
       <menus.MenuItem on.click={files.open_sample()}>"Open the sample"</menus.MenuItem>
     </menus.Menu>
   </header>
-  if project.is_unreadable {
-    <p class="alert warning" role="alert">
-      "The film that was saved in this browser can’t be read, so this is the sample."
-    </p>
+  for text in set_aside.texts {
+    <div class="alert warning set-aside" role="alert">
+      <p>"A film that was saved in this browser couldn’t be read, so it has been set aside."</p>
+      <button class="small" on.click={set_aside.download(text)}>"Download it"</button>
+      <button class="small" on.click={set_aside.discard(text)}>"Discard it"</button>
+    </div>
   }
 }
