@@ -94,3 +94,10 @@ test "nothing that swaps the whole film erases an unheard change without asking"
   expect saved_film(tab).title == "Theirs" and tab.texts(css(".film-title")) == ["Theirs"]
   expect tab.is_visible("Replace “Theirs”?") == (control != "Redo")
 }
+
+// No test can kill the browser, so this checks that the page asks for the storage that outlasts it.
+test "all that's saved goes where it outlasts a crash" {
+  tab = open_tab("/")
+  tab.press("s")
+  expect tab.stored_keys(:unsent) == ["film"] and tab.stored_keys(:local) == []
+}
