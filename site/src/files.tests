@@ -82,9 +82,9 @@ test "the page says so if what was saved can't be read" {
 
 test "a saved film that can't be read can still be downloaded after an edit" {
   newer = json.encode(sample.last_harvest()).replace(`"stet_version":2`, `"stet_version":3`)
-  tab = open_blank_tab()
-  tab.store(:local, "film", newer)
-  tab.visit("/")
+  tab = open_tab("/")
+  tab.store(:unsent, "film", newer, is_heard: false)
+  tab.reload()
   tab.press("s")
   tab.reload()
   tab.click("Download it")
@@ -133,7 +133,7 @@ test "a film whose ids or ranks have run out says so, and is left as it was" {
   scrub_to(tab, 630)
   tab.click("Split")
   expect tab.is_visible("This film's file has an id or a rank that's too large to go on from.")
-  expect tab.stored(:local, "film") == text
+  expect tab.stored(:unsent, "film") == text
 }
 
 test "a film with very large ids is edited like any other" {

@@ -8,7 +8,9 @@ pub const sample_screen_order: List<Text> = [
   "Survey stakes", "The kitchen", "Winter, 1994", "The ward", "Last harvest",
 ]
 
-pub fn saved_film(tab: BrowserTab) -> Film { json.decode<Film>(tab.stored(:local, "film") else "") }
+pub fn saved_film(tab: BrowserTab) -> Film {
+  json.decode<Film>(tab.stored(:unsent, "film") else "")
+}
 
 pub fn screen_order(tab: BrowserTab) -> List<Text> { tab.texts(css(".screen-track .clip-title")) }
 

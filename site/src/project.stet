@@ -12,8 +12,13 @@ pub const film_key = "film"
 
 var history = undo.History<Film>.new(max_steps: 200)
 
+// Earlier versions of the page saved in `:local`, where a crash can take the last minute's edits.
+// Their film is only read, and stands in until this version has saved one.
+live earlier = storage.slot(film_key, sample.last_harvest())
+
 // Undo would erase what another tab has saved, so its change clears the history.
-live store = storage.slot(film_key, sample.last_harvest(), on.outside_change: @history.clear())
+live store =
+  storage.slot(film_key, @earlier.value, area: :unsent, on.outside_change: @history.clear())
 
 pub live current = @store.value
 pub live is_sample = @current == sample.last_harvest()
@@ -49,12 +54,12 @@ pub fn catch_up() {
 
 pub fn step_back() {
   catch_up()
-  var earlier = copy @current
-  if @history.undo(edit earlier) { @store.set(earlier) }
+  var previous = copy @current
+  if @history.undo(edit previous) { @store.set(previous) }
 }
 
 pub fn step_forward() {
   catch_up()
-  var later = copy @current
-  if @history.redo(edit later) { @store.set(later) }
+  var next = copy @current
+  if @history.redo(edit next) { @store.set(next) }
 }

@@ -1,6 +1,6 @@
 // Two tabs that work on the one film.
 import json
-import test_tabs { BrowserTab, css, open_tab }
+import test_tabs { BrowserTab, css, open_blank_tab, open_tab }
 import ./helpers { saved_film, scrub_to }
 import ./sample
 
@@ -64,7 +64,7 @@ test "whatever a form saves, it doesn't undo another tab's split" {
 // Saves a film as another tab would, whose news has yet to reach this one.
 fn save_unheard(tab: BrowserTab) {
   theirs = json.encode(sample.last_harvest()).replace("The Last Harvest", "Theirs")
-  tab.store(:local, "film", theirs, is_heard: false)
+  tab.store(:unsent, "film", theirs, is_heard: false)
 }
 
 test "Undo doesn't erase a change that this tab hasn't heard of yet" {
@@ -100,4 +100,15 @@ test "all that's saved goes where it outlasts a crash" {
   tab = open_tab("/")
   tab.press("s")
   expect tab.stored_keys(:unsent) == ["film"] and tab.stored_keys(:local) == []
+}
+
+test "a film that an earlier page saved opens and is built on, and that page's copy is left alone" {
+  old_text = json.encode(sample.last_harvest()).replace("The Last Harvest", "Old")
+  tab = open_blank_tab()
+  tab.store(:local, "film", old_text)
+  tab.visit("/")
+  for key in ["s", "ctrl+z", "ctrl+shift+z"] { tab.press(key) }
+  tab.reload()
+  expect tab.texts(css(".film-title")) == ["Old"] and tab.count(css(".story-track .clip")) == 14
+  expect tab.stored(:local, "film") == old_text
 }

@@ -2,6 +2,7 @@
 // is offered for download until the editor discards it.
 import browser
 import json
+import page
 import storage
 import widgets/dialog
 import ./project { film_key }
@@ -10,17 +11,23 @@ import ./rules/film { Film }
 // A slot moves what it can't read to this key, when it next saves.
 const unread_key = "{film_key}.unread"
 
+// Where this version of the page saves, and where earlier ones did.
+const areas: List<page.StorageArea> = [:unsent, :local]
+
 pub var texts = search()
 
 live other_tabs = storage.watch(film_key, on.outside_change: @texts = search())
 
 fn search() -> Set<Text> {
   var found = Set<Text>()
-  if Storage.get(:local, film_key) is some(text) and json.try_decode<Film>(text) is none {
-    found.add(text)
+  for area in areas {
+    if Storage.get(area, film_key) is some(text) and json.try_decode<Film>(text) is none {
+      found.add(text)
+    }
+
+    if Storage.get(area, unread_key) is some(text) { found.add(text) }
   }
 
-  if Storage.get(:local, unread_key) is some(text) { found.add(text) }
   found
 }
 
@@ -35,8 +42,10 @@ pub action discard(text: Text) {
     return
   }
 
-  for key in [film_key, unread_key] {
-    if Storage.get(:local, key) == text { _ = Storage.set(:local, key, none) }
+  for area in areas {
+    for key in [film_key, unread_key] {
+      if Storage.get(area, key) == text { _ = Storage.set(area, key, none) }
+    }
   }
 
   @texts = search()
