@@ -1,4 +1,4 @@
-import test_tabs { css, open_tab }
+import test_tabs { css, open_tab, role, wait }
 import ../helpers { move_scene, scrub_to, who_knows }
 
 with test_tabs
@@ -74,4 +74,18 @@ test "those who are waiting for a scene's first moment don't yet know its fact" 
     expect tab.texts(css(".figure-name")) == ["June", "Walter"]
     expect tab.count(css(".figure:first-child i")) == dots
   }
+}
+
+test "the keyboard can find out where each cell's knowledge comes from" {
+  tab = open_tab("/")
+  tab.press_in(role(:button, "June is Nora’s mother"), "enter")
+  var tips = List<Text>()
+  for _ in 0..5 {
+    tab.press("tab")
+    wait(1s)
+    tips.extend(tab.texts(css("[role=tooltip]")))
+  }
+
+  (learns, knew) = ("Finds out in “The kitchen”", "Has known from the start")
+  expect tips == [learns, learns, knew, knew, "Never finds out"]
 }
