@@ -74,7 +74,9 @@ view Verdict(knower: Knower, fact: FactId, place: Place) {
   live is_behind = not @is_known and knowledge.knows(project.current, :audience, fact, place)
   live source = knowledge.source_of(project.current, knower, fact)
 
+  // Tab stops at the cells of the fact that's followed, for their tooltips. All would be too many.
   <span
+    tabindex={if lanes.followed == fact { some(0) } else { none }}
     class="verdict fact-{color_of(fact)}"
     class.known={@is_known}
     class.behind={@is_behind}
