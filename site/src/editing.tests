@@ -100,3 +100,27 @@ test "the browser asks before a reload would drop what's typed in a form, and no
   tab.reload()
   expect tab.browser_messages() == ["Leave site?"]
 }
+
+test "no kind of space passes for a name, a title or a fact" {
+  spaces = "\u{a0}\u{3000}"
+  tab = open_tab("/")
+  tab.click("Cast & facts")
+  for field in [
+    "Film title",
+    "Name of Nora",
+    "New character",
+    "Wording of Walter is dying",
+    "New fact",
+  ] {
+    tab.type(field, spaces)
+    tab.press("enter")
+  }
+
+  for step in ["Done", "Add scene"] { tab.click(step) }
+  tab.type("Title", spaces)
+  for step in ["Save", "Cancel", "Tag a moment"] { tab.click(step) }
+  tab.type("Fact", "A new fact…")
+  tab.type("New fact", spaces)
+  tab.click("Save")
+  expect tab.is_visible("Say what the new fact is.") and tab.is_disabled("Undo")
+}
