@@ -1,4 +1,5 @@
 // A moment as it stands in its form, which may be half filled in.
+import unicode
 import ./rules/film { Film }
 import ./rules/revisions
 import ./rules/scenes { SceneId }
@@ -62,9 +63,9 @@ pub fn Draft.act(self) -> Act? {
 
 // Says what's still to be filled in, if anything is.
 pub fn Draft.problem(self) -> Text? {
-  if @fact is none and @new_fact.is_blank() { return "Say what the new fact is." }
+  if @fact is none and unicode.trim(@new_fact).is_empty() { return "Say what the new fact is." }
   if @act() is none { return "Choose who it’s {@kind.label.lower_ascii()} by." }
-  if not @unpicked.is_blank() {
+  if not unicode.trim(@unpicked).is_empty() {
     return "Pick “{@unpicked}” from the list of people, or clear it."
   }
 
@@ -79,8 +80,9 @@ pub fn Draft.problem(self) -> Text? {
 pub fn Draft.save(self, edit film: Film) -> Place {
   (some(act), some(second)) = (@act(), timecode.parse(@time)) else panic("the draft has a problem")
   place = Place { scene: @scene, second }
-  fact = @fact else film.add_fact(Fact { text: @new_fact.trim() })
-  tag = Tag { place, fact, act, present: @present, line: @line.trim(), is_secret: @is_secret }
+  fact = @fact else film.add_fact(Fact { text: unicode.trim(@new_fact) })
+  line = unicode.trim(@line)
+  tag = Tag { place, fact, act, present: @present, line, is_secret: @is_secret }
   entered = recast(tag, film)
   some((id, opened)) = @opened else {
     _ = film.add_tag(entered)

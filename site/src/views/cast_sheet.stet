@@ -21,10 +21,10 @@ pub view CastSheet() {
 
     Window.focus("cast-done")
     await next_draw()
-    if not @new_character.is_blank() { add_character(@new_character.trim()) }
-    if not @new_fact.is_blank() { add_fact(@new_fact.trim()) }
+    add_character(unicode.trim(@new_character))
+    add_fact(unicode.trim(@new_fact))
     for id, name in @unpicked {
-      if name.is_blank() or not project.current.facts.has(id) { continue }
+      if unicode.trim(name).is_empty() or not project.current.facts.has(id) { continue }
       toasts.show("“{name}” wasn’t picked from the list, so it wasn’t saved.", kind: :warning)
     }
 
@@ -37,13 +37,17 @@ pub view CastSheet() {
       <button id="cast-done" on.click={close()}>"Done"</button>
     </header>
     <label>
-      "Film title" <input value={project.current.title} on.change={retitle(value.trim())}/>
+      "Film title" <input value={project.current.title} on.change={retitle(unicode.trim(value))}/>
     </label>
     <h3>"Characters"</h3>
     <ul tabindex="-1">
       for id, name in project.current.characters key id {
         <li class="entry">
-          <input aria-label="Name of {name}" value={name} on.change={rename(id, value.trim())}/>
+          <input
+            aria-label="Name of {name}"
+            value={name}
+            on.change={rename(id, unicode.trim(value))}
+          />
           <DeleteButton name={name} on.click={delete_character(id)}/>
         </li>
       }
@@ -65,7 +69,7 @@ view FactEntry(id: FactId, fact: Fact, on.search: Text) {
       <input
         aria-label="Wording of {fact.text}"
         value={fact.text}
-        on.change={edit_fact(id, Fact { ..fact, text: value.trim() })}
+        on.change={edit_fact(id, Fact { ..fact, text: unicode.trim(value) })}
       />
       <DeleteButton name={fact.text} on.click={delete_fact(id)}/>
     </div>
@@ -87,13 +91,13 @@ view DeleteButton(name: Str, ...button) {
 
 view Adder(noun: Str, edit typed: Text, on.add: Text) {
   fn submit() {
-    if not @typed.is_blank() { on.add(@typed.trim()) }
+    on.add(unicode.trim(@typed))
     @typed = ""
   }
 
   <form class="entry" on.submit={submit()}>
     <input aria-label="New {noun}" placeholder="New {noun}" value={edit @typed}/>
-    <button aria-label="Add {noun}" disabled={@typed.is_blank()}>"Add"</button>
+    <button aria-label="Add {noun}" disabled={unicode.trim(@typed).is_empty()}>"Add"</button>
   </form>
 }
 
@@ -103,6 +107,7 @@ fn retitle(title: Str) {
 
 // Two characters with one name couldn't be told apart anywhere on the page.
 fn check_name(name: Str, owner: CharacterId? = none) -> Bool {
+  if name.is_empty() { return false }
   is_taken = project.current.characters.any(
     (id, other) => id != owner and unicode.name_key(other) == unicode.name_key(name)
   )
@@ -110,7 +115,7 @@ fn check_name(name: Str, owner: CharacterId? = none) -> Bool {
     toasts.show("There’s already a character called {name}.", kind: :warning)
   }
 
-  not is_taken and not name.is_empty()
+  not is_taken
 }
 
 fn add_character(name: Str) {
@@ -121,7 +126,9 @@ fn rename(id: CharacterId, name: Str) {
   if check_name(name, owner: id) { project.apply(film => film.rename_character(id, name)) }
 }
 
-fn add_fact(text: Str) { project.apply(film => _ = film.add_fact(Fact { text })) }
+fn add_fact(text: Str) {
+  if not text.is_empty() { project.apply(film => _ = film.add_fact(Fact { text })) }
+}
 
 fn edit_fact(id: FactId, fact: Fact) {
   if not fact.text.is_empty() { project.apply(film => film.edit_fact(id, fact)) }

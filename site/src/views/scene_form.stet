@@ -1,4 +1,5 @@
 // The form for a scene's title and length.
+import unicode
 import widgets/dialog
 import widgets/toasts
 import ../editing
@@ -20,7 +21,7 @@ pub view SceneForm(id: SceneId? = none) {
   live heading = if id is none { "New scene" } else { "Edit scene" }
 
   fn save() {
-    @problem = store(@opened, @title.trim(), @length) else return editing.close_form()
+    @problem = store(@opened, unicode.trim(@title), @length) else return editing.close_form()
   }
 
   <dialog.AlertDialog aria-label={@heading} on.close={editing.close_form()}>
