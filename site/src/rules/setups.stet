@@ -27,6 +27,7 @@ pub fn needs(tag: Tag, knower: Knower) -> Bool {
 // Every need that isn't met, in screen order.
 pub fn missing_setups(film: Film) -> List<Need> {
   claim every need: Need { result.has(need) == is_missing(film, need) }
+  claim every need: Need { result.count(other => other == need) <= 1 }
   claim every i in 1..result.size {
     not film.is_earlier(:screen, film.tags[result[i].tag].place, film.tags[result[i - 1].tag].place)
   }

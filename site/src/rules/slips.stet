@@ -47,6 +47,15 @@ pub fn giveaways(film: Film) -> List<Giveaway> {
   }
 
   claim every giveaway in result { is_first_leak(film, giveaway) }
+  claim every i in 1..result.size {
+    not film.is_earlier(
+      :screen,
+      film.tags[result[i].secret].place,
+      film.tags[result[i - 1].secret].place,
+    )
+  }
+
+  claim every giveaway: Giveaway { result.count(other => other == giveaway) <= 1 }
 
   found = film.tags.filter_map((id, _) => giveaway_of(film, id))
   found.sorted_by(giveaway => film.position(:screen, film.tags[giveaway.secret].place))
@@ -74,6 +83,14 @@ spec fn is_jump(film: Film, first: SceneId, second: SceneId) -> Bool {
 
 pub fn jumps(film: Film) -> List<Jump> {
   claim every jump in result { is_jump(film, jump.first, jump.second) }
+
+  // They're in screen order, and none comes twice.
+  claim every later in 0..result.size {
+    every earlier in 0..later {
+      film.comes_before(:screen, result[earlier].second, result[later].second)
+    }
+  }
+
   claim every first, _ in film.scenes {
     every second, _ in film.scenes {
       if is_jump(film, first, second) {
@@ -90,6 +107,10 @@ pub fn jumps(film: Film) -> List<Jump> {
       if film.comes_before(:story, unmarked[done], unmarked[done - 1]) {
         found.any(jump => jump.first == unmarked[done - 1] and jump.second == unmarked[done])
       }
+    }
+
+    invariant every jump in found {
+      any done in 1..min(i, unmarked.size) { jump.second == unmarked[done] }
     }
 
     if not runs_backward(film, unmarked, i - 1, i) { continue }
@@ -137,6 +158,10 @@ pub fn Jump.stray(self) -> SceneId {
 }
 
 pub fn Jump.timing(self) -> Timing {
+  // A scene that plays before its time is a flash-forward, and one that plays after, a flashback.
+  claim (result == :flash_forward and @stray() == @first)
+    or (result == :flashback and @stray() == @second)
+
   if @is_first_early { :flash_forward } else { :flashback }
 }
 
@@ -149,6 +174,14 @@ pub fn retime(edit film: Film, jump: Jump) {
   // The two then happen in the order that they play, and only the stray one has moved.
   claim if succeeds and jump.first != jump.second {
     film.comes_before(:story, jump.first, jump.second)
+  }
+
+  // It goes right beside the other, so it passes no more of the story than it has to.
+  claim if succeeds {
+    every other, _ in film.scenes {
+      not (film.comes_before(:story, jump.first, other)
+        and film.comes_before(:story, other, jump.second))
+    }
   }
 
   claim every a, _ in film.scenes {

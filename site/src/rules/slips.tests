@@ -65,3 +65,25 @@ test "a jump is noticed across a scene that's marked or cut" {
   if each(true, false) { made.set_cut(two, true) } else { made.set_timing(two, :flash_forward) }
   expect jumps(made).map(jump => (jump.first, jump.second)) == [(one, three)]
 }
+
+test "in any order of five scenes, if marking one of a jump's two would clear it, that one is blamed" {
+  var made = Film("Test")
+  for placed in 0..5 {
+    id = made.add_scene("Scene", 60)
+    made.move_scene(:screen, id, made.screened()[each(0..placed + 1)])
+  }
+
+  for jump in jumps(made) {
+    if is_cleared_by(made, jump.first) or is_cleared_by(made, jump.second) {
+      expect is_cleared_by(made, jump.stray())
+    }
+  }
+}
+
+// Whether marking this scene takes its jumps away, without making a new one between its neighbors.
+fn is_cleared_by(made: Film, scene: SceneId) -> Bool {
+  var marked = copy made
+  marked.set_timing(scene, :flashback)
+  before = jumps(made).map(jump => (jump.first, jump.second))
+  jumps(marked).all(jump => before.has((jump.first, jump.second)))
+}

@@ -40,7 +40,8 @@ pub view Help() {
         <p>
           "A band in a character’s lane is " <b>"suspense"</b>
           ": the audience knows something that the character doesn’t yet. Follow one fact to see its "
-          <b>"mystery"</b> " too, where the character is ahead. Tab then goes along its row of the table, and says where each of them finds out."
+          <b>"mystery"</b>
+          " too, where the character is ahead. Tab then goes along its row of the table, and says where each of them finds out."
         </p>
       </div>
       <shortcuts.Sheet commands={commands.all}/>
