@@ -1,6 +1,10 @@
 import json
 import test_tabs { css, open_blank_tab }
 import ./helpers { clock, move_scene, scrub_to, who_knows }
+import ./rules/bands
+import ./rules/reel { Reel }
+import ./rules/setups
+import ./wording
 
 // Two hours, in 120 scenes, with 12 characters, 24 facts and 360 moments.
 fn feature_film() -> Film {
@@ -29,4 +33,26 @@ test "a feature-length film can be opened, scrubbed and recut" with test_tabs {
   expect who_knows(tab)[1] == "Secret number 1 + ! + ! ! ! + ! ! ! ! ! !"
   move_scene(tab, "Scene 1", "screen", -1)
   expect clock(tab) == "0:35 / 2:00:00"
+}
+
+test "a file with any title and any one number changed is refused, or works and reads back" (
+  title: Text,
+  at: u16,
+  number: Int,
+) {
+  var made = last_harvest()
+  made.retitle(title)
+  var parts = json.encode(made).split(':').list().map(part => "{part}")
+  numeric = List.filled_by(parts.size, i => i).filter(i => parts[i].cut(',').0.to_int() is not none)
+  index = numeric[Int(at) % numeric.size]
+  expect json.try_decode<Film>(parts.join(":")) == made
+
+  parts[index] = "{number},{parts[index].cut(',').1 else ""}"
+  opened = json.try_decode<Film>(parts.join(":")) else return
+  expect json.try_decode<Film>(json.encode(opened)) == opened
+  screened = Reel.of_screen(opened)
+  for cue in screened.cues(opened) { _ = wording.summary(opened, opened.tags[cue.id]) }
+  for need in setups.missing_setups(opened) {
+    _ = bands.ahead(opened, screened, opened.tags[need.tag].fact, :audience, need.knower)
+  }
 }
