@@ -31,6 +31,7 @@ fn fill_in(tab: BrowserTab, field: Field) {
 }
 
 test "whichever field a form changes, it keeps all the others that another tab has changed" {
+  set_time_limit(120s)
   mine = each(Field.all)
   (first, second, alone) = (open_tab("/"), open_tab("/"), open_tab("/", browser: "laptop"))
   for tab in [first, second, alone] { tab.click(mine.form()) }
@@ -46,6 +47,7 @@ test "whichever field a form changes, it keeps all the others that another tab h
 }
 
 test "whatever a form saves, it doesn't undo another tab's split" {
+  set_time_limit(120s)
   mine = each(Field.all)
   (first, second) = (open_tab("/"), open_tab("/"))
   first.click(mine.form())

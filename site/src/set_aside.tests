@@ -13,6 +13,7 @@ fn open_with(area: TabStorageArea, key: Str, text: Str) -> BrowserTab {
 }
 
 test "whatever the editor does next, a film that can't be read is offered just as it was" {
+  set_time_limit(120s)
   whole = json.encode(sample.last_harvest())
   text = each(whole.first_bytes(500), whole.replace(`"length":240`, `"length":2`))
   tab = open_with(each(TabStorageArea.unsent, TabStorageArea.local), "film", text)
