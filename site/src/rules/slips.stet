@@ -81,8 +81,37 @@ spec fn is_jump(film: Film, first: SceneId, second: SceneId) -> Bool {
     }
 }
 
+// How many of the unmarked scenes on screen this one is out of order with.
+spec fn disorder(film: Film, id: SceneId) -> Int {
+  film.scenes.keys().count(other => {
+    (here, there) = (film.scenes[id], film.scenes[other])
+    is_shown_too_soon = there.screen_rank < here.screen_rank and there.story_rank > here.story_rank
+    is_shown_too_late = there.screen_rank > here.screen_rank and there.story_rank < here.story_rank
+    plays_unmarked(film, other) and (is_shown_too_soon or is_shown_too_late)
+  })
+}
+
+fn count_out_of_order(film: Film, id: SceneId) -> Int {
+  proved require film.scenes.has(id)
+
+  claim result == disorder(film, id)
+
+  scene = film.scenes[id]
+  film.scenes.count((_, other) => {
+    not other.is_cut
+      and other.timing == :in_order
+      and (other.screen_rank < scene.screen_rank) != (other.story_rank < scene.story_rank)
+  })
+}
+
 pub fn jumps(film: Film) -> List<Jump> {
   claim every jump in result { is_jump(film, jump.first, jump.second) }
+
+  // The scene that's out of order with more of the others is blamed, and in a tie, the second.
+  claim every jump in result {
+    is_first_worse = disorder(film, jump.first) > disorder(film, jump.second)
+    jump.stray() == if is_first_worse { jump.first } else { jump.second }
+  }
 
   // They're in screen order, and none comes twice.
   claim every later in 0..result.size {
@@ -113,12 +142,10 @@ pub fn jumps(film: Film) -> List<Jump> {
       any done in 1..min(i, unmarked.size) { jump.second == unmarked[done] }
     }
 
-    if not runs_backward(film, unmarked, i - 1, i) { continue }
-
-    // The first is to blame only if leaving it out would mend the order, and the second wouldn't.
-    is_first_early =
-      not runs_backward(film, unmarked, i - 2, i) and runs_backward(film, unmarked, i - 1, i + 1)
-    found.push(Jump { first: unmarked[i - 1], second: unmarked[i], is_first_early })
+    (first, second) = (unmarked[i - 1], unmarked[i])
+    if not film.comes_before(:story, second, first) { continue }
+    is_first_early = count_out_of_order(film, first) > count_out_of_order(film, second)
+    found.push(Jump { first, second, is_first_early })
   }
 
   found
@@ -143,13 +170,6 @@ proof fn jumps_are_side_by_side(film: Film, unmarked: [SceneId]) {
       }
     }
   }
-}
-
-// This is false if either index is off an end of the list.
-fn runs_backward(film: Film, ids: [SceneId], from: Int, to: Int) -> Bool {
-  proved require from < ids.size and to >= 0 and ids.all(id => film.scenes.has(id))
-
-  from >= 0 and to < ids.size and film.comes_before(:story, ids[to], ids[from])
 }
 
 // The scene that's out of its time.

@@ -66,24 +66,41 @@ test "a jump is noticed across a scene that's marked or cut" {
   expect jumps(made).map(jump => (jump.first, jump.second)) == [(one, three)]
 }
 
-test "in any order of five scenes, if marking one of a jump's two would clear it, that one is blamed" {
-  var made = Film("Test")
-  for placed in 0..5 {
-    id = made.add_scene("Scene", 60)
-    made.move_scene(:screen, id, made.screened()[each(0..placed + 1)])
-  }
+test "in any order of five scenes, with any one cut or marked, the count picks who's blamed" {
+  // The scenes are numbered in story order, and `played` has their numbers in screen order.
+  var made = Film("Test"), played = List<Int>()
+  ids = List.filled_by(5, _ => made.add_scene("Scene", 60))
+  for number in 0..5 { played.insert(each(0..number + 1), number) }
+  for number in played { made.move_scene(:screen, ids[number], none) }
+  expect blames(made) == model_blames(played, ids)
 
-  for jump in jumps(made) {
-    if is_cleared_by(made, jump.first) or is_cleared_by(made, jump.second) {
-      expect is_cleared_by(made, jump.stray())
-    }
+  for left_out, id in ids {
+    var (cut, marked) = (copy made, copy made)
+    cut.set_cut(id, true)
+    marked.set_timing(id, :flashback)
+    expected = model_blames(played.filter(number => number != left_out), ids)
+    expect blames(cut) == expected and blames(marked) == expected
   }
 }
 
-// Whether marking this scene takes its jumps away, without making a new one between its neighbors.
-fn is_cleared_by(made: Film, scene: SceneId) -> Bool {
-  var marked = copy made
-  marked.set_timing(scene, :flashback)
-  before = jumps(made).map(jump => (jump.first, jump.second))
-  jumps(marked).all(jump => before.has((jump.first, jump.second)))
+fn blames(made: Film) -> List<(SceneId, Timing)> {
+  jumps(made).map(jump => (jump.stray(), jump.timing()))
+}
+
+fn model_blames(played: [Int], ids: [SceneId]) -> List<(SceneId, Timing)> {
+  counts = List.filled_by(played.size, i => {
+    played[..i].count(other => other > played[i]) + played[i..].count(other => other < played[i])
+  })
+
+  var blamed = List<(SceneId, Timing)>()
+  for i in 1..played.size {
+    if played[i - 1] < played[i] { continue }
+    if counts[i - 1] > counts[i] {
+      blamed.push((ids[played[i - 1]], :flash_forward))
+    } else {
+      blamed.push((ids[played[i]], :flashback))
+    }
+  }
+
+  blamed
 }

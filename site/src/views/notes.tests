@@ -1,4 +1,4 @@
-import test_tabs { css, open_tab }
+import test_tabs { BrowserTab, css, open_tab }
 import ../helpers { bands_in, clock, move_scene, notes, screen_order, scrub_to, story_order }
 
 with test_tabs
@@ -129,4 +129,65 @@ test "with two notes of each kind, all six are listed and counted" {
     "“The ward” plays after “Last harvest”, but happens before it.",
   ]
   expect tab.texts(css(".notes .badge")) == ["6"]
+}
+
+// Each jump's note, from its link to its first button.
+fn jump_notes(tab: BrowserTab) -> List<Text> {
+  tab.texts(css(".note")).filter_map(note => {
+    rest = try note.strip_prefix("Unmarked jump in time ")
+    "{rest.strip_suffix(" Move it in the story too") else panic("a button is missing")}"
+  })
+}
+
+fn open_on_the_ending() -> BrowserTab {
+  tab = open_tab("/")
+  for scene in ["The ward", "Last harvest"] { move_scene(tab, scene, "screen", -9) }
+  expect screen_order(tab)[..3] == ["The ward", "Last harvest", "Nora comes home"]
+  tab
+}
+
+test "two late scenes that open the film are blamed as flash-forwards" {
+  tab = open_on_the_ending()
+  expect jump_notes(tab) == [
+    "3:00 Last harvest “Nora comes home” plays after “Last harvest”, but happens before it. Mark as flash-forward",
+  ]
+  tab.click(css(".note:last-child .link"))
+  expect tab.texts(css(".scene-panel h2")) == ["Last harvest"]
+  tab.click("Mark as flash-forward")
+  expect jump_notes(tab) == [
+    "0:00 The ward “Nora comes home” plays after “The ward”, but happens before it. Mark as flash-forward",
+  ]
+  tab.click("Mark as flash-forward")
+  expect jump_notes(tab) == []
+  expect tab.texts(css(".screen-track .flash_forward .clip-title")) == ["The ward", "Last harvest"]
+}
+
+test "two late scenes that open the film are the ones that move in the story" {
+  tab = open_on_the_ending()
+  for _ in 0..2 { tab.click("Move it in the story too") }
+  expect jump_notes(tab) == []
+  expect story_order(tab)[..5]
+    == ["Winter, 1994", "The mailbox", "The ward", "Last harvest", "Nora comes home"]
+}
+
+test "two early scenes that close the film are blamed as flashbacks" {
+  tab = open_tab("/")
+  for scene in ["Nora comes home", "The clinic"] { move_scene(tab, scene, "screen", 10) }
+  expect jump_notes(tab) == [
+    "26:00 Nora comes home “Nora comes home” plays after “Last harvest”, but happens before it. Mark as flashback",
+  ]
+  tab.click("Mark as flashback")
+  expect jump_notes(tab) == [
+    "29:00 The clinic “The clinic” plays after “Last harvest”, but happens before it. Mark as flashback",
+  ]
+  tab.click("Mark as flashback")
+  expect jump_notes(tab) == []
+}
+
+test "if the counts tie, the second scene is blamed as a flashback" {
+  tab = open_tab("/")
+  move_scene(tab, "Theo signs", "screen", -1)
+  expect jump_notes(tab) == [
+    "5:00 The clinic “The clinic” plays after “Theo signs”, but happens before it. Mark as flashback",
+  ]
 }
