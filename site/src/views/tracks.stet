@@ -4,6 +4,7 @@ import icons { Icon }
 import extra/sortable { Sortable }
 import ../playhead
 import ../project
+import ../rules/gaps
 import ../rules/reel { Clip, Reel }
 import ../rules/scenes { Order, Scene, SceneId }
 import ../rules/tags { Place }
@@ -21,8 +22,10 @@ pub view Track(order: Order, whole: Reel, label: Str) {
     whole.clips.map(clip => Entry { id: clip.scene, scene: project.current.scenes[clip.scene] })
 
   fn move(id: SceneId, next: SceneId?) {
-    moved_in = order
-    project.apply(film => film.move_scene(moved_in, id, next))
+    match order {
+      :screen => project.apply(film => gaps.move_on_screen(edit film, id, next))
+      :story => project.apply(film => film.move_scene(:story, id, next))
+    }
   }
 
   <div class="track {order.name}-track">

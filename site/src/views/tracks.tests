@@ -1,0 +1,90 @@
+// Where a scene lands among the cut scenes, which shows once they're restored.
+import test_tabs { BrowserTab, css, open_tab }
+import ../helpers { move_scene, sample_screen_order, screen_order, story_order }
+
+with test_tabs
+
+fn drop_or_restore(tab: BrowserTab, title: Str) {
+  tab.click(css(".story-track .clip", showing: title))
+  tab.press("d")
+}
+
+fn drag_to_the_end_and_back(tab: BrowserTab, title: Str) {
+  before = screen_order(tab)
+  steps = before.size - 1 - (before.find(title) else panic("it isn't on screen"))
+  move_scene(tab, title, "screen", steps)
+  expect screen_order(tab).last() == title
+  move_scene(tab, title, "screen", -steps)
+  expect screen_order(tab) == before
+}
+
+// Picks a scene up, carries it to each of these seconds of the screen's 31:30, and puts it down.
+fn carry(tab: BrowserTab, title: Str, times: [F64]) {
+  width = tab.bounding_box(css(".screen-track")).width
+  tab.point_at(css(".screen-track .clip", showing: title), 20.0, 10.0)
+  tab.pointer_down()
+  for time in times {
+    for nudge in [-1.0, 0.0] {
+      tab.point_at(css(".screen-track"), width * time / 1890.0 + nudge, 20.0)
+    }
+  }
+
+  tab.pointer_up()
+}
+
+test "a scene that's dragged away and back is still ahead of the cut scene that follows it" {
+  tab = open_tab("/")
+  if each(true, false) {
+    drag_to_the_end_and_back(tab, "Sunday dinner")
+  } else {
+    carry(tab, "Sunday dinner", [1880.0])
+    expect screen_order(tab).last() == "Sunday dinner"
+    carry(tab, "Sunday dinner", [470.0])
+    expect screen_order(tab) == sample_screen_order
+  }
+
+  tab.click("Restore “On the porch”")
+  expect screen_order(tab)[3..6] == ["Sunday dinner", "On the porch", "The mailbox"]
+  expect not tab.is_visible("Unmarked jump in time")
+}
+
+test "a flashback that's dragged away and back may come back on the other side of a cut scene" {
+  tab = open_tab("/")
+  drag_to_the_end_and_back(tab, "The mailbox")
+  tab.click("Restore “On the porch”")
+  expect screen_order(tab)[3..6] == ["Sunday dinner", "The mailbox", "On the porch"]
+}
+
+test "a drag that ends where it began changes nothing, by keys or by pointer" {
+  tab = open_tab("/")
+  if each(true, false) {
+    tab.press_in("Move The mailbox in screen order", "space")
+    for key in ["right", "left", "space"] { tab.press(key) }
+    move_scene(tab, "The mailbox", "screen", 0)
+  } else {
+    carry(tab, "The mailbox", [10.0, 780.0])
+  }
+
+  expect screen_order(tab) == sample_screen_order and tab.is_disabled("Undo")
+  tab.click("Restore “On the porch”")
+  expect screen_order(tab)[3..6] == ["Sunday dinner", "On the porch", "The mailbox"]
+}
+
+test "a scene that's dragged into a gap of three cut scenes goes where the story has it" {
+  tab = open_tab("/")
+  for title in ["The attic", "The kitchen"] { drop_or_restore(tab, title) }
+  drag_to_the_end_and_back(tab, "Survey stakes")
+  for title in ["The attic", "Night drive", "The kitchen"] { drop_or_restore(tab, title) }
+  expect screen_order(tab)[4..10]
+    == ["The mailbox", "The attic", "Night drive", "Survey stakes", "The kitchen", "Winter, 1994"]
+  expect not tab.is_visible("Unmarked jump in time")
+
+  move_scene(tab, "The attic", "screen", 1)
+  expect tab.is_visible("Unmarked jump in time")
+}
+
+test "a move in the story goes just where it's put, beside a cut scene or not" {
+  tab = open_tab("/")
+  move_scene(tab, "Sunday dinner", "story", 1)
+  expect story_order(tab)[5..8] == ["On the porch", "Sunday dinner", "The attic"]
+}
