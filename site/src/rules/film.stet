@@ -2,6 +2,7 @@
 // write them, so the claims below hold whatever the page does, and a file that breaks one isn't
 // opened.
 import json { Json }
+import unicode
 import ./cast {
   are_facts_recast, are_in_cast, are_moments_recast, is_moment_recast, recast_facts, recast_moments,
 }
@@ -21,6 +22,7 @@ pub table Refusal | reason: Str {
   empty_half      | "Put the playhead inside the scene, so that both halves have something in them."
   loses_moments   | "The scene has a tagged moment after that. Move or delete the moment first."
   clash           | "Another tab has changed the same thing. Cancel, and open this again to see how."
+  same_wording    | "There’s already a fact with that wording."
   full            | "This film's file has an id or a rank that's too large to go on from."
 }
 
@@ -389,8 +391,25 @@ pub fn Film.delete_character(edit self, id: CharacterId) {
   recast_facts(edit @facts, @characters)
 }
 
+// Wordings are compared as characters' names are. No edit gives a fact a twin, but that isn't one
+// of a film's own claims, since a film that already has twins has to open.
+spec fn is_worded(fact: Fact, text: Str) -> Bool {
+  unicode.name_key(fact.text) == unicode.name_key(text)
+}
+
+spec fn is_new_wording(film: Film, text: Str) -> Bool {
+  every _, fact in film.facts { not is_worded(fact, text) }
+}
+
+fn Film.check_wording(self, text: Str) {
+  wanted = unicode.name_key(text)
+  if @facts.any((_, fact) => unicode.name_key(fact.text) == wanted) { fail Refusal.same_wording }
+}
+
 pub fn Film.add_fact(edit self, fact: Fact) -> FactId {
-  claim succeeds == (are_in_cast(old @characters, fact.known_to) and has_spare_id(old self))
+  spec is_allowed =
+    are_in_cast(old @characters, fact.known_to) and is_new_wording(old self, fact.text)
+  claim succeeds == (is_allowed and has_spare_id(old self))
   claim if fails {
     identical(self, old self)
   } else {
@@ -400,17 +419,29 @@ pub fn Film.add_fact(edit self, fact: Fact) -> FactId {
   claim changes_only(self, old self, [:facts])
 
   if not are_in_cast(@characters, fact.known_to) { fail Refusal.gone }
+  @check_wording(fact.text)
   id = FactId(@take_id())
   @facts[id] = fact
   id
 }
 
 pub fn Film.edit_fact(edit self, id: FactId, fact: Fact) {
-  claim succeeds == ((old @facts).has(id) and are_in_cast(old @characters, fact.known_to))
+  claim succeeds
+    == ((old @facts).get(id) is some(was)
+      and are_in_cast(old @characters, fact.known_to)
+      and (is_worded(was, fact.text) or is_new_wording(old self, fact.text)))
   claim if fails { identical(self, old self) } else { is_put(@facts, old @facts, id, fact) }
   claim changes_only(self, old self, [:facts])
 
+  // Two facts that could be told apart still can be.
+  claim every a, first in @facts {
+    every b, second in @facts {
+      if is_worded(first, second.text) { is_worded((old @facts)[a], (old @facts)[b].text) }
+    }
+  }
+
   if not @facts.has(id) or not are_in_cast(@characters, fact.known_to) { fail Refusal.gone }
+  if unicode.name_key(fact.text) != unicode.name_key(@facts[id].text) { @check_wording(fact.text) }
   @facts[id] = fact
 }
 

@@ -161,3 +161,35 @@ test "a flashback keeps its mark when it's split, dropped and restored" {
   expect [a, half].map(id => (film.scenes[id].title, film.scenes[id].timing))
     == [("A", :flashback), ("A2", :flashback)]
 }
+
+test "a fact can't be added with another's wording, or reworded to it" {
+  var film = Film("Test")
+  cafe = film.add_fact(Fact { text: "The café is sold" })
+  well = film.add_fact(Fact { text: "The well is dry" })
+  before = copy film
+  for text in ["The café is sold", " THE CAFÉ IS SOLD\u{a0}", "The cafe\u{301} is sold"] {
+    expect film.add_fact(Fact { text }) fails :same_wording
+    expect film.edit_fact(well, Fact { text }) fails :same_wording
+  }
+
+  expect film == before
+  film.edit_fact(cafe, Fact { text: "The CAFÉ is sold" })
+  film.edit_fact(well, Fact { text: "The cafe is sold" })
+  expect film.facts.map((_, fact) => fact.text) == ["The CAFÉ is sold", "The cafe is sold"]
+}
+
+test "twins in a file of either version stay two, and either can be changed but not tripled" {
+  text = first_version.replace(`"facts":[`, `"facts":[[6,{"text":"The will is forged"}],`)
+  upgraded = json.decode<Film>(text)
+  var film = json.decode<Film>(json.encode(upgraded))
+  expect film == upgraded and film.facts.size == 2
+
+  twin = each(FactId(3), FactId(6))
+  film.edit_fact(twin, Fact { text: "The will is forged", known_to: [CharacterId(1)] })
+  film.edit_fact(twin, Fact { text: "The will is FORGED" })
+  _ = film.add_tag(Tag { place: Place { scene: SceneId(4), second: 0 }, fact: twin, act: :shown })
+  expect film.add_fact(Fact { text: "The will is forged" }) fails :same_wording
+
+  film.edit_fact(twin, Fact { text: "The well is dry" })
+  expect film.edit_fact(twin, Fact { text: "The will is forged" }) fails :same_wording
+}

@@ -1,6 +1,7 @@
 import json
 import test_tabs { css, open_tab, role }
-import ../helpers { notes, pick, saved_film, who_knows }
+import ../helpers { notes, pick, saved_film, scrub_to, who_knows }
+import ../sample
 
 with test_tabs
 
@@ -114,4 +115,78 @@ test "however the sheet is closed, what's typed in any of its fields is saved on
 
   expect tab.count(css("dialog")) == 0 and tab.is_enabled("Undo")
   expect json.encode(saved_film(tab)).split_text("Quince").list().size == 2
+}
+
+const twin_refusal = "There’s already a fact with that wording."
+
+test "a fact with another's wording isn't added, by the button or by closing the sheet" {
+  tab = open_tab("/")
+  tab.click("Cast & facts")
+  tab.type("New fact", " walter is DYING ")
+  way = each("Add fact", "Done", "Escape")
+  if way == "Escape" { tab.press("escape") } else { tab.click(way) }
+  expect tab.is_visible(twin_refusal)
+  if way == "Add fact" { tab.click("Done") }
+  expect who_knows(tab).size == 4 and tab.is_disabled("Undo")
+}
+
+test "a fact isn't reworded to another's wording, by Enter or by closing the sheet" {
+  tab = open_tab("/")
+  before = who_knows(tab)
+  tab.click("Cast & facts")
+  tab.type("Wording of The orchard is sold", "Walter is dying")
+  way = each("enter", "escape")
+  tab.press(way)
+  expect tab.is_visible(twin_refusal)
+  if way == "escape" { tab.click("Cast & facts") }
+  expect tab.value("Wording of The orchard is sold") == "The orchard is sold"
+  tab.click("Done")
+  expect who_knows(tab) == before and tab.is_disabled("Undo")
+}
+
+test "a fact may be reworded in its case alone" {
+  tab = open_tab("/")
+  tab.click("Cast & facts")
+  tab.type("Wording of Walter is dying", "Walter is DYING")
+  tab.click("Done")
+  expect saved_film(tab).facts.values()[1].text == "Walter is DYING"
+  expect not tab.is_visible(twin_refusal)
+}
+
+test "a wording is refused if another tab has just taken it, even unheard" {
+  tab = open_tab("/")
+  tab.click("Cast & facts")
+  tab.type("New fact", "The well is dry")
+  theirs = json.encode(sample.last_harvest()).replace("The orchard is sold", "The well is dry")
+  tab.store(:unsent, "film", theirs, is_heard: false)
+  tab.click("Add fact")
+  expect tab.is_visible(twin_refusal) and tab.stored(:unsent, "film") == theirs
+}
+
+test "a file or a saved film with twins opens as it is, and either can be changed or deleted" {
+  text = json.encode(sample.last_harvest()).replace("The orchard is sold", "Walter is dying")
+  tab = open_tab("/")
+  if each(true, false) {
+    tab.add_file("film.json", "application/json", text)
+    tab.type(css("input[type=file]"), "film.json")
+  } else {
+    tab.store(:unsent, "film", text, is_heard: false)
+    tab.reload()
+  }
+
+  theos = "Theo relies on “Walter is dying”. Theo doesn’t find out until later in the scene."
+  expect tab.stored(:unsent, "film") == text and who_knows(tab).size == 4
+  expect notes(tab) == [theos.replace("Theo", "Nora"), theos]
+
+  tab.click("Cast & facts")
+  tab.type(css(".fact-entry:nth-child(3) [role=combobox]"), "Nora")
+  tab.click(role(:option, "Nora"))
+  tab.press("tab")
+  expect notes(tab) == [theos] and not tab.is_visible(twin_refusal)
+
+  tab.click(css(".fact-entry:nth-child(2) .entry button"))
+  tab.click(role(:button, "Delete"))
+  tab.click("Done")
+  scrub_to(tab, 630)
+  expect who_knows(tab)[1..] == ["Walter is dying + + ! ! +", "Walter hid the letters . . . + ."]
 }

@@ -113,3 +113,14 @@ test "a moment isn't saved without someone whose name has been typed but not pic
   tab.click("Save")
   expect tab.texts(css(".subtitle")) == ["Shown to Nora: June is Nora’s mother"]
 }
+
+test "a moment's new fact can't have another's wording, and the form stays open to say so" {
+  tab = open_tab("/")
+  tab.click(each("Tag a moment", "Edit June relies on: Walter is dying"))
+  tab.type("Fact", "A new fact…")
+  tab.type("New fact", " walter is DYING ")
+  tab.click("Save")
+  expect tab.texts(css("dialog .alert")) == ["There’s already a fact with that wording."]
+  expect tab.value("New fact") == " walter is DYING "
+  expect who_knows(tab).size == 4 and tab.is_disabled("Undo")
+}
