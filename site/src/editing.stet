@@ -1,5 +1,6 @@
 // Which form is open, and the edits that act on the scene at the playhead.
 import router
+import widgets/dialog
 import widgets/toasts
 import ./playhead
 import ./project
@@ -54,4 +55,11 @@ pub fn drop_or_restore() {
   playhead.open(id)
   project.apply(film => film.set_cut(id, is_cut))
   playhead.open(id)
+}
+
+// It only asks if moments would go too.
+pub fn may_delete(name: Str, moments: Int) -> Bool {
+  if moments == 0 { return true }
+  detail = "{moments.with_noun("tagged moment", "tagged moments")} will be deleted too."
+  await dialog.confirm("Delete {name}?", detail: detail, accept: "Delete", is_destructive: true)
 }

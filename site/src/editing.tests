@@ -54,6 +54,7 @@ test "a scene is renamed and trimmed, or deleted, and nothing else changes" {
 
   tab.click("Edit scene")
   tab.click("Delete scene")
+  tab.click(role(:button, "Delete"))
   expected.delete_scene(mailbox)
   expect saved_film(tab) == expected
 }

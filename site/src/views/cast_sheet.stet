@@ -139,7 +139,7 @@ action delete_character(id: CharacterId) {
 
   moments = project.current.tags.count((_, tag) => tag.act.actor() == id)
   name = copy project.current.characters[id]
-  if await may_delete(name, moments) { project.apply(film => film.delete_character(id)) }
+  if await editing.may_delete(name, moments) { project.apply(film => film.delete_character(id)) }
 }
 
 action delete_fact(id: FactId) {
@@ -147,12 +147,5 @@ action delete_fact(id: FactId) {
 
   moments = project.current.tags.count((_, tag) => tag.fact == id)
   name = "“{project.current.facts[id].text}”"
-  if await may_delete(name, moments) { project.apply(film => film.delete_fact(id)) }
-}
-
-// It only asks if moments would go too.
-fn may_delete(name: Str, moments: Int) -> Bool {
-  if moments == 0 { return true }
-  detail = "{moments.with_noun("tagged moment", "tagged moments")} will be deleted too."
-  await dialog.confirm("Delete {name}?", detail: detail, accept: "Delete", is_destructive: true)
+  if await editing.may_delete(name, moments) { project.apply(film => film.delete_fact(id)) }
 }

@@ -62,7 +62,16 @@ fn store(opened: (SceneId, Scene)?, title: Str, typed_length: Str) -> Text? {
   none
 }
 
-fn delete(id: SceneId) {
+action delete(id: SceneId) {
+  skip if running
+
+  // Another tab may have tagged a moment in it, or deleted it already.
+  project.catch_up()
+  if project.current.scenes.get(id) is some(scene) {
+    (name, moments) = ("“{scene.title}”", project.current.moments_of(id).size)
+    if not await editing.may_delete(name, moments) { return }
+  }
+
   editing.close_form()
   project.apply(film => film.delete_scene(id))
   toasts.show("Deleted the scene and its moments. Undo brings them back.")

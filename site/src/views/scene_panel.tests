@@ -91,6 +91,7 @@ test "a form whose scene another tab has deleted says so" {
   (first, second) = (open_tab("/"), open_tab("/"))
   for tab in [first, second] { tab.click("Edit scene") }
   second.click("Delete scene")
+  second.click(role(:button, "Delete"))
   first.click("Save")
   expect first.is_visible("That's no longer in the film.")
   expect not story_order(second).has("Sunday dinner")
