@@ -191,3 +191,18 @@ test "if the counts tie, the second scene is blamed as a flashback" {
     "5:00 The clinic “The clinic” plays after “Theo signs”, but happens before it. Mark as flashback",
   ]
 }
+
+test "a cut scene is offered even if it spoils a reveal, which then gets its own note" {
+  tab = open_tab("/")
+  tab.click(css(".story-track .clip", showing: "Winter, 1994"))
+  tab.click("Drop")
+  scrub_to(tab, 0)
+  tab.click("Edit June relies on: June is Nora’s mother")
+  tab.click("It’s a mystery: the audience isn’t meant to know yet")
+  tab.click("Save")
+  expect not tab.is_visible("Secret given away")
+  tab.click("Restore “Winter, 1994” ahead of it")
+  expect tab.is_visible("Secret given away")
+    and notes(tab)[0]
+      == "The audience learns “June is Nora’s mother” before the reveal in “The kitchen” at 25:00."
+}
