@@ -77,6 +77,9 @@ pub fn move_on_screen(edit film: Film, id: SceneId, next: SceneId?) {
   landing = first_to_follow(film, id, previous)
   spec was = film
   film.move_scene(:screen, id, landing)
+
+  // The cut scenes of its gap all come after `previous`, so `landing` is the first of them that
+  // happens later, if any does.
   prove is_in_gap(film, was, id, next)
   prove if landing is some(l) and was.scenes[l].is_cut { shares_gap(film, l, id) }
   prove every cut, _ in film.scenes {

@@ -2,6 +2,7 @@
 // of seconds of footage, and watches them one at a time.
 import json
 import ./bands
+import ./gaps
 import ./helpers { ann, at, bo, film_with, one, three, two, will }
 import ./setups
 import ./tags { Act }
@@ -14,7 +15,13 @@ type Kind = shown | ann_tells | bo_tells | ann_relies
 type Beat { frame: Pick, kind: Kind, has_ann: Bool, has_bo: Bool }
 
 // Each edit acts on the scene that holds a frame.
-type Edit = move(Order, Pick, Pick?) | split(Pick) | drop(Pick) | restore(Pick) | flash_back(Pick)
+type Edit =
+  | move(Order, Pick, Pick?)
+  | drag(Pick, Pick?)
+  | split(Pick)
+  | drop(Pick)
+  | restore(Pick)
+  | flash_back(Pick)
 
 // A frame is a second of footage, numbered as it was shot. A scene is a run of frames.
 type Model {
@@ -35,6 +42,25 @@ fn move_in(edit order: List<List<Int>>, frame: Int, next: Pick?) {
   order.insert(if next is some(other) { index_of(order, other) } else { order.size }, scene)
 }
 
+// A drag on the Screen track, which can only name the scenes that it shows.
+fn Model.can_drag(self, frame: Int, next: Pick?) -> Bool {
+  not @cut.has(frame) and not (next is some(other) and @cut.has(other))
+}
+
+fn Model.drag(edit self, frame: Int, next: Pick?) {
+  var moved = copy @screen
+  move_in(edit moved, frame, next)
+  if @frames(moved) == @frames(@screen) { return }
+
+  // It's now after all of the gap's cut scenes.
+  end = index_of(moved, frame)
+  var start = end
+  while start > 0 and @cut.has(moved[start - 1][0]) { start -= 1 }
+  later =
+    moved[start..end].first_where(scene => index_of(@story, scene[0]) > index_of(@story, frame))
+  move_in(edit @screen, frame, if later is some(scene) { scene[0] } else { next })
+}
+
 fn split_in(edit order: List<List<Int>>, frame: Int) {
   index = index_of(order, frame)
   if order[index][0] == frame { return }
@@ -46,6 +72,7 @@ fn Model.apply(edit self, change: Edit) {
   match change {
     :move(:screen, frame, next) => move_in(edit @screen, frame, next)
     :move(:story, frame, next) => move_in(edit @story, frame, next)
+    :drag(frame, next) => if @can_drag(frame, next) { @drag(frame, next) }
     :split(frame) => {
       split_in(edit @screen, frame)
       split_in(edit @story, frame)
@@ -81,6 +108,10 @@ fn apply(edit made: Film, model: Model, change: Edit) {
     :move(order, frame, next) => {
       next_scene = next.map(other => place_of(made, model, other).scene)
       made.move_scene(order, place_of(made, model, frame).scene, next_scene)
+    }
+    :drag(frame, next) => if model.can_drag(frame, next) {
+      next_scene = next.map(other => place_of(made, model, other).scene)
+      gaps.move_on_screen(edit made, place_of(made, model, frame).scene, next_scene)
     }
     :split(frame) => {
       cut = place_of(made, model, frame)
@@ -149,7 +180,7 @@ test "after any recut, the bands and the missing setups are those of the model" 
   }
 }
 
-test "after any recut, each frame has its mark, and the film reads back from its file" (
+test "after any recut, each scene has its mark and its place, and the film reads back from its file" (
   beats: List<Beat>,
   edits: List<Edit>,
 ) {
@@ -158,6 +189,9 @@ test "after any recut, each frame has its mark, and the film reads back from its
     timing = made.scenes[place_of(made, model, frame).scene].timing
     expect timing == if model.flashbacks.has(frame) { :flashback } else { :in_order }
   }
+
+  expect scenes.in_order(made.scenes, :screen)
+    == model.screen.map(scene => place_of(made, model, scene[0]).scene)
 
   text = json.encode(made)
   expect json.try_decode<Film>(text).map(opened => json.encode(opened)) == text
