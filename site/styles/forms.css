@@ -14,6 +14,11 @@ dialog footer .apart { margin-right: auto }
   justify-content: space-between;
 }
 
+/* Messages go beside the sheet, since their usual corner is where its last field is. */
+@media (width >= 760px) {
+  :root:has(.cast-sheet) .toasts { --toasts-inset: auto auto 1rem 1rem }
+}
+
 .cast-sheet :is(h2, h3) { margin-bottom: 0 }
 .cast-sheet ul { display: grid; gap: 0.5rem; margin-block: 0.5rem; padding: 0; list-style: none }
 

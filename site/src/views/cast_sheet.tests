@@ -130,6 +130,17 @@ test "a fact with another's wording isn't added, by the button or by closing the
   expect who_knows(tab).size == 4 and tab.is_disabled("Undo")
 }
 
+test "the message that refuses a twin fact leaves the New fact field clear" {
+  tab = open_tab("/")
+  tab.resize(1440, 900)
+  tab.click("Cast & facts")
+  tab.type("New fact", "Walter is dying")
+  tab.press("enter")
+  message = tab.bounding_box(css(".toast", showing: twin_refusal))
+  for control in ["New fact", "Add fact"] { expect not message.overlaps(tab.bounding_box(control)) }
+  expect message.x >= 0.0 and message.y + message.height <= 900.0
+}
+
 test "a fact isn't reworded to another's wording, by Enter or by closing the sheet" {
   tab = open_tab("/")
   before = who_knows(tab)
