@@ -1,6 +1,6 @@
-// A film, and every change that the editor can make to it. Other files can read its fields but not
-// write them, so the claims below hold whatever the page does, and a file that breaks one isn't
-// opened.
+// A film as one of its versions has it, and every change that the editor can make to it. Other files
+// can read its fields but not write them, so the claims below hold whatever the page does, and a
+// file that breaks one isn't opened.
 import json { Json }
 import unicode
 import ./cast {
@@ -11,6 +11,7 @@ import ./scenes {
   Length, Order, Scene, SceneId, Scenes, Timing, are_in_order, has_spare_rank, have_no_ties,
   is_only_moved,
 }
+import ./shared { Placings, Shared }
 import ./tags { CharacterId, Fact, FactId, Place, Tag, TagId }
 
 // Whatever a file holds, an edit of it is either made or refused.
@@ -24,6 +25,10 @@ pub table Refusal | reason: Str {
   clash           | "Another tab has changed the same thing. Cancel, and open this again to see how."
   same_wording    | "There’s already a fact with that wording."
   full            | "This film's file has an id or a rank that's too large to go on from."
+  version_gone    | "That version has been deleted."
+  only_version    | "A film’s only version can’t be deleted."
+  blank_name      | "Give the version a name."
+  same_name       | "There’s already a version with that name."
 }
 
 // No field has a default, so that some other JSON with a title isn't taken for an empty film.
@@ -33,7 +38,7 @@ pub type Film {
   pub readonly facts: Map<FactId, Fact>,
   pub readonly scenes: Scenes,
   pub readonly tags: Map<TagId, Tag>,
-  next_id: Int,
+  pub readonly next_id: Int,
 }
   // allow(slow-guard): even a long film has only a few hundred scenes.
   claim have_no_ties(@scenes)
@@ -52,6 +57,7 @@ pub type Film {
   claim every id, _ in @scenes { Int(id) < @next_id }
   claim every id, _ in @tags { Int(id) < @next_id }
 
+// This is how a film was saved before it had versions, and is read so that those films still open.
 pub Film is Json {
   is_saved = true
   version = 2
@@ -80,6 +86,19 @@ fn without_strangers(saved: FilmV1) -> Film {
 
 pub fn Film.new(title: Str) -> Film {
   Film { title, characters: Map(), facts: Map(), scenes: Map(), tags: Map(), next_id: 1 }
+}
+
+pub fn Film.of(common: Shared, placings: Placings) -> Film {
+  proved require common.is_placed_by(placings)
+
+  Film {
+    title: common.title,
+    characters: common.characters,
+    facts: common.facts,
+    scenes: common.placed(placings),
+    tags: common.tags,
+    next_id: common.next_id,
+  }
 }
 
 fn is_inside(all: Scenes, place: Place) -> Bool {
