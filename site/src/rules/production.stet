@@ -1,11 +1,12 @@
 // A film with all its versions, which is what's saved. The other rules work on a Film, which is one
 // version's view of it. So an edit takes that out with `film_of`, and puts it back with `recut` or
-// `revise`.
+// `revise`. Adding or splitting a scene is done here, since every version has to place the new one.
 import json { Json }
 import unicode
-import ./film { Film, Refusal }
-import ./scenes { SceneId }
-import ./shared { Placings, Shared, placing_of, placings_of }
+import ./film { Film, Refusal, has_room_for_scene, is_split }
+import ./scenes { Length, Order, SceneId, has_spare_rank }
+import ./shared { Placing, Placings, Shared, placing_of, placings_of }
+import ./tags { Place }
 
 must not panic
 
@@ -101,6 +102,91 @@ pub fn Production.revise(edit self, id: VersionId, film: Film) {
   for _, edit version in @versions {
     version.placings.retain((scene, _) => film.scenes.has(scene))
   }
+}
+
+spec fn has_room_everywhere(all: Production) -> Bool {
+  every id, _ in all.versions { has_room_for_scene(all.film_of(id)) }
+}
+
+fn Production.check_spare_ranks(self) {
+  for _, version in @versions {
+    placed = @shared.placed(version.placings)
+    if not has_spare_rank(placed, :screen) or not has_spare_rank(placed, :story) {
+      fail Refusal.full
+    }
+  }
+}
+
+// Whether `now` is `was` with one more scene, which is unmarked and last in both orders.
+pub spec fn is_added(now: Film, was: Film, id: SceneId, is_cut: Bool) -> Bool {
+  now.scenes.get(id) is some(added)
+    and not was.scenes.has(id)
+    and film.is_scene_set(now, was, id, added)
+    and added.is_cut == is_cut
+    and added.timing == :in_order
+    and every _, scene in was.scenes {
+      every order: Order { scene.rank(order) < added.rank(order) }
+    }
+}
+
+// Adds a scene to every version, which plays only in the one that's `open`.
+pub fn Production.add_scene(edit self, open: VersionId, title: Str, length: Length) -> SceneId {
+  claim succeeds == ((old @versions).has(open) and has_room_everywhere(old self))
+  claim if fails {
+    identical(self, old self)
+  } else {
+    has_same_versions(self, old self) and every id, _ in @versions {
+      is_added(@film_of(id), (old self).film_of(id), result, id != open)
+    }
+  }
+
+  claim if succeeds {
+    @shared.scenes[result].title == title and @shared.scenes[result].length == length
+  }
+
+  @check_version(open)
+  @check_spare_ranks()
+  var made = @film_of(open)
+  added = made.add_scene(title, length)
+  for id, edit version in @versions {
+    placed = @shared.placed(version.placings)
+    version.placings[added] = Placing {
+      timing: :in_order,
+      is_cut: id != open,
+      screen_rank: scenes.rank_at_end(placed, :screen),
+      story_rank: scenes.rank_at_end(placed, :story),
+    }
+  }
+
+  @shared = Shared(made)
+  added
+}
+
+// Splits a scene in every version, as `Film.split_scene` does in one.
+pub fn Production.split_scene(edit self, cut: Place, second_title: Str) -> SceneId {
+  spec has_two_halves =
+    (old @shared).scenes.get(cut.scene) is some(whole) and 0 < cut.second < whole.length
+  claim succeeds == (has_two_halves and has_room_everywhere(old self))
+  claim if fails {
+    identical(self, old self)
+  } else {
+    has_same_versions(self, old self)
+      and every id, _ in @versions { is_split(@film_of(id), (old self).film_of(id), cut, result) }
+  }
+
+  claim if succeeds { @shared.scenes[result].title == second_title }
+
+  var made = @film_of(@first())
+  second_half = made.split_scene(cut, second_title)
+  @check_spare_ranks()
+  for _, edit version in @versions {
+    var placed = @shared.placed(version.placings)
+    scenes.split(edit placed, cut.scene, cut.second, second_half, second_title)
+    version.placings = placings_of(placed)
+  }
+
+  @shared = Shared(made)
+  second_half
 }
 
 // Names are compared as characters' are. No edit makes two alike, but a file isn't checked for

@@ -1,4 +1,4 @@
-import ./helpers { ann, film_with, one, small_film, tag_at, three, two }
+import ./helpers { ann, at, film_with, one, tag_at, three, two }
 
 const first = VersionId(0)
 const second = VersionId(7)
@@ -68,6 +68,41 @@ test "what's shared changes in every version, and a deleted scene leaves them al
   expect other.scenes.keys() == [one, three] and other.screened() == [three, one]
   expect (other.scenes[three].title, other.scenes[three].length) == ("Finale", 45)
   expect other.scenes[three].timing == :flash_forward
+}
+
+test "the halves of a split take each version's place for the scene, its mark and its cut" {
+  var all = two_versions()
+  rest_of_three = all.split_scene(at(three, 10), "Three, part 2")
+  rest_of_two = all.split_scene(at(two, 30), "Two, part 2")
+  (plain, recut) = (all.film_of(first), all.film_of(second))
+  expect plain.screened() == [one, two, rest_of_two, three, rest_of_three]
+  expect recut.screened() == [three, rest_of_three, one]
+  expect scenes.in_order(recut.scenes, :story) == plain.screened()
+  expect [plain, recut].map(made => made.scenes[rest_of_three].timing)
+    == [:in_order, :flash_forward]
+}
+
+test "a new scene is last in every version, and plays only in the open one" {
+  var all = two_versions()
+  four = all.add_scene(second, "Four", 5)
+  expect all.film_of(first).screened() == [one, two, three]
+  expect all.film_of(second).screened() == [three, one, four]
+  expect scenes.in_order(all.film_of(first).scenes, each(Order.all)) == [one, two, three, four]
+  expect all.add_scene(third, "Five", 5) fails :version_gone
+}
+
+test "no scene is added or split if any version has run out of ranks" {
+  text = json.encode(two_versions())
+  var all = json.decode<Production>(
+    text.replace(
+      `"screen_rank":0,"story_rank":2`,
+      "\"screen_rank\":0,\"story_rank\":{Int.max_value()}",
+    )
+  )
+  before = copy all
+  expect all.add_scene(first, "Four", 5) fails :full
+  expect all.split_scene(at(one, 10), "One, part 2") fails :full
+  expect all == before
 }
 
 test "a film that was saved before there were versions opens unchanged, as the first cut" {

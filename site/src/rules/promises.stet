@@ -1,6 +1,7 @@
 // The rules that compare a film before and after an edit, or at two times. Nothing here runs.
 import ./film { Film, is_reordered, is_scene_set, is_split }
 import ./knowledge { Knower, knew_before, knows_at, taught_before }
+import ./production { is_added }
 import ./reel { Reel }
 import ./scenes { Order, Scene, SceneId, Timing }
 import ./setups { Need, can_supply, is_missing, is_restored }
@@ -157,6 +158,21 @@ pub proof fn a_split_changes_no_knowledge(
       and taught_before(now, tag, knower, Place { ..moved, second: moved.second + 1 })
         == taught_before(was, was.tags[id], knower, Place { ..place, second: place.second + 1 })
   }
+}
+
+// Nor does a new scene, whether it plays or is cut.
+pub proof fn a_new_scene_changes_no_knowledge(
+  was: Film,
+  now: Film,
+  id: SceneId,
+  is_left_out: Bool,
+  knower: Knower,
+) {
+  require is_added(now, was, id, is_left_out)
+
+  claim knows_the_same(was, now, knower)
+
+  same_lessons_give_same_knowledge(was, now, knower)
 }
 
 // If each moment teaches someone just when it did, they know just what they did.

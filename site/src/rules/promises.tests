@@ -4,6 +4,7 @@ import json
 import ./bands
 import ./gaps
 import ./helpers { ann, at, bo, film_with, one, three, two, will }
+import ./production { Production, VersionId }
 import ./setups
 import ./tags { Act }
 
@@ -36,7 +37,7 @@ fn index_of(order: [List<Int>], frame: Int) -> Int {
   order.find_where(scene => scene.has(frame)) else panic("a frame is lost")
 }
 
-fn move_in(edit order: List<List<Int>>, frame: Int, next: Pick?) {
+fn move_in(edit order: List<List<Int>>, frame: Int, next: Int?) {
   if next is some(other) and index_of(order, other) == index_of(order, frame) { return }
   scene = order.remove(index_of(order, frame))
   order.insert(if next is some(other) { index_of(order, other) } else { order.size }, scene)
@@ -47,7 +48,7 @@ fn Model.can_drag(self, frame: Int, next: Pick?) -> Bool {
   not @cut.has(frame) and not (next is some(other) and @cut.has(other))
 }
 
-fn Model.drag(edit self, frame: Int, next: Pick?) {
+fn Model.drag(edit self, frame: Int, next: Int?) {
   var moved = copy @screen
   move_in(edit moved, frame, next)
   if @frames(moved) == @frames(@screen) { return }
@@ -151,11 +152,7 @@ fn recut(beats: List<Beat>, edits: [Edit]) -> (Film, Model) {
   (made, model)
 }
 
-test "after any recut, the bands and the missing setups are those of the model" (
-  beats: List<Beat>,
-  edits: List<Edit>,
-) {
-  (made, model) = recut(beats, edits)
+fn expect_same_bands_and_setups(made: Film, model: Model) {
   screened = Reel.of_screen(made)
   played = model.frames(model.screen)
   suspense = bands.ahead(made, screened, will, :audience, :character(ann))
@@ -164,7 +161,7 @@ test "after any recut, the bands and the missing setups are those of the model" 
   expect screened.length == played.size
   for time, frame in played {
     (audience_knew, ann_knew) = model.knew(frame)
-    here = beats.filter(beat => beat.frame == frame)
+    here = model.beats.filter(beat => beat.frame == frame)
     audience_knows = audience_knew or here.any(beat => beat.kind != :ann_relies)
     ann_knows = ann_knew or here.any(teaches_ann)
     expect screened.place_at(time) == place_of(made, model, frame)
@@ -180,19 +177,30 @@ test "after any recut, the bands and the missing setups are those of the model" 
   }
 }
 
-test "after any recut, each scene has its mark and its place, and the film reads back from its file" (
+test "after any recut, the bands and the missing setups are those of the model" (
   beats: List<Beat>,
   edits: List<Edit>,
 ) {
   (made, model) = recut(beats, edits)
-  for frame in 0..3 * scene_length {
+  expect_same_bands_and_setups(made, model)
+}
+
+fn expect_same_marks_and_places(made: Film, model: Model) {
+  for frame in model.story.flat_map(scene => scene) {
     timing = made.scenes[place_of(made, model, frame).scene].timing
     expect timing == if model.flashbacks.has(frame) { :flashback } else { :in_order }
   }
 
   expect scenes.in_order(made.scenes, :screen)
     == model.screen.map(scene => place_of(made, model, scene[0]).scene)
+}
 
+test "after any recut, each scene has its mark and its place, and the film reads back from its file" (
+  beats: List<Beat>,
+  edits: List<Edit>,
+) {
+  (made, model) = recut(beats, edits)
+  expect_same_marks_and_places(made, model)
   text = json.encode(made)
   expect json.try_decode<Film>(text).map(opened => json.encode(opened)) == text
 }
@@ -227,4 +235,65 @@ test "after any recut, the scenes that are offered are those that would mend the
       expect not setups.missing_setups(mended).has(need)
     }
   }
+}
+
+// Each step is taken in the version that its number picks.
+type Step = change(Edit) | new_scene | new_version | delete_version
+
+// A film with versions, and a model for each of them.
+fn recut_versions(beats: List<Beat>, steps: [(Pick, Step)]) -> (Production, List<Model>) {
+  (start, model) = recut(beats, [])
+  var all = Production(start), models: List<Model> = [model, model]
+  all.add_version(VersionId(-1), "Copy", all.first())
+  for number, (pick, step) in steps {
+    index = pick % models.size
+    open = all.versions.key_at(index)
+    var made = all.film_of(open)
+    match step {
+      :change(:split(frame)) => {
+        cut = place_of(made, models[index], frame)
+        if made.can_split(cut) { _ = all.split_scene(cut, "Half") }
+        for edit other in models { other.apply(:split(frame)) }
+      }
+      :change(change) => {
+        apply(edit made, models[index], change)
+        all.recut(open, made)
+        models[index].apply(change)
+      }
+      :new_scene => {
+        _ = all.add_scene(open, "New", 1)
+        frame = 3 * scene_length + number
+        for i, edit other in models {
+          other.screen.push([frame])
+          other.story.push([frame])
+          if i != index { other.cut.add(frame) }
+        }
+      }
+      :new_version => {
+        all.add_version(VersionId(number + 1), "Version {number}", open)
+        models.push(copy models[index])
+      }
+      :delete_version => if models.size > 1 {
+        all.delete_version(open)
+        _ = models.remove(index)
+      }
+    }
+  }
+
+  (all, models)
+}
+
+test "after any work on its versions, each is as its own model, and they read back from a file" (
+  beats: List<Beat>,
+  steps: List<(Pick, Step)>,
+) {
+  (all, models) = recut_versions(beats, steps)
+  expect all.versions.size == models.size
+  for index, id in all.versions.keys() {
+    expect_same_bands_and_setups(all.film_of(id), models[index])
+    expect_same_marks_and_places(all.film_of(id), models[index])
+  }
+
+  text = json.encode(all)
+  expect json.try_decode<Production>(text).map(opened => json.encode(opened)) == text
 }
