@@ -41,7 +41,7 @@ pub fn split_at_playhead() {
   if not @can_split { return }
   cut = playhead.place else return
   title = wording.second_half_title(project.current, project.current.scenes[cut.scene].title)
-  second_half = project.change(film => film.split_scene(cut, title)) catch refusal {
+  second_half = project.change_whole(all => all.split_scene(cut, title)) catch refusal {
     return toasts.show(refusal.reason, kind: :warning)
   }
 
@@ -53,7 +53,7 @@ pub fn drop_or_restore() {
   id = playhead.open_scene else return
   is_cut = not project.current.scenes[id].is_cut
   playhead.open(id)
-  project.apply(film => film.set_cut(id, is_cut))
+  project.recut(film => film.set_cut(id, is_cut))
   playhead.open(id)
 }
 

@@ -2,6 +2,7 @@ import test_tabs { BrowserTab, css, open_blank_tab, open_tab }
 import ./helpers {
   clock, move_scene, notes, pick, sample_screen_order, screen_order, scrub_to, who_knows,
 }
+import ./rules/production { Production }
 
 with test_tabs
 
@@ -9,6 +10,11 @@ fn choose(tab: BrowserTab, item: Str) {
   tab.click("More")
   tab.click(item)
 }
+
+fn sample_file() -> Text { json.encode(Production(sample.last_harvest())) }
+
+// As the page wrote it before films had versions.
+fn older_sample_file() -> Text { json.encode(sample.last_harvest()) }
 
 fn open_file(tab: BrowserTab, bytes: [u8]) {
   tab.add_file("film.json", "application/json", bytes)
@@ -65,9 +71,10 @@ test "a downloaded film opens in another browser" {
 }
 
 test "a file that isn't a film changes nothing" {
-  broken = json.encode(sample.last_harvest()).replace(`"length":240`, `"length":2`)
+  broken =
+    [sample_file(), older_sample_file()].map(text => text.replace(`"length":240`, `"length":2`))
   tab = open_tab("/")
-  open_file(tab, each("", "[1, 2]", `{"title": "A recipe"}`, broken[..]))
+  open_file(tab, each("", "[1, 2]", `{"title": "A recipe"}`, broken[0][..], broken[1][..]))
   expect tab.is_visible("That isn’t a film that this page saved, or it’s damaged.")
   expect screen_order(tab) == sample_screen_order
 }
@@ -81,7 +88,7 @@ test "the page says so if what was saved can't be read" {
 }
 
 test "a saved film that can't be read can still be downloaded after an edit" {
-  newer = json.encode(sample.last_harvest()).replace(`"stet_version":2`, `"stet_version":3`)
+  newer = sample_file().replace(`"stet_version":3`, `"stet_version":4`)
   tab = open_tab("/")
   tab.store(:unsent, "film", newer, is_heard: false)
   tab.reload()
@@ -92,20 +99,23 @@ test "a saved film that can't be read can still be downloaded after an edit" {
 }
 
 // The sample's file, with the id that the next character will get added to one of its lists.
-fn with_stranger(list: Str) -> Text {
-  text = json.encode(sample.last_harvest())
+fn with_stranger(text: Str, list: Str) -> Text {
   expect text.contains(`"next_id":39`) and text.contains("\"{list}\":[2,3]")
   text.replace("\"{list}\":[2,3]", "\"{list}\":[2,3,39]")
 }
 
 test "a file that lists someone who isn't in its cast is refused" {
   tab = open_tab("/")
-  open_file(tab, with_stranger(each("present", "known_to")))
+  open_file(
+    tab,
+    with_stranger(each(sample_file(), older_sample_file()), each("present", "known_to")),
+  )
   expect tab.is_visible("That isn’t a film that this page saved, or it’s damaged.")
 }
 
 test "a first-version film that lists a stranger opens, and the next character inherits nothing" {
-  text = with_stranger(each("present", "known_to")).replace(`"stet_version":2,`, "")
+  text =
+    with_stranger(older_sample_file(), each("present", "known_to")).replace(`"stet_version":2,`, "")
   tab = open_blank_tab()
   is_file = each(true, false)
   if not is_file {
@@ -126,14 +136,14 @@ test "a first-version film that lists a stranger opens, and the next character i
 
 test "a film whose ids or ranks have run out says so, and is left as it was" {
   (field, number) = each(("next_id", 39), ("screen_rank", 12), ("story_rank", 12))
-  text = json.encode(sample.last_harvest())
+  text = each(sample_file(), older_sample_file())
     .replace("\"{field}\":{number}", "\"{field}\":{Int.max_value()}")
   tab = open_tab("/")
   open_file(tab, text)
   scrub_to(tab, 630)
   tab.click("Split")
   expect tab.is_visible("This film's file has an id or a rank that's too large to go on from.")
-  expect tab.stored(:unsent, "film") == text
+  expect tab.stored(:unsent, "film") == json.encode(json.decode<Production>(text))
 }
 
 test "a film with very large ids is edited like any other" {

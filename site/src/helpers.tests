@@ -2,14 +2,22 @@
 import json
 import test_tabs { BrowserTab, css, role }
 import ./rules/film { Film }
+import ./rules/production { Production }
 
 pub const sample_screen_order: List<Text> = [
   "Nora comes home", "The clinic", "Theo signs", "Sunday dinner", "The mailbox", "The attic",
   "Survey stakes", "The kitchen", "Winter, 1994", "The ward", "Last harvest",
 ]
 
+pub fn saved_whole(tab: BrowserTab) -> Production {
+  json.decode<Production>(tab.stored(:unsent, "film") else "")
+}
+
+// The film that's saved, where it has only one version.
 pub fn saved_film(tab: BrowserTab) -> Film {
-  json.decode<Film>(tab.stored(:unsent, "film") else "")
+  all = saved_whole(tab)
+  expect all.versions.size == 1
+  all.film_of(all.first())
 }
 
 pub fn screen_order(tab: BrowserTab) -> List<Text> { tab.texts(css(".screen-track .clip-title")) }

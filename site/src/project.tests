@@ -77,6 +77,14 @@ test "Undo doesn't erase a change that this tab hasn't heard of yet" {
   expect saved_film(tab).title == "Theirs" and tab.is_disabled("Undo")
 }
 
+test "nor does it once this tab has made a change of its own on top" {
+  tab = open_tab("/")
+  save_unheard(tab)
+  tab.press("s")
+  tab.click("Undo")
+  expect saved_film(tab).title == "Theirs" and saved_film(tab).scenes.size == 13
+}
+
 test "nothing that swaps the whole film erases an unheard change without asking" {
   tab = open_tab("/")
   tab.press("s")

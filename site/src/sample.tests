@@ -2,6 +2,7 @@ import json
 import test_tabs { css, open_blank_tab }
 import ./helpers { clock, move_scene, scrub_to, who_knows }
 import ./rules/bands
+import ./rules/production { Production }
 import ./rules/reel { Reel }
 import ./rules/setups
 import ./wording
@@ -42,14 +43,16 @@ test "a file with any title and any one number changed is refused, or works and 
 ) {
   var made = last_harvest()
   made.retitle(title)
-  var parts = json.encode(made).split(':').list().map(part => "{part}")
+  file = each(json.encode(Production(made)), json.encode(made))
+  var parts = file.split(':').list().map(part => "{part}")
   numeric = List.filled_by(parts.size, i => i).filter(i => parts[i].cut(',').0.to_int() is not none)
   index = numeric[Int(at) % numeric.size]
-  expect json.try_decode<Film>(parts.join(":")) == made
+  expect json.try_decode<Production>(parts.join(":")) == Production(made)
 
   parts[index] = "{number},{parts[index].cut(',').1 else ""}"
-  opened = json.try_decode<Film>(parts.join(":")) else return
-  expect json.try_decode<Film>(json.encode(opened)) == opened
+  all = json.try_decode<Production>(parts.join(":")) else return
+  expect json.try_decode<Production>(json.encode(all)) == all
+  opened = all.film_of(all.first())
   screened = Reel.of_screen(opened)
   for cue in screened.cues(opened) { _ = wording.summary(opened, opened.tags[cue.id]) }
   for need in setups.missing_setups(opened) {

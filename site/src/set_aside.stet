@@ -6,7 +6,7 @@ import page
 import storage
 import widgets/dialog
 import ./project { film_key }
-import ./rules/film { Film }
+import ./rules/production { Production }
 
 // A slot moves what it can't read to this key, when it next saves.
 const unread_key = "{film_key}.unread"
@@ -21,7 +21,7 @@ live other_tabs = storage.watch(film_key, on.outside_change: @texts = search())
 fn search() -> Set<Text> {
   var found = Set<Text>()
   for area in areas {
-    if Storage.get(area, film_key) is some(text) and json.try_decode<Film>(text) is none {
+    if Storage.get(area, film_key) is some(text) and json.try_decode<Production>(text) is none {
       found.add(text)
     }
 

@@ -41,7 +41,7 @@ test "a film that an older page set aside is offered too" {
 
 test "so is one that a newer page saves in another tab" {
   tab = open_tab("/")
-  tab.store(:unsent, "film", `{"stet_version": 3}`)
+  tab.store(:unsent, "film", `{"stet_version": 4}`)
   expect tab.count(css(".set-aside")) == 1
 }
 

@@ -73,7 +73,8 @@ pub spec fn Shared.is_placed_by(self, placings: Placings) -> Bool {
     and (every id, _ in placings { @scenes.has(id) })
     and every a, first in placings {
       every b, second in placings {
-        a == b or (first.screen_rank != second.screen_rank and first.story_rank != second.story_rank)
+        a == b
+          or (first.screen_rank != second.screen_rank and first.story_rank != second.story_rank)
       }
     }
 }
@@ -89,8 +90,14 @@ pub fn Shared.placed(self, placings: Placings) -> Scenes {
   var all = Map<SceneId, Scene>()
   for id, footage in @scenes {
     Placing { timing, is_cut, screen_rank, story_rank } = placings[id]
-    all[id] =
-      Scene { title: footage.title, length: footage.length, timing, is_cut, screen_rank, story_rank }
+    all[id] = Scene {
+      title: footage.title,
+      length: footage.length,
+      timing,
+      is_cut,
+      screen_rank,
+      story_rank,
+    }
   }
 
   all

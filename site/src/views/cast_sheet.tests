@@ -186,7 +186,7 @@ test "a file or a saved film with twins opens as it is, and either can be change
   }
 
   theos = "Theo relies on “Walter is dying”. Theo doesn’t find out until later in the scene."
-  expect tab.stored(:unsent, "film") == text and who_knows(tab).size == 4
+  expect json.encode(saved_film(tab)) == text and who_knows(tab).size == 4
   expect notes(tab) == [theos.replace("Theo", "Nora"), theos]
 
   tab.click("Cast & facts")

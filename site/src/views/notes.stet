@@ -83,7 +83,7 @@ view MissingSetup(need: Need) {
 }
 
 fn restore(scene: SceneId, need: Need) {
-  project.apply(film => setups.supply(edit film, scene, need))
+  project.recut(film => setups.supply(edit film, scene, need))
 }
 
 view GivenAway(giveaway: Giveaway) {
@@ -113,10 +113,10 @@ view UnmarkedJump(jump: Jump) {
 }
 
 fn mark(jump: Jump) {
-  project.apply(film => film.set_timing(jump.stray(), jump.timing()))
+  project.recut(film => film.set_timing(jump.stray(), jump.timing()))
 }
 
-fn retime(jump: Jump) { project.apply(film => slips.retime(edit film, jump)) }
+fn retime(jump: Jump) { project.recut(film => slips.retime(edit film, jump)) }
 
 view QuotedFact(tag: Tag) {
   <b class="fact-{color_of(tag.fact)}">"“{project.current.facts[tag.fact].text}”"</b>

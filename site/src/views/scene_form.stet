@@ -53,7 +53,8 @@ fn store(opened: (SceneId, Scene)?, title: Str, typed_length: Str) -> Text? {
     if opened is some((id, scene)) {
       project.change(film => revisions.revise_scene(edit film, id, scene, title, length))
     } else {
-      playhead.open(project.change(film => film.add_scene(title, length)))
+      shown = project.open_id
+      playhead.open(project.change_whole(all => all.add_scene(shown, title, length)))
     }
   } catch refusal {
     return refusal.reason

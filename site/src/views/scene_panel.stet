@@ -76,7 +76,7 @@ view SceneDetails(id: SceneId) {
   </ul>
 }
 
-fn mark(id: SceneId, timing: Timing) { project.apply(film => film.set_timing(id, timing)) }
+fn mark(id: SceneId, timing: Timing) { project.recut(film => film.set_timing(id, timing)) }
 
 view MomentRow(id: TagId) {
   live tag = project.current.tags[id]

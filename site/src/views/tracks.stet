@@ -23,8 +23,8 @@ pub view Track(order: Order, whole: Reel, label: Str) {
 
   fn move(id: SceneId, next: SceneId?) {
     match order {
-      :screen => project.apply(film => gaps.move_on_screen(edit film, id, next))
-      :story => project.apply(film => film.move_scene(:story, id, next))
+      :screen => project.recut(film => gaps.move_on_screen(edit film, id, next))
+      :story => project.recut(film => film.move_scene(:story, id, next))
     }
   }
 
