@@ -5,6 +5,7 @@
 @import "./styles/monitor.css";
 @import "./styles/side.css";
 @import "./styles/timeline.css";
+@import "./styles/versions.css";
 @import "./styles/who_knows.css";
 
 @palette { color: #f0b24a; gray: warm }

@@ -13,6 +13,7 @@ import ./views/scene_form { SceneForm }
 import ./views/scene_panel { ScenePanel }
 import ./views/timeline { Timeline }
 import ./views/top_bar { TopBar }
+import ./views/versions { VersionForm }
 
 view Page() {
   <div class="suite dark" on.keydown={commands.press(event)}>
@@ -36,6 +37,8 @@ view OpenForm(form: editing.Form) {
     :scene(id) => <SceneForm id={id}/>
     :new_moment(place) => <MomentForm place={place}/>
     :moment(place, id) => <MomentForm place={place} id={id}/>
+    :new_version => <VersionForm/>
+    :version(id) => <VersionForm id={id}/>
     :cast => <CastSheet/>
     :help => <Help/>
   }

@@ -4,11 +4,12 @@ import widgets/dialog
 import widgets/toasts
 import ./playhead
 import ./project
+import ./rules/production { VersionId }
 import ./rules/scenes { SceneId }
 import ./rules/tags { Place, TagId }
 import ./wording
 
-pub type Form = new_scene | scene(SceneId) | new_moment(Place) | moment(Place, TagId) | cast | help
+pub type Form = new_scene | scene(SceneId) | new_moment(Place) | moment(Place, TagId) | new_version | version(VersionId) | cast | help
 
 pub var form: Form? = none
 

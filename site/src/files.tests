@@ -1,25 +1,16 @@
 import test_tabs { BrowserTab, css, open_blank_tab, open_tab }
 import ./helpers {
-  clock, move_scene, notes, pick, sample_screen_order, screen_order, scrub_to, who_knows,
+  choose, clock, move_scene, notes, open_file, pick, sample_screen_order, screen_order, scrub_to,
+  who_knows,
 }
 import ./rules/production { Production }
 
 with test_tabs
 
-fn choose(tab: BrowserTab, item: Str) {
-  tab.click("More")
-  tab.click(item)
-}
-
 fn sample_file() -> Text { json.encode(Production(sample.last_harvest())) }
 
 // As the page wrote it before films had versions.
 fn older_sample_file() -> Text { json.encode(sample.last_harvest()) }
-
-fn open_file(tab: BrowserTab, bytes: [u8]) {
-  tab.add_file("film.json", "application/json", bytes)
-  tab.type(css("input[type=file]"), "film.json")
-}
 
 test "a film is built from nothing" {
   tab = open_tab("/")

@@ -70,3 +70,42 @@ pub fn pick(tab: BrowserTab, field: Str, name: Str) {
   tab.click(role(:option, name))
   tab.press("tab")
 }
+
+pub fn choose(tab: BrowserTab, item: Str) {
+  tab.click("More")
+  tab.click(item)
+}
+
+pub fn open_file(tab: BrowserTab, bytes: [u8]) {
+  tab.add_file("film.json", "application/json", bytes)
+  tab.type(css("input[type=file]"), "film.json")
+}
+
+pub fn version_name(tab: BrowserTab) -> Text { tab.texts(css(".version-picker")).join("") }
+
+pub fn make_version(tab: BrowserTab, name: Str) {
+  tab.click("New version")
+  tab.type("Name", name)
+  tab.click("Save")
+}
+
+// The version that most of the cases start from. It runs 33:30, and gives the secret away.
+pub fn make_director(tab: BrowserTab) {
+  make_version(tab, "Director")
+  tab.click("Restore “On the porch”")
+  move_scene(tab, "Winter, 1994", "screen", -9)
+}
+
+pub fn open_version(tab: BrowserTab, name: Str) {
+  for step in [css(".version-picker"), "Open {name}"] { tab.click(step) }
+}
+
+pub fn rename_version(tab: BrowserTab, name: Str, new_name: Str) {
+  for step in [css(".version-picker"), "Rename {name}"] { tab.click(step) }
+  tab.type("Name", new_name)
+  tab.click("Save")
+}
+
+pub fn delete_version(tab: BrowserTab, name: Str) {
+  for step in [css(".version-picker"), "Delete {name}", role(:button, "Delete")] { tab.click(step) }
+}

@@ -4,15 +4,24 @@ import storage
 import extra/undo
 import widgets/toasts
 import ./rules/film { Film, Refusal }
-import ./rules/production { Production }
+import ./rules/production { Production, VersionId }
 import ./rules/reel { Reel }
 import ./rules/setups
 import ./rules/slips
 import ./sample
 
 pub const film_key = "film"
+const last_opened_key = "last_opened"
 
-var history = undo.History<Production>.new(max_steps: 200)
+// The versions that were open at either end of the time that the film spent in one state: just
+// after the step that led to it, and just before the step that left it.
+data Stay { arrived_in: VersionId? = none, left_from: VersionId? = none }
+
+var history = undo.History<(Production, Stay)>.new(max_steps: 200)
+var stay = Stay {}
+
+// What's saved is read only as the page loads, so that each tab goes on with its own version.
+var chosen = Storage.get(:unsent, last_opened_key)?.to_int().map(number => VersionId(number))
 
 // Earlier versions of the page saved in `:local`, where a crash can take the last minute's edits.
 // Their film is only read, and stands in until this version has saved one.
@@ -23,7 +32,8 @@ live store =
   storage.slot(film_key, @earlier.value, area: :unsent, on.outside_change: @history.clear())
 
 pub live whole = @store.value
-pub live open_id = @whole.first()
+pub live open_id = if @chosen is some(id) and @whole.versions.has(id) { id } else { @whole.first() }
+pub live open_name = @whole.versions[@open_id].name
 pub live current = @whole.film_of(@open_id)
 pub live is_sample = @whole == Production(sample.last_harvest())
 pub live screen_reel = Reel.of_screen(@current)
@@ -35,13 +45,32 @@ pub live jumps = slips.jumps(@current)
 pub live can_undo = @history.can_undo()
 pub live can_redo = @history.can_redo()
 
+// Once a deleted version has given way to the first, another tab's Undo doesn't open it again.
+task keep_open_version {
+  restart on @open_id
+
+  @chosen = @open_id
+}
+
+pub fn open_version(id: VersionId) {
+  @chosen = id
+  _ = Storage.set(:unsent, last_opened_key, "{Int(id)}")
+}
+
 // Makes a change as one step of the history. If it's refused, nothing changes.
-pub fn change_whole<R: Owned>(make: pure fn(edit Production) -> R fails Refusal) -> R
-    fails Refusal {
+pub fn change_whole<R: Owned>(
+  make: pure fn(edit Production) -> R fails Refusal,
+  then_open: VersionId? = none,
+) -> R fails Refusal {
   catch_up()
-  before = copy @whole
+  (before, left_from) = (copy @whole, @open_id)
   outcome = @store.change(make)
-  if @whole != before { @history.record(before) }
+  if then_open is not none or @open_id != left_from { open_version(then_open else @open_id) }
+  if @whole != before {
+    @history.record((before, Stay { ..@stay, left_from }))
+    @stay = Stay { arrived_in: @open_id }
+  }
+
   outcome
 }
 
@@ -74,8 +103,16 @@ pub fn recut(make: pure fn(edit Film) fails Refusal) {
   }
 }
 
+// Copies the open version, and opens the copy.
+pub fn add_version(name: Text) {
+  (id, from) = (VersionId(Random.below(Int.max_value())), @open_id)
+  change_whole(all => all.add_version(id, name, from), then_open: id)
+}
+
 pub fn replace_film(next: Production) {
-  change_whole(all => all = copy next) catch refusal { toasts.show(refusal.reason, kind: :warning) }
+  change_whole(all => all = copy next, then_open: next.first()) catch refusal {
+    toasts.show(refusal.reason, kind: :warning)
+  }
 }
 
 // Takes in a save of another tab's that this one hasn't heard of yet. Whatever swaps the whole
@@ -88,12 +125,18 @@ pub fn catch_up() {
 
 pub fn step_back() {
   catch_up()
-  var previous = copy @whole
-  if @history.undo(edit previous) { @store.set(previous) }
+  var previous = (copy @whole, copy @stay)
+  if @history.undo(edit previous) { return_to(previous, previous.1.left_from) }
 }
 
 pub fn step_forward() {
   catch_up()
-  var next = copy @whole
-  if @history.redo(edit next) { @store.set(next) }
+  var next = (copy @whole, copy @stay)
+  if @history.redo(edit next) { return_to(next, next.1.arrived_in) }
+}
+
+fn return_to(state: (Production, Stay), version: VersionId?) {
+  @store.set(state.0)
+  @stay = state.1
+  open_version(version else panic("a step has a version at each end"))
 }

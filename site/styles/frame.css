@@ -85,7 +85,7 @@
   .suite > main { grid-template: "monitor" 14.5rem "timeline" "who-knows" "side" / minmax(0, 1fr) }
   .suite .timeline { --names: 5.2rem }
   .top-bar { gap: 0 }
-  .top-bar h1 { margin-right: 0; font-size: 0.95rem; line-height: 1.05 }
+  .top-bar h1 { flex: 1 1 0; margin-right: 0; font-size: 0.95rem; line-height: 1.05 }
   .top-bar button { padding-inline: 0.5rem }
   .film-title, .row-name small { display: none }
   .fact-picker { order: 1; width: 100% }

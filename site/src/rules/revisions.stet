@@ -1,6 +1,7 @@
-// Saving a form, whose scene or moment another tab may have changed since it was opened. Each part
+// Saving a form, whose scene, moment or version another tab may have changed since it was opened. Each part
 // has three values: as the form `opened` with it, as it's now `entered` there, and as it's `saved`.
 import ./film { Film, Refusal, changes_only, fits, is_scene_set }
+import ./production { Production, VersionId }
 import ./scenes { Length, Scene, SceneId }
 import ./tags { Tag, TagId }
 
@@ -74,4 +75,15 @@ pub fn revise_tag(edit film: Film, id: TagId, opened: Tag, entered: Tag) {
     line: merged(opened.line, entered.line, saved.line),
     is_secret: merged(opened.is_secret, entered.is_secret, saved.is_secret),
   })
+}
+
+pub fn revise_version(edit all: Production, id: VersionId, opened: Text, entered: Text) {
+  claim if fails {
+    identical(all, old all)
+  } else {
+    keeps_both(all.versions[id].name, opened, entered, (old all).versions[id].name)
+  }
+
+  all.check_version(id)
+  all.rename_version(id, merged(opened, entered, all.versions[id].name))
 }

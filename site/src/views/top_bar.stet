@@ -6,11 +6,13 @@ import ../editing
 import ../files
 import ../project
 import ../set_aside
+import ./versions { VersionBar }
 
 pub view TopBar() {
   <header class="top-bar">
     <h1><Icon name={icons.clapperboard}/><span>"What the Audience Knows"</span></h1>
     <p class="film-title">{project.current.title}</p>
+    <VersionBar/>
     if project.is_sample {
       <p class="hint">"Try dragging “Winter, 1994” to the start of the Screen track."</p>
     }

@@ -1,0 +1,122 @@
+// The film's versions: which one is open, and making, renaming and deleting them.
+import icons { Icon }
+import unicode
+import widgets/dialog
+import widgets/menus
+import widgets/toasts
+import ../editing
+import ../project
+import ../rules/production { VersionId }
+import ../rules/revisions
+
+pub view VersionBar() {
+  <div class="version-bar">
+    <menus.Popover
+      class="small version-picker"
+      aria-label="Versions: {project.open_name}"
+      popup_label="Versions"
+    >
+      view label() {
+        <Icon name={icons.layers}/>
+        <span>{project.open_name}</span>
+        <Icon name={icons.chevron_down}/>
+      }
+      <ul class="version-list" tabindex="-1">
+        for id, version in project.whole.versions key id {
+          <VersionRow id={id} name={version.name}/>
+        }
+      </ul>
+    </menus.Popover>
+    <button class="ghost small" on.click={editing.open_form(:new_version)}>
+      <Icon name={icons.copy_plus}/><span class="roomy">"New version"</span>
+    </button>
+  </div>
+}
+
+view VersionRow(id: VersionId, name: Str) {
+  <li>
+    <button
+      class="ghost version-name"
+      aria-label="Open {name}"
+      aria-current={project.open_id == id}
+      on.click={
+        menus.close_popover()
+        project.open_version(id)
+      }
+    >
+      <Icon name={icons.check}/><span>{name}</span>
+    </button>
+    <button
+      class="ghost icon"
+      aria-label="Rename {name}"
+      on.click={
+        menus.close_popover()
+        editing.open_form(:version(id))
+      }
+    >
+      <Icon name={icons.pencil}/>
+    </button>
+    <button
+      class="ghost icon"
+      aria-label="Delete {name}"
+      disabled={project.whole.versions.size == 1}
+      on.click={
+        menus.close_popover()
+        delete(id, name)
+      }
+    >
+      <Icon name={icons.trash_2}/>
+    </button>
+  </li>
+}
+
+action delete(id: VersionId, name: Text) {
+  skip if running
+
+  question = "Delete “{name}”?"
+  detail = "This version’s orders, cuts and marks will go. The scenes and their moments stay."
+  if not await dialog.confirm(question, detail: detail, accept: "Delete", is_destructive: true) {
+    return
+  }
+
+  project.change_whole(all => all.delete_version(id)) catch refusal {
+    toasts.show(refusal.reason, kind: :warning)
+  }
+}
+
+// With no `id`, it makes a copy of the open version.
+pub view VersionForm(id: VersionId? = none) {
+  var opened = id.map(old_id => (old_id, project.whole.versions[old_id].name))
+  var name = if @opened is some((_, old_name)) { old_name } else { "" }
+  var problem = ""
+  live heading = if id is none { "New version" } else { "Rename version" }
+
+  fn save() {
+    store(@opened, unicode.trim(@name)) catch refusal {
+      @problem = refusal.reason
+      return
+    }
+
+    editing.close_form()
+  }
+
+  <dialog.AlertDialog aria-label={@heading} on.close={editing.close_form()}>
+    <form on.submit={save()}>
+      <h2>{@heading}</h2>
+      <label>"Name" <input autofocus value={edit @name}/></label>
+      if id is none {
+        <p class="muted">"It starts as a copy of “{project.open_name}”."</p>
+      }
+      if not @problem.is_empty() { <p class="alert danger" role="alert">{@problem}</p> }
+      <footer>
+        <button type="button" on.click={editing.close_form()}>"Cancel"</button>
+        <button class="primary">"Save"</button>
+      </footer>
+    </form>
+  </dialog.AlertDialog>
+}
+
+fn store(opened: (VersionId, Text)?, name: Text) {
+  some((id, old_name)) = opened else return project.add_version(name)
+  project.change_whole(all => revisions.revise_version(edit all, id, old_name, name))
+}
