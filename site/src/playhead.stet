@@ -15,6 +15,10 @@ var last_time = 0
 // A cut scene has no place on screen, so one can be opened without moving the playhead.
 var opened_cut: SceneId? = none
 
+// Where the playhead last stood, which is gone from the live values once another version has
+// opened.
+var last_seen = (project.open_id, @anchor, @last_time)
+
 pub var is_playing = false
 
 pub live time = (anchored_time() else @last_time).clamp(0, max(project.screen_reel.length - 1, 0))
@@ -43,6 +47,20 @@ fn move_to(target: Int) {
   @last_time = target.clamp(0, max(project.screen_reel.length - 1, 0))
   @anchor = project.screen_reel.place_at(@last_time)
   @opened_cut = none
+  @last_seen = (project.open_id, @anchor, @last_time)
+}
+
+// In another version, it keeps its place if that scene plays there, and otherwise its time. This is
+// a task, since another tab can change the version too, by deleting it.
+task cross_versions {
+  restart on project.open_id, @place, @time
+
+  if @last_seen.0 == project.open_id {
+    @last_seen = (project.open_id, @place, @time)
+  } else {
+    (@anchor, @last_time) = (@last_seen.1, @last_seen.2)
+    move_to(@time)
+  }
 }
 
 pub fn seek(target: Int) {

@@ -1,5 +1,7 @@
 import test_tabs { css, open_tab, wait }
-import ./helpers { clock, move_scene, scrub_to }
+import ./helpers {
+  clock, delete_version, make_director, make_version, move_scene, open_version, scrub_to,
+}
 
 with test_tabs
 
@@ -57,4 +59,52 @@ test "the ruler's labels stand at their times" {
   (label, line) =
     (tab.bounding_box(css(".ruler span", text: "15:00")), tab.bounding_box(css("#needle")))
   expect (line.x + line.width / 2.0 - label.x).abs() < 1.0
+}
+
+test "in another version, the playhead keeps its place" {
+  tab = open_tab("/")
+  make_director(tab)
+  scrub_to(tab, 630)
+  open_version(tab, "First cut")
+  expect clock(tab) == "8:00 / 31:30" and tab.texts(css(".scene-panel h2")) == ["Sunday dinner"]
+  tab.click("Undo")
+  expect clock(tab) == "8:00 / 33:30"
+}
+
+test "if its scene doesn't play there, it keeps the time that it had moved to with that scene" {
+  tab = open_tab("/")
+  make_director(tab)
+  scrub_to(tab, 870)
+  move_scene(tab, "On the porch", "screen", -1)
+  expect clock(tab) == "10:30 / 33:30"
+  match each("open", "delete", "delete in another tab") {
+    "open" => open_version(tab, "First cut")
+    "delete" => delete_version(tab, "Director")
+    else => delete_version(open_tab("/"), "Director")
+  }
+
+  expect clock(tab) == "10:30 / 31:30"
+}
+
+test "the place that it keeps is the one that shows, and not one that it has lost" {
+  tab = open_tab("/")
+  make_director(tab)
+  scrub_to(tab, 870)
+
+  // It leaves the porch for 1:00 into the attic, which is 19:00 in the director's version.
+  open_version(tab, "First cut")
+  expect clock(tab) == "14:30 / 31:30"
+  open_version(tab, "Director")
+  expect clock(tab) == "19:00 / 33:30"
+}
+
+test "it stops at the end of a version that's too short for its time" {
+  tab = open_tab("/")
+  make_version(tab, "Short")
+  scrub_to(tab, 1800)
+  tab.click("Drop")
+  open_version(tab, "First cut")
+  scrub_to(tab, 1800)
+  open_version(tab, "Short")
+  expect clock(tab) == "28:59 / 29:00"
 }
