@@ -58,9 +58,19 @@ pub fn drop_or_restore() {
   playhead.open(id)
 }
 
-// It only asks if moments would go too.
-pub fn may_delete(name: Str, moments: Int) -> Bool {
-  if moments == 0 { return true }
-  detail = "{moments.with_noun("tagged moment", "tagged moments")} will be deleted too."
+// It only asks if moments would go too, or if it's a scene that plays in these other versions.
+pub fn may_delete(name: Str, moments: Int, plays_in: List<Text> = []) -> Bool {
+  var losses = List<Text>()
+  if moments > 0 {
+    losses.push("{moments.with_noun("tagged moment", "tagged moments")} will be deleted too.")
+  }
+
+  if not plays_in.is_empty() {
+    versions = wording.listed(plays_in.map(version => "“{version}”"))
+    losses.push("It plays in {versions}, and will leave every version.")
+  }
+
+  if losses.is_empty() { return true }
+  detail = losses.join(" ")
   await dialog.confirm("Delete {name}?", detail: detail, accept: "Delete", is_destructive: true)
 }

@@ -109,3 +109,14 @@ pub fn rename_version(tab: BrowserTab, name: Str, new_name: Str) {
 pub fn delete_version(tab: BrowserTab, name: Str) {
   for step in [css(".version-picker"), "Delete {name}", role(:button, "Delete")] { tab.click(step) }
 }
+
+pub fn running_time(tab: BrowserTab) -> Text { "{clock(tab).cut_text(" / ").1 else ""}" }
+
+pub fn open_scene(tab: BrowserTab, title: Str) {
+  tab.click(css(".story-track .clip-title", text: title))
+}
+
+pub fn drop_scene(tab: BrowserTab, title: Str) {
+  open_scene(tab, title)
+  tab.click("Drop")
+}

@@ -54,6 +54,19 @@ pub fn Production.film_of(self, id: VersionId) -> Film {
   Film.of(@shared, @versions[id].placings)
 }
 
+// The versions other than `open` in which a scene plays.
+pub fn Production.also_playing(self, scene: SceneId, open: VersionId) -> List<VersionId> {
+  claim every id: VersionId {
+    result.has(id)
+      == (id != open
+        and @versions.has(id)
+        and @film_of(id).scenes.get(scene) is some(found)
+        and not found.is_cut)
+  }
+
+  @versions.keys().filter(id => id != open and @versions[id].placings.get(scene)?.is_cut == false)
+}
+
 // Whether two films are the same, apart from the order in which their scenes are listed.
 pub spec fn are_alike(a: Film, b: Film) -> Bool {
   film.changes_only(a, b, [:scenes])

@@ -29,6 +29,14 @@ pub view SceneForm(id: SceneId? = none) {
       <h2>{@heading}</h2>
       <label>"Title" <input autofocus value={edit @title}/></label>
       <label>"Length" <input value={edit @length}/></label>
+      if project.whole.versions.size > 1 {
+        <p class="muted">
+          "A scene’s title, length and moments are shared by all versions."
+          if id is none {
+            " This one will play in “{project.open_name}”, and be cut in the rest."
+          }
+        </p>
+      }
       if not @problem.is_empty() { <p class="alert danger" role="alert">{@problem}</p> }
       <footer>
         if id is some(old_id) {
@@ -66,11 +74,13 @@ fn store(opened: (SceneId, Scene)?, title: Str, typed_length: Str) -> Text? {
 action delete(id: SceneId) {
   skip if running
 
-  // Another tab may have tagged a moment in it, or deleted it already.
+  // Another tab may have tagged a moment in it, restored it, or deleted it already.
   project.catch_up()
   if project.current.scenes.get(id) is some(scene) {
     (name, moments) = ("“{scene.title}”", project.current.moments_of(id).size)
-    if not await editing.may_delete(name, moments) { return }
+    others = project.whole.also_playing(id, project.open_id)
+    plays_in = others.map(other => project.whole.versions[other].name)
+    if not await editing.may_delete(name, moments, plays_in: plays_in) { return }
   }
 
   editing.close_form()

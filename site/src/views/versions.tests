@@ -1,7 +1,7 @@
 import json
 import test_tabs { BrowserTab, TabStorageArea, css, open_tab, role }
 import ../helpers {
-  choose, clock, delete_version, make_director, make_version, move_scene, notes, open_file,
+  choose, running_time, delete_version, make_director, make_version, move_scene, notes, open_file,
   open_version, rename_version, sample_screen_order, saved_film, saved_whole, screen_order,
   story_order, version_name,
 }
@@ -15,8 +15,6 @@ fn version_names(tab: BrowserTab) -> List<Text> {
   tab.press("escape")
   names
 }
-
-fn running_time(tab: BrowserTab) -> Text { "{clock(tab).cut_text(" / ").1 else ""}" }
 
 test "a new version opens as a copy, and its recut leaves the first as it was" {
   tab = open_tab("/")
