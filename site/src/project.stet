@@ -52,7 +52,7 @@ task keep_open_version {
   @chosen = @open_id
 }
 
-pub fn open_version(id: VersionId) {
+pub fn switch_to(id: VersionId) {
   @chosen = id
   _ = Storage.set(:unsent, last_opened_key, "{Int(id)}")
 }
@@ -65,7 +65,7 @@ pub fn change_whole<R: Owned>(
   catch_up()
   (before, left_from) = (copy @whole, @open_id)
   outcome = @store.change(make)
-  if then_open is not none or @open_id != left_from { open_version(then_open else @open_id) }
+  if then_open is not none or @open_id != left_from { switch_to(then_open else @open_id) }
   if @whole != before {
     @history.record((before, Stay { ..@stay, left_from }))
     @stay = Stay { arrived_in: @open_id }
@@ -138,5 +138,5 @@ pub fn step_forward() {
 fn return_to(state: (Production, Stay), version: VersionId?) {
   @store.set(state.0)
   @stay = state.1
-  open_version(version else panic("a step has a version at each end"))
+  switch_to(version else panic("a step has a version at each end"))
 }

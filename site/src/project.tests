@@ -1,7 +1,11 @@
 // Two tabs that work on the one film.
 import json
-import test_tabs { BrowserTab, css, open_blank_tab, open_tab }
-import ./helpers { saved_film, scrub_to }
+import test_tabs { BrowserTab, css, open_blank_tab, open_tab, role }
+import ./helpers {
+  delete_version, drop_scene, make_director, make_version, move_scene, open_scene, open_version,
+  rename_version, running_time, saved_film, saved_whole, scrub_to, version_name,
+}
+import ./rules/production { Production }
 import ./sample
 
 with test_tabs
@@ -121,4 +125,147 @@ test "a film that an earlier page saved opens and is built on, and that page's c
   tab.reload()
   expect tab.texts(css(".film-title")) == ["Old"] and tab.count(css(".story-track .clip")) == 14
   expect tab.stored(:local, "film") == old_text
+}
+
+test "each tab has its own version, and goes to the first if that's deleted" {
+  set_time_limit(120s)
+  first = open_tab("/")
+  make_director(first)
+  second = open_tab("/")
+  expect version_name(second) == "Director"
+  open_version(second, "First cut")
+  drop_scene(second, "The attic")
+  expect (version_name(first), running_time(first)) == ("Director", "33:30")
+  expect running_time(second) == "28:30"
+  drop_scene(first, "Last harvest")
+  expect (running_time(first), running_time(second)) == ("31:00", "28:30")
+  expect version_name(open_tab("/")) == "First cut"
+
+  delete_version(second, "Director")
+  expect (version_name(first), running_time(first)) == ("First cut", "28:30")
+  second.click("Undo")
+  expect version_name(first) == "First cut" and saved_whole(first).versions.size == 2
+}
+
+// Does some work on a copy of this tab's film, and saves it as a tab whose news has yet to come.
+fn work_unheard(tab: BrowserTab, work: fn(BrowserTab)) -> Production {
+  other = open_tab("/", browser: "laptop")
+  other.store(:unsent, "film", tab.stored(:unsent, "film"))
+  work(other)
+  tab.store(:unsent, "film", other.stored(:unsent, "film"), is_heard: false)
+  saved_whole(other)
+}
+
+test "a drop keeps another tab's drop in another version, even unheard, and so does its Undo" {
+  tab = open_tab("/")
+  make_director(tab)
+  open_scene(tab, "Last harvest")
+  theirs = work_unheard(tab, other => drop_scene(other, "The attic"))
+  tab.click("Drop")
+  expect (version_name(tab), running_time(tab)) == ("Director", "31:00")
+  open_version(tab, "First cut")
+  expect running_time(tab) == "28:30"
+  tab.click("Undo")
+  expect saved_whole(tab) == theirs and tab.is_disabled("Undo")
+}
+
+// Every control that moves, drops, restores or marks a scene.
+const recut_controls: List<Text> = [
+  "screen",
+  "story",
+  "d",
+  "Drop",
+  "Flashback",
+  "Restore “Night drive”",
+  "Mark as flashback",
+  "Move it in the story too",
+]
+
+// Its open version is a second one, which has a jump for the notes' buttons to mend.
+fn open_on_a_swap() -> BrowserTab {
+  tab = open_tab("/")
+  make_version(tab, "Swap")
+  move_scene(tab, "Theo signs", "screen", -1)
+  tab
+}
+
+fn use_control(tab: BrowserTab, control: Str) {
+  match control {
+    "screen" | "story" => move_scene(tab, "The ward", control, 1)
+    "d" => tab.press(control)
+    else => tab.click(role(:button, control))
+  }
+}
+
+test "no control that recuts the film touches a version that its tab doesn't show" {
+  set_time_limit(120s)
+  tab = open_on_a_swap()
+  before = saved_whole(tab)
+  (first, swap) = (before.first(), before.versions.key_at(1))
+  for control in recut_controls {
+    use_control(tab, control)
+    after = saved_whole(tab)
+    expect after.film_of(first) == sample.last_harvest()
+    expect after.film_of(swap) != before.film_of(swap)
+    tab.click("Undo")
+    scrub_to(tab, 630)
+  }
+}
+
+const version_gone = "That version has been deleted."
+
+test "each of them is refused if another tab has deleted the version, unheard" {
+  set_time_limit(120s)
+  tab = open_on_a_swap()
+  tab.store(:unsent, "film", json.encode(Production(sample.last_harvest())), is_heard: false)
+  use_control(tab, each(recut_controls))
+  expect tab.is_visible(version_gone) and version_name(tab) == "First cut"
+  expect saved_film(tab) == sample.last_harvest()
+}
+
+test "a version that has taken the place of an undone one isn't mistaken for it" {
+  (first, second) = (open_tab("/"), open_tab("/"))
+  make_version(second, "Director")
+  open_version(first, "Director")
+  shown = first.stored(:unsent, "film")
+  second.click("Undo")
+  make_version(second, "Producer")
+  theirs = second.stored(:unsent, "film")
+
+  // The first tab goes back to having heard of neither step.
+  first.store(:unsent, "film", shown)
+  open_version(first, "Director")
+  first.store(:unsent, "film", theirs, is_heard: false)
+  first.click("Drop")
+  expect first.is_visible(version_gone) and first.stored(:unsent, "film") == theirs
+}
+
+test "if the version has been deleted unheard, what's shared is still saved, but nothing is added" {
+  set_time_limit(120s)
+  tab = open_tab("/")
+  make_version(tab, "Director")
+  (opener, field) = each(("Edit scene", "Title"), ("Add scene", "Title"), ("New version", "Name"))
+  tab.click(opener)
+  tab.type(field, "Quince")
+  tab.store(:unsent, "film", json.encode(Production(sample.last_harvest())), is_heard: false)
+  tab.click("Save")
+  expect json.encode(saved_film(tab)).contains("Quince") == (opener == "Edit scene")
+  expect tab.is_visible(version_gone) == (opener != "Edit scene")
+}
+
+test "a version's form doesn't undo or repeat a name that another tab has given, even unheard" {
+  set_time_limit(120s)
+  tab = open_tab("/")
+  make_version(tab, "Director")
+  (opener, name, problem) = each<(Text, Text, Text)>(
+    ("Rename Director", "Director", ""),
+    ("Rename Director", "Mine", "Another tab has changed the same thing."),
+    ("Rename First cut", "hers", "There’s already a version with that name."),
+  )
+  for step in [css(".version-picker"), opener] { tab.click(step) }
+  tab.type("Name", name)
+  theirs = work_unheard(tab, other => rename_version(other, "Director", "Hers"))
+  tab.click("Save")
+  expect saved_whole(tab) == theirs and tab.count(css("dialog")) == Int(not problem.is_empty())
+  expect tab.texts(css("dialog .alert")).join("").starts_with(problem)
 }

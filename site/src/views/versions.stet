@@ -41,7 +41,7 @@ view VersionRow(id: VersionId, name: Str) {
       aria-current={project.open_id == id}
       on.click={
         menus.close_popover()
-        project.open_version(id)
+        project.switch_to(id)
       }
     >
       <Icon name={icons.check}/><span>{name}</span>
