@@ -3,7 +3,7 @@
 import ./film { Film }
 import ./knowledge { Knower, Source, knows_at, source_of }
 import ./reel { Clip, Reel }
-import ./tags { FactId, Place }
+import ./tags { CharacterId, FactId, Place }
 
 // The seconds of the timeline from `from` up to, but not including, `to`.
 pub data Band { from: Int, to: Int }
@@ -39,6 +39,31 @@ pub fn ahead(film: Film, reel: Reel, fact: FactId, leader: Knower, trailer: Know
     from: clip.start + seconds_unknown(film, leader, led, clip),
     to: clip.start + seconds_unknown(film, trailer, trailed, clip),
   }))
+}
+
+// How many seconds of the reel a character is behind the audience on any of these facts.
+pub fn seconds_behind(film: Film, reel: Reel, facts: [FactId], her: CharacterId) -> Int {
+  require (every fact in facts { film.facts.has(fact) }) and reel.is_of(film)
+
+  claim result == range_list(0, reel.length).count(time => {
+    reel.place_at(time) is some(place) and any fact in facts {
+      knows_at(film, :audience, fact, place) and not knows_at(film, :character(her), fact, place)
+    }
+  })
+
+  seconds_covered(facts.flat_map(fact => ahead(film, reel, fact, :audience, :character(her))))
+}
+
+// A second that several bands cover counts once.
+fn seconds_covered(bands: [Band]) -> Int {
+  var total = 0, reached = 0
+  for band in bands.sorted_by(band => band.from) {
+    if band.to <= reached { continue }
+    total += band.to - max(band.from, reached)
+    reached = band.to
+  }
+
+  total
 }
 
 // Where someone knows the fact.

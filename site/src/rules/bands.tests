@@ -31,3 +31,12 @@ test "a dropped scene takes no time on the reel" {
   expect screened.place_at(60) == at(three, 0) and screened.time_of(at(three, 7)) == 67
   expect screened.place_at(120) is none and screened.place_at(-1) is none
 }
+
+type Second = Int where 0 <= it < 12
+
+test "a second that several bands cover counts once" (ends: List<(Second, Second)>) {
+  pieces = ends.map(((a, b)) => Band { from: min(a, b), to: max(a, b) + 1 })
+  seconds = List.filled_by(12, i => i)
+  expect seconds_covered(pieces)
+    == seconds.count(time => pieces.any(band => band.from <= time < band.to))
+}

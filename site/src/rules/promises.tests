@@ -2,6 +2,7 @@
 // of seconds of footage, and watches them one at a time.
 import json
 import ./bands
+import ./comparison
 import ./gaps
 import ./helpers { ann, at, bo, film_with, one, three, two, will }
 import ./production { Production, VersionId }
@@ -296,4 +297,15 @@ test "after any work on its versions, each is as its own model, and they read ba
 
   text = json.encode(all)
   expect json.try_decode<Production>(text).map(opened => json.encode(opened)) == text
+}
+
+test "after any work on two versions, what's new in one is mended or gone in the other" (
+  beats: List<Beat>,
+  steps: List<(Pick, Step)>,
+) {
+  (all, _) = recut_versions(beats, steps)
+  (a, b) = (all.film_of(all.first()), all.film_of(all.versions.key_at(all.versions.size - 1)))
+  (forward, back) = (comparison.changes(a, b), comparison.changes(b, a))
+  expect forward.new.size == back.mended.size + back.gone.size
+  for note in forward.new { expect back.mended.has(note) != back.gone.has(note) }
 }

@@ -10,7 +10,7 @@ must not panic
 // The audience wasn't meant to know before `secret`, but it finds out at `leak`.
 pub data Giveaway { secret: TagId, leak: TagId }
 
-spec fn is_given_away(film: Film, secret: TagId) -> Bool {
+pub spec fn is_given_away(film: Film, secret: TagId) -> Bool {
   film.tags.get(secret) is some(moment)
     and moment.is_secret
     and not film.scenes[moment.place.scene].is_cut
@@ -69,7 +69,7 @@ spec fn plays_unmarked(film: Film, id: SceneId) -> Bool {
   film.scenes.get(id) is some(scene) and not scene.is_cut and scene.timing == :in_order
 }
 
-spec fn is_jump(film: Film, first: SceneId, second: SceneId) -> Bool {
+pub spec fn is_jump(film: Film, first: SceneId, second: SceneId) -> Bool {
   plays_unmarked(film, first)
     and plays_unmarked(film, second)
     and film.comes_before(:screen, first, second)
