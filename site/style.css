@@ -1,4 +1,5 @@
 @import "stet/look";
+@import "./styles/comparison.css";
 @import "./styles/forms.css";
 @import "./styles/frame.css";
 @import "./styles/lanes.css";

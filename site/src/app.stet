@@ -2,12 +2,14 @@ import widgets/dialog
 import widgets/toasts
 import widgets/tooltips
 import ./views/cast_sheet { CastSheet }
+import ./views/comparison { Comparison }
 import ./views/help { Help }
 import ./views/moment_form { MomentForm }
 import ./views/monitor { Monitor }
 import ./views/who_knows { WhoKnows }
 import ./views/notes { Notes }
 import ./commands
+import ./comparing
 import ./editing
 import ./views/scene_form { SceneForm }
 import ./views/scene_panel { ScenePanel }
@@ -22,6 +24,7 @@ view Page() {
       <Monitor/>
       <WhoKnows/>
       <Timeline/>
+      if comparing.other is some(other) { <Comparison other={other}/> }
       <div class="side-panels"><Notes/><ScenePanel/></div>
     </main>
     if editing.form is some(form) { <OpenForm form={form}/> }

@@ -64,6 +64,13 @@
   min-height: 0;
 }
 
+.suite:has(.comparison) { min-height: 48rem }
+
+.suite > main:has(.comparison) {
+  grid-template-areas: "monitor who-knows side" "timeline timeline side" "comparison comparison side";
+  grid-auto-rows: fit-content(24dvh);
+}
+
 .monitor { grid-area: monitor }
 .who-knows { grid-area: who-knows }
 .timeline { grid-area: timeline }
@@ -77,12 +84,18 @@
     grid-template: "monitor who-knows" 16.5rem "timeline timeline" "side side" / minmax(0, 5fr) minmax(0, 6fr);
   }
 
+  .suite > main:has(.comparison) {
+    grid-template-areas: "monitor who-knows" "timeline timeline" "comparison comparison" "side side";
+    grid-auto-rows: auto;
+  }
+
   .suite .side-panels { grid-template: auto / repeat(auto-fit, minmax(min(19rem, 100%), 1fr)) }
 }
 
 @media (width < 760px) {
   .suite { padding-inline: 0.4rem }
   .suite > main { grid-template: "monitor" 14.5rem "timeline" "who-knows" "side" / minmax(0, 1fr) }
+  .suite > main:has(.comparison) { grid-template-areas: "monitor" "timeline" "comparison" "who-knows" "side" }
   .suite .timeline { --names: 5.2rem }
   .top-bar { gap: 0 }
   .top-bar h1 { flex: 1 1 0; margin-right: 0; font-size: 0.95rem; line-height: 1.05 }

@@ -8,6 +8,7 @@ import ../editing
 import ../project
 import ../rules/production { VersionId }
 import ../rules/revisions
+import ./comparison { ComparePicker }
 
 pub view VersionBar() {
   <div class="version-bar">
@@ -30,6 +31,7 @@ pub view VersionBar() {
     <button class="ghost small" on.click={editing.open_form(:new_version)}>
       <Icon name={icons.copy_plus}/><span class="roomy">"New version"</span>
     </button>
+    if project.whole.versions.size > 1 { <ComparePicker/> }
   </div>
 }
 
