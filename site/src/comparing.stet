@@ -1,5 +1,6 @@
 // The version that the open one is being compared with, if there is one.
 import ./project
+import ./rules/comparison
 import ./rules/film { Film }
 import ./rules/production { VersionId }
 import ./rules/reel { Reel }
@@ -19,6 +20,8 @@ pub live other = @other_id.map(id => {
   made = project.whole.film_of(id)
   Side { name: project.whole.versions[id].name, film: made, reel: Reel.of_screen(made) }
 })
+
+pub live changes = @other.map(side => comparison.changes(project.current, side.film))
 
 // None ends the comparison.
 pub fn compare_with(id: VersionId?) { @pair = id.map(other => (project.open_id, other)) }

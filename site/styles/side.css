@@ -35,12 +35,17 @@
 }
 
 .note h3 { color: var(--destructive) }
+.note header .badge { margin-right: auto }
 .note .link { color: var(--muted-foreground); font-size: 0.8rem; text-align: left }
 .note p { font-size: 0.92rem; line-height: 1.4 }
 .note b { color: var(--fact); font-weight: 600 }
 .note footer { display: flex; flex-wrap: wrap; gap: 0.35rem }
 .note footer:not(:has(button)) { display: none }
 .note footer button { height: auto; white-space: normal; text-align: left }
+
+.other-notes { margin-top: 0.9rem; padding-top: 0.7rem; border-top: 1px solid var(--border) }
+.other-notes .note { border: 1px dashed var(--input); background: none }
+.other-notes .note h3 { color: var(--muted-foreground) }
 
 .side-panels .all-clear {
   display: flex;

@@ -1,8 +1,12 @@
 // The continuity notes: what's wrong with this cut, and what would mend it.
 import icons { Icon }
+import ../comparing { Side }
 import ../playhead
 import ../project
+import ../rules/comparison { Changes, Note, Subject }
+import ../rules/film { Film }
 import ../rules/knowledge
+import ../rules/reel { Reel }
 import ../rules/scenes { SceneId }
 import ../rules/setups { Need }
 import ../rules/slips { Giveaway, Jump }
@@ -11,8 +15,20 @@ import ../rules/timecode
 import ../wording
 import ./marks { color_of }
 
+// How a note stands in a comparison. One that's mended or gone is the other version's.
+type Standing = unlabeled | new | mended | gone
+
+fn Standing.is_here(self) -> Bool { self is :unlabeled | :new }
+
 pub view Notes() {
   live count = project.missing_setups.size + project.giveaways.size + project.jumps.size
+  live new = Set.of(
+    if comparing.changes is some(found) { found.new.map(note => note.subject()) } else { [] }
+  )
+
+  fn standing_of(subject: Subject) -> Standing {
+    if @new.has(subject) { :new } else { :unlabeled }
+  }
 
   <section class="panel notes" aria-label="Continuity notes" tabindex="-1">
     <h2>
@@ -30,86 +46,150 @@ pub view Notes() {
       </p>
     }
     <ul>
-      for giveaway in project.giveaways key giveaway.secret { <GivenAway giveaway={giveaway}/> }
-      for need in project.missing_setups key need { <MissingSetup need={need}/> }
-      for jump in project.jumps key jump.second { <UnmarkedJump jump={jump}/> }
+      (film, reel) = (project.current, project.screen_reel)
+      for giveaway in project.giveaways key giveaway.secret {
+        <GivenAway
+          reel={reel}
+          giveaway={giveaway}
+          standing={standing_of(:secret(giveaway.secret))}
+        />
+      }
+      for need in project.missing_setups key need {
+        <MissingSetup film={film} reel={reel} need={need} standing={standing_of(:setup(need))}/>
+      }
+      for jump in project.jumps key jump.second {
+        <UnmarkedJump
+          reel={reel}
+          jump={jump}
+          standing={standing_of(:jump(jump.first, jump.second))}
+        />
+      }
+    </ul>
+    if comparing.other is some(other) and comparing.changes is some(found) {
+      <OtherNotes other={other} found={found}/>
+    }
+  </section>
+}
+
+view OtherNotes(other: Side, found: Changes) {
+  <section class="other-notes" aria-label="Only in {other.name}">
+    <h2>"Only in “{other.name}”"</h2>
+    if found.mended.is_empty() and found.gone.is_empty() {
+      <p class="muted">"It has no note that this version doesn’t."</p>
+    }
+    <ul>
+      for note in found.mended key note.subject() {
+        <OtherNote other={other} note={note} standing={:mended}/>
+      }
+      for note in found.gone key note.subject() {
+        <OtherNote other={other} note={note} standing={:gone}/>
+      }
     </ul>
   </section>
 }
 
-view Note(heading: Str, place: Place, children: view()) {
+view OtherNote(other: Side, note: Note, standing: Standing) {
+  match note {
+    :giveaway(giveaway) => <GivenAway reel={other.reel} giveaway={giveaway} standing={standing}/>
+    :setup(need) => <MissingSetup
+      film={other.film}
+      reel={other.reel}
+      need={need}
+      standing={standing}
+    />
+    :jump(jump) => <UnmarkedJump reel={other.reel} jump={jump} standing={standing}/>
+  }
+}
+
+view Card(heading: Str, place: Place, reel: Reel, standing: Standing, children: view()) {
+  live whereabouts = "{time_of(reel, place)} {title_of(place.scene)}"
+
   <li class="note">
     <header>
       <h3>{heading}</h3>
-      <button class="link" on.click={playhead.go_to(place)}>
-        "{time_of(place)} {title_of(place.scene)}"
-      </button>
+      match standing {
+        :unlabeled => {}
+        :new => <span class="badge danger">"New"</span>
+        :mended => <span class="badge success">"Mended"</span>
+        :gone => <span class="badge">"Gone with its scene"</span>
+      }
+      if standing.is_here() {
+        <button class="link" on.click={playhead.go_to(place)}>{@whereabouts}</button>
+      } else {
+        <small class="muted">{@whereabouts}</small>
+      }
     </header>
     children()
   </li>
 }
 
-view MissingSetup(need: Need) {
-  live tag = project.current.tags[need.tag]
-  live suppliers = setups.suppliers(project.current, need)
-  live source = knowledge.source_of(project.current, need.knower, @tag.fact)
-  live who = wording.name_of(project.current, need.knower)
+view MissingSetup(film: Film, reel: Reel, need: Need, standing: Standing) {
+  live tag = film.tags[need.tag]
+  live suppliers = setups.suppliers(film, need)
+  live source = knowledge.source_of(film, need.knower, @tag.fact)
+  live who = wording.name_of(film, need.knower)
 
   fn mark_as_mystery() {
     (id, marked) = (need.tag, Tag { ..@tag, is_secret: true })
-    project.apply(film => film.edit_tag(id, marked))
+    project.apply(made => made.edit_tag(id, marked))
   }
 
-  <Note heading="Missing setup" place={@tag.place}>
+  <Card heading="Missing setup" place={@tag.place} reel={reel} standing={standing}>
     <p>
-      "{wording.use_of(project.current, @tag)} "
+      "{wording.use_of(film, @tag)} "
       <QuotedFact tag={@tag}/>
-      ". {@who} {wording.lateness(project.current, @source, @tag.place)}."
+      ". {@who} {wording.lateness(film, @source, @tag.place)}."
     </p>
     if @suppliers.is_empty() { <p class="muted">"No cut scene could supply it."</p> }
-    <footer>
-      for scene in @suppliers {
-        <button class="small" on.click={restore(scene, need)}>
-          <Icon name={icons.archive_restore}/>
-          "Restore “{title_of(scene)}”"
-          if setups.has_to_move(project.current, scene, need) { " ahead of it" }
-        </button>
-      }
-      if need.knower == :audience {
-        <button class="small" on.click={mark_as_mystery()}>"It’s meant to be a mystery"</button>
-      }
-    </footer>
-  </Note>
+    if standing.is_here() {
+      <footer>
+        for scene in @suppliers {
+          <button class="small" on.click={restore(scene, need)}>
+            <Icon name={icons.archive_restore}/>
+            "Restore “{title_of(scene)}”"
+            if setups.has_to_move(film, scene, need) { " ahead of it" }
+          </button>
+        }
+        if need.knower == :audience {
+          <button class="small" on.click={mark_as_mystery()}>"It’s meant to be a mystery"</button>
+        }
+      </footer>
+    }
+  </Card>
 }
 
 fn restore(scene: SceneId, need: Need) {
   project.recut(film => setups.supply(edit film, scene, need))
 }
 
-view GivenAway(giveaway: Giveaway) {
+view GivenAway(reel: Reel, giveaway: Giveaway, standing: Standing) {
   live secret = project.current.tags[giveaway.secret]
   live leak = project.current.tags[giveaway.leak]
   live spoiled = if @secret.act.discloses() { "reveal" } else { "mystery" }
 
-  <Note heading="Secret given away" place={@leak.place}>
+  <Card heading="Secret given away" place={@leak.place} reel={reel} standing={standing}>
     <p>
       "The audience learns "
       <QuotedFact tag={@secret}/>
-      " before the {@spoiled} in “{title_of(@secret.place.scene)}” at {time_of(@secret.place)}."
+      " before the {@spoiled} in “{title_of(@secret.place.scene)}” at {time_of(reel, @secret.place)}."
     </p>
-  </Note>
+  </Card>
 }
 
-view UnmarkedJump(jump: Jump) {
-  <Note heading="Unmarked jump in time" place={Place { scene: jump.stray(), second: 0 }}>
+view UnmarkedJump(reel: Reel, jump: Jump, standing: Standing) {
+  live place = Place { scene: jump.stray(), second: 0 }
+
+  <Card heading="Unmarked jump in time" place={@place} reel={reel} standing={standing}>
     <p>"“{title_of(jump.second)}” plays after “{title_of(jump.first)}”, but happens before it."</p>
-    <footer>
-      <button class="small" on.click={mark(jump)}>
-        "Mark as {jump.timing().label.lower_ascii()}"
-      </button>
-      <button class="small" on.click={retime(jump)}>"Move it in the story too"</button>
-    </footer>
-  </Note>
+    if standing.is_here() {
+      <footer>
+        <button class="small" on.click={mark(jump)}>
+          "Mark as {jump.timing().label.lower_ascii()}"
+        </button>
+        <button class="small" on.click={retime(jump)}>"Move it in the story too"</button>
+      </footer>
+    }
+  </Card>
 }
 
 fn mark(jump: Jump) {
@@ -124,6 +204,6 @@ view QuotedFact(tag: Tag) {
 
 fn title_of(scene: SceneId) -> Text { project.current.scenes[scene].title }
 
-fn time_of(place: Place) -> Text {
-  timecode.format(project.screen_reel.time_of(place) else panic("a note is about a cut scene"))
+fn time_of(screened: Reel, place: Place) -> Text {
+  timecode.format(screened.time_of(place) else panic("a note is about a cut scene"))
 }

@@ -1,5 +1,8 @@
 import test_tabs { BrowserTab, css, open_tab }
-import ../helpers { bands_in, clock, move_scene, notes, screen_order, scrub_to, story_order }
+import ../helpers {
+  bands_in, clock, drop_scene, make_director, make_version, move_scene, notes, open_version, pick,
+  screen_order, scrub_to, story_order,
+}
 
 with test_tabs
 
@@ -205,4 +208,98 @@ test "a cut scene is offered even if it spoils a reveal, which then gets its own
   expect tab.is_visible("Secret given away")
     and notes(tab)[0]
       == "The audience learns “June is Nora’s mother” before the reveal in “The kitchen” at 25:00."
+}
+
+// The header of each of the open version's notes, with any label.
+fn headers(tab: BrowserTab) -> List<Text> { tab.texts(css(".notes > ul .note header")) }
+
+// The whole of each note that only the other version has.
+fn other_notes(tab: BrowserTab) -> List<Text> {
+  expect tab.count(css(".other-notes button")) == 0
+  tab.texts(css(".other-notes .note"))
+}
+
+fn note_count(tab: BrowserTab) -> Text { tab.texts(css(".notes [role=status]")).join("") }
+
+test "a comparison labels the new notes, and lists the mended ones apart as they read there" {
+  tab = open_tab("/")
+  make_director(tab)
+  expect tab.count(css(".note .badge")) == 0 and not tab.is_visible(css(".other-notes"))
+  tab.type("Compare with", "First cut")
+  expect note_count(tab) == "3"
+    and headers(tab) == [
+      "Secret given away New 1:20 Winter, 1994",
+      "Secret given away New 1:20 Winter, 1994",
+      "Missing setup 28:50 The ward",
+    ]
+  expect other_notes(tab) == [
+    "Missing setup Mended 17:10 Survey stakes Nora relies on “The orchard is sold”. Nora doesn’t find out until later in the scene.",
+  ]
+
+  open_version(tab, "First cut")
+  tab.type("Compare with", "Director")
+  expect note_count(tab) == "2"
+  expect headers(tab) == ["Missing setup New 17:10 Survey stakes", "Missing setup 26:50 The ward"]
+  leak = "Secret given away Mended 1:20 Winter, 1994 The audience learns “June is Nora’s mother”"
+  expect other_notes(tab) == [
+    "{leak} before the mystery in “Nora comes home” at 4:20.",
+    "{leak} before the reveal in “The kitchen” at 27:00.",
+  ]
+
+  tab.click("Undo")
+  expect tab.count(css(".note .badge")) == 0 and not tab.is_visible(css(".other-notes"))
+}
+
+test "a note is gone with its scene, until a change to what's shared mends it in both" {
+  tab = open_tab("/")
+  make_version(tab, "Short")
+  for scene in ["The clinic", "The ward"] { drop_scene(tab, scene) }
+  tab.type("Compare with", "First cut")
+  expect headers(tab) == [
+    "Missing setup New 7:50 Sunday dinner",
+    "Missing setup New 7:50 Sunday dinner",
+    "Missing setup 14:40 Survey stakes",
+  ]
+  expect notes(tab)[..2] == [
+    "June relies on “Walter is dying”. June never finds out.",
+    "June relies on “Walter is dying”. The audience never finds out.",
+  ]
+  expect other_notes(tab) == [
+    "Missing setup Gone with its scene 26:50 The ward Theo relies on “Walter is dying”. Theo doesn’t find out until later in the scene.",
+  ]
+
+  tab.click("Cast & facts")
+  pick(tab, "Who always knew Walter is dying", "Theo")
+  tab.click("Done")
+  expect other_notes(tab) == [] and note_count(tab) == "3"
+  open_version(tab, "First cut")
+  expect headers(tab) == ["Missing setup 17:10 Survey stakes"]
+}
+
+test "a jump is new until it's moved in this version's story, and the other version keeps its own" {
+  tab = open_tab("/")
+  story = story_order(tab)
+  make_version(tab, "Swap")
+  tab.type("Compare with", "First cut")
+  move_scene(tab, "Theo signs", "screen", -1)
+  expect headers(tab)[2..] == ["Unmarked jump in time New 5:00 The clinic"]
+  tab.click("Move it in the story too")
+  expect tab.count(css(".note .badge")) == 0 and other_notes(tab) == []
+  expect tab.is_visible("It has no note that this version doesn’t.")
+  open_version(tab, "First cut")
+  expect screen_order(tab)[1..3] == ["The clinic", "Theo signs"] and story_order(tab) == story
+}
+
+test "the other version's jump is mended or gone, and leaves the list with a deleted scene" {
+  tab = open_tab("/")
+  make_version(tab, "Swap")
+  move_scene(tab, "Theo signs", "screen", -1)
+  open_version(tab, "First cut")
+  tab.type("Compare with", "Swap")
+  jump = "5:00 The clinic “The clinic” plays after “Theo signs”, but happens before it."
+  expect other_notes(tab) == ["Unmarked jump in time Mended {jump}"]
+  drop_scene(tab, "Theo signs")
+  expect other_notes(tab) == ["Unmarked jump in time Gone with its scene {jump}"]
+  for step in ["Edit scene", "Delete scene", "Delete"] { tab.click(step) }
+  expect other_notes(tab) == [] and tab.browser_messages() == []
 }
