@@ -1,7 +1,16 @@
-#compare-with {
+.compare-picker {
+  display: flex;
+  align-items: center;
+  flex: none;
+  gap: 0.4rem;
+  margin-left: 0.4rem;
+  font-size: 0.85rem;
+  white-space: nowrap;
+}
+
+.compare-picker select {
   width: auto;
-  min-width: 0;
-  max-width: 11rem;
+  max-width: 8rem;
   min-height: 1.9rem;
   padding-block: 0;
   font-size: 0.85rem;
@@ -25,12 +34,22 @@
 .figure-tables {
   display: grid;
   flex: 1;
-  grid-template: minmax(0, 1fr) / minmax(0, 4fr) minmax(0, 7fr) minmax(0, 4fr);
+  grid-template: minmax(0, 1fr) / minmax(0, 8fr) minmax(0, 12fr) minmax(0, 7fr);
   min-height: 0;
 }
 
-.figure-tables > div { --row-background: var(--card); min-height: 0; border: 0; border-radius: 0 }
+.figure-tables > div {
+  --row-background: var(--card);
+  min-height: 0;
+  margin: 0;
+  padding: 0;
+  border: 0;
+  border-radius: 0;
+}
+
 .figure-tables > div + div { border-left: 1px solid var(--border) }
+
+.comparison table { width: 100%; min-width: 0; table-layout: fixed }
 
 .comparison :is(th, td) {
   height: auto;
@@ -38,11 +57,15 @@
   font-size: 0.85rem;
   font-variant-numeric: tabular-nums;
   vertical-align: top;
-  white-space: normal;
 }
 
+.comparison :is(td, th:first-child, th:first-child *) { overflow-wrap: anywhere; white-space: normal }
+
+/* The header stays in view, so a version's long name mustn't make it tall. */
+.comparison :is(th + th, th + th *) { overflow: hidden; text-overflow: ellipsis; white-space: nowrap }
 .comparison th { background: var(--card); font-size: 0.78rem }
 .comparison :is(th, td):first-child { padding-left: 0.85rem }
+.figure-tables > :last-child th:first-child { width: 50% }
 .comparison td:first-child { color: var(--muted-foreground) }
 
 @media (width < 900px) {

@@ -6,6 +6,11 @@
   min-height: 0;
 }
 
+/* A comparison has more notes to show. */
+@media (width >= 1150px) {
+  .comparison ~ .side-panels { grid-template-rows: minmax(0, 1fr) 17rem }
+}
+
 .side-panels .panel { padding: 0.75rem 0.85rem; overflow-y: auto; overflow-wrap: anywhere }
 .side-panels ul { display: grid; gap: 0.5rem; margin: 0.6rem 0 0; padding: 0; list-style: none }
 .side-panels p { margin: 0 }

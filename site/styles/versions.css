@@ -21,5 +21,5 @@
 @media (width < 1150px) {
   .top-bar { flex-wrap: wrap; padding-block: 0.5rem }
   .film-title { flex: 1 1 0 }
-  .version-bar { order: 1; width: 100%; margin: 0.25rem 0 0 }
+  .version-bar { flex-wrap: wrap; order: 1; width: 100%; margin: 0.25rem 0 0 }
 }

@@ -20,19 +20,15 @@ Figure is fields.Fields
 const one_page = data_table.Query { page_size: 10_000 }
 
 pub view ComparePicker() {
-  <select
-    id="compare-with"
-    aria-label="Compare with"
-    value={comparing.other_id}
-    on.change={comparing.compare_with(value)}
-  >
-    <option value="">
-      if comparing.other_id is none { "Compare with…" } else { "No comparison" }
-    </option>
-    for id, version in project.whole.versions key id {
-      if id != project.open_id { <option value="{Int(id)}">{version.name}</option> }
-    }
-  </select>
+  <label class="compare-picker">
+    "Compare with"
+    <select id="compare-with" value={comparing.other_id} on.change={comparing.compare_with(value)}>
+      <option value="">"Nothing"</option>
+      for id, version in project.whole.versions key id {
+        if id != project.open_id { <option value="{Int(id)}">{version.name}</option> }
+      }
+    </select>
+  </label>
 }
 
 pub view Comparison(other: Side) {

@@ -70,7 +70,7 @@ test "it ends when it's ended, the open version changes or the other is deleted,
   expect is_comparing(tab)
   match each("end", "unpick", "open", "undo", "delete", "delete in another tab") {
     "end" => tab.click("End comparison")
-    "unpick" => tab.type("Compare with", "No comparison")
+    "unpick" => tab.type("Compare with", "Nothing")
     "open" => for name in ["First cut", "Producer"] { open_version(tab, name) }
     "undo" => for step in ["Undo", "Redo"] { tab.click(step) }
     way => {
@@ -104,5 +104,8 @@ test "the comparison leaves both tracks in view, and fits a phone even with a lo
   for width in [360, 800, 1160] {
     tab.resize(width, 800)
     expect not tab.overflows_horizontally(css("html"))
+    for table in 1..=3 {
+      expect not tab.overflows_horizontally(css(".figure-tables > :nth-child({table})"))
+    }
   }
 }

@@ -43,6 +43,10 @@ pub view Help() {
           <b>"mystery"</b>
           " too, where the character is ahead. Tab then goes along its row of the table, and says where each of them finds out."
         </p>
+        <p>
+          "Each " <b>"version"</b>
+          " has its own orders, cut scenes and marks, and shares the rest. Compare two to see what a recut broke or mended."
+        </p>
       </div>
       <shortcuts.Sheet commands={commands.all}/>
     </div>
