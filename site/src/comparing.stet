@@ -8,7 +8,9 @@ import ./rules/reel { Reel }
 // The version that was open when the comparison began, and the one that was picked.
 var pair: (VersionId, VersionId)? = none
 
-pub live other_id: VersionId? = if @pair is some((open, other)) and open == project.open_id and project.whole.versions.has(other) {
+pub live other_id: VersionId? = if @pair is some((open, other))
+    and open == project.open_id
+    and project.whole.versions.has(other) {
   other
 } else {
   none
@@ -26,7 +28,8 @@ pub live changes = @other.map(side => comparison.changes(project.current, side.f
 // None ends the comparison.
 pub fn compare_with(id: VersionId?) { @pair = id.map(other => (project.open_id, other)) }
 
-// One that has lapsed doesn't come back with the version that was open, or the one that was deleted.
+// One that has lapsed doesn't come back with the version that was open, or the one that was
+// deleted.
 task end_for_good {
   restart on @other_id
 

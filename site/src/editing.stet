@@ -9,7 +9,15 @@ import ./rules/scenes { SceneId }
 import ./rules/tags { Place, TagId }
 import ./wording
 
-pub type Form = new_scene | scene(SceneId) | new_moment(Place) | moment(Place, TagId) | new_version | version(VersionId) | cast | help
+pub type Form =
+  | new_scene
+  | scene(SceneId)
+  | new_moment(Place)
+  | moment(Place, TagId)
+  | new_version
+  | version(VersionId)
+  | cast
+  | help
 
 pub var form: Form? = none
 

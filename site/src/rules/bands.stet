@@ -45,25 +45,77 @@ pub fn ahead(film: Film, reel: Reel, fact: FactId, leader: Knower, trailer: Know
 pub fn seconds_behind(film: Film, reel: Reel, facts: [FactId], her: CharacterId) -> Int {
   require (every fact in facts { film.facts.has(fact) }) and reel.is_of(film)
 
-  claim result == range_list(0, reel.length).count(time => {
-    reel.place_at(time) is some(place) and any fact in facts {
-      knows_at(film, :audience, fact, place) and not knows_at(film, :character(her), fact, place)
-    }
-  })
+  claim result == range_list(0, reel.length).count(time => is_behind(film, reel, facts, her, time))
 
-  seconds_covered(facts.flat_map(fact => ahead(film, reel, fact, :audience, :character(her))))
+  var all = List<Band>()
+  for done, fact in facts {
+    invariant every band in all { 0 <= band.from < band.to <= reel.length }
+    invariant every time in 0..reel.length {
+      covers(all, time) == is_behind(film, reel, facts[..done], her, time)
+    }
+
+    found = ahead(film, reel, fact, :audience, :character(her))
+    prove every time in 0..reel.length {
+      covers(found, time) == is_behind(film, reel, [fact], her, time)
+    }
+
+    all.append(found)
+  }
+
+  proof count_same(
+    range_list(0, reel.length),
+    time => covers(all, time),
+    time => is_behind(film, reel, facts, her, time),
+  )
+  seconds_covered(all, reel.length)
+}
+
+spec fn is_behind(film: Film, reel: Reel, facts: [FactId], her: CharacterId, time: Int) -> Bool {
+  require (every fact in facts { film.facts.has(fact) }) and reel.is_of(film)
+
+  reel.place_at(time) is some(place) and any fact in facts {
+    knows_at(film, :audience, fact, place) and not knows_at(film, :character(her), fact, place)
+  }
+}
+
+spec fn covered_before(bands: [Band], end: Int) -> Int {
+  range_list(0, end).count(time => covers(bands, time))
 }
 
 // A second that several bands cover counts once.
-fn seconds_covered(bands: [Band]) -> Int {
+fn seconds_covered(bands: [Band], length: Int) -> Int {
+  proved require length >= 0 and every band in bands { 0 <= band.from < band.to <= length }
+
+  claim result == covered_before(bands, length)
+
+  sorted = bands.sorted_by(band => band.from)
+  prove every time: Int { covers(bands, time) == covers(sorted, time) }
   var total = 0, reached = 0
-  for band in bands.sorted_by(band => band.from) {
+  for done, band in sorted {
+    invariant 0 <= total <= reached <= length and total == covered_before(bands, reached)
+    invariant every i in 0..done { sorted[i].to <= reached }
+
     if band.to <= reached { continue }
-    total += band.to - max(band.from, reached)
+    start = max(band.from, reached)
+    proof a_stretch_counts_whole(bands, reached, start, false)
+    proof a_stretch_counts_whole(bands, start, band.to, true)
+    total += band.to - start
     reached = band.to
   }
 
+  proof a_stretch_counts_whole(bands, reached, length, false)
   total
+}
+
+// A stretch that's all covered adds its length to the count, and one that's all clear adds nothing.
+proof fn a_stretch_counts_whole(bands: [Band], from: Int, to: Int, is_covered: Bool) {
+  require 0 <= from <= to and every time in from..to { covers(bands, time) == is_covered }
+  decreases to - from
+
+  claim covered_before(bands, to)
+    == covered_before(bands, from) + if is_covered { to - from } else { 0 }
+
+  if from < to { a_stretch_counts_whole(bands, from, to - 1, is_covered) }
 }
 
 // Where someone knows the fact.

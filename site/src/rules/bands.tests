@@ -37,6 +37,6 @@ type Second = Int where 0 <= it < 12
 test "a second that several bands cover counts once" (ends: List<(Second, Second)>) {
   pieces = ends.map(((a, b)) => Band { from: min(a, b), to: max(a, b) + 1 })
   seconds = List.filled_by(12, i => i)
-  expect seconds_covered(pieces)
+  expect seconds_covered(pieces, 12)
     == seconds.count(time => pieces.any(band => band.from <= time < band.to))
 }

@@ -50,9 +50,24 @@ spec fn lists(notes: [Note], subject: Subject) -> Bool {
 fn notes_of(film: Film) -> List<Note> {
   claim every subject: Subject { lists(result, subject) == has_note(film, subject) }
 
-  giveaways(film).map(giveaway => Note.giveaway(giveaway))
-    + missing_setups(film).map(need => Note.setup(need))
-    + jumps(film).map(jump => Note.jump(jump))
+  secrets = giveaways(film).map(giveaway => Note.giveaway(giveaway))
+  needs = missing_setups(film).map(need => Note.setup(need))
+  leaps = jumps(film).map(jump => Note.jump(jump))
+  prove every id: TagId {
+    if is_given_away(film, id) { lists(secrets, :secret(id)) }
+  }
+
+  prove every need: Need {
+    if is_missing(film, need) { lists(needs, :setup(need)) }
+  }
+
+  prove every first: SceneId {
+    every second: SceneId {
+      if is_jump(film, first, second) { lists(leaps, :jump(first, second)) }
+    }
+  }
+
+  secrets + needs + leaps
 }
 
 // Whether the scene of a note's moment, or either scene of its jump, is cut in this version.
@@ -78,6 +93,17 @@ pub fn changes(open: Film, other: Film) -> Changes {
       and lists(result.mended, subject) == (is_only_there and not has_lost_scene(open, subject))
   }
 
+  // Dropping the scene that has a problem never passes for mending it.
+  claim every note in result.mended {
+    match note {
+      :giveaway(Giveaway { secret: id, .. }) | :setup(Need { tag: id, .. }) => if open.tags.get(id)
+          is some(tag) {
+        not open.scenes[tag.place.scene].is_cut
+      }
+      :jump(jump) => plays(open, jump.first) and plays(open, jump.second)
+    }
+  }
+
   (here, there) = (notes_of(open), notes_of(other))
   only_there = without(there, here)
   Changes {
@@ -99,7 +125,8 @@ fn without(notes: [Note], others: [Note]) -> List<Note> {
 // The notes that are new in one version are just those that are mended or gone the other way, and
 // none is both of those.
 pub proof fn comparing_is_symmetric(a: Film, b: Film, subject: Subject) {
-  spec (forward, back) = (changes(a, b), changes(b, a))
-  claim lists(forward.new, subject) == (lists(back.mended, subject) or lists(back.gone, subject))
-  claim not (lists(back.mended, subject) and lists(back.gone, subject))
+  claim if changes(a, b) returns forward and changes(b, a) returns back {
+    lists(forward.new, subject) == (lists(back.mended, subject) or lists(back.gone, subject))
+      and not (lists(back.mended, subject) and lists(back.gone, subject))
+  }
 }

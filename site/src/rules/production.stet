@@ -3,9 +3,12 @@
 // `revise`. Adding or splitting a scene is done here, since every version has to place the new one.
 import json { Json }
 import unicode
-import ./film { Film, Refusal, has_room_for_scene, is_split }
-import ./scenes { Length, Order, SceneId, has_spare_rank }
-import ./shared { Placing, Placings, Shared, placing_of, placings_of }
+import ./film { Film, Refusal, is_split }
+import ./placings {
+  are_kept, has_spare_ranks, is_put_after, is_put_last, keep_only, put_after, put_last,
+}
+import ./scenes { Length, Order, SceneId }
+import ./shared { Placings, Shared, placing_of, placings_of }
 import ./tags { Place }
 
 must not panic
@@ -40,7 +43,7 @@ pub fn Production.new(film: Film) -> Production {
 pub fn Production.first(self) -> VersionId {
   claim @versions.has(result)
 
-  @versions.key_at(0)
+  @versions.keys()[0]
 }
 
 pub fn Production.film_of(self, id: VersionId) -> Film {
@@ -81,7 +84,7 @@ spec fn has_same_versions(now: Production, was: Production) -> Bool {
 }
 
 // Whether what's shared, and every version but this one, is just as it was.
-spec fn leaves_the_rest(now: Production, was: Production, id: VersionId) -> Bool {
+pub spec fn leaves_the_rest(now: Production, was: Production, id: VersionId) -> Bool {
   identical(now.shared, was.shared) and every other: VersionId {
     other == id or identical(now.versions.get(other), was.versions.get(other))
   }
@@ -105,29 +108,23 @@ pub fn Production.revise(edit self, id: VersionId, film: Film) {
   }
 
   claim are_alike(@film_of(id), film) and has_same_versions(self, old self)
-  claim every other, version in @versions {
-    @shared.is_of(film) and every scene, placing in version.placings {
-      (old @versions)[other].placings.get(scene) == placing
-    }
+  claim @shared.is_of(film)
+  claim every other, version in old @versions {
+    are_kept(@versions[other].placings, version.placings, film.scenes)
   }
 
-  @shared = Shared(film)
-  for _, edit version in @versions {
-    version.placings.retain((scene, _) => film.scenes.has(scene))
-  }
+  var versions = copy @versions
+  for _, edit version in versions { keep_only(edit version.placings, film.scenes) }
+  self = Production { shared: Shared(film), versions }
 }
 
 spec fn has_room_everywhere(all: Production) -> Bool {
-  every id, _ in all.versions { has_room_for_scene(all.film_of(id)) }
+  all.shared.next_id < Int.max_value()
+    and every _, version in all.versions { has_spare_ranks(version.placings) }
 }
 
 fn Production.check_spare_ranks(self) {
-  for _, version in @versions {
-    placed = @shared.placed(version.placings)
-    if not has_spare_rank(placed, :screen) or not has_spare_rank(placed, :story) {
-      fail Refusal.full
-    }
-  }
+  if @versions.any((_, version) => not has_spare_ranks(version.placings)) { fail Refusal.full }
 }
 
 // Whether `now` is `was` with one more scene, which is unmarked and last in both orders.
@@ -161,17 +158,13 @@ pub fn Production.add_scene(edit self, open: VersionId, title: Str, length: Leng
   @check_spare_ranks()
   var made = @film_of(open)
   added = made.add_scene(title, length)
-  for id, edit version in @versions {
-    placed = @shared.placed(version.placings)
-    version.placings[added] = Placing {
-      timing: :in_order,
-      is_cut: id != open,
-      screen_rank: scenes.rank_at_end(placed, :screen),
-      story_rank: scenes.rank_at_end(placed, :story),
-    }
+  var versions = copy @versions
+  for id, edit version in versions { put_last(edit version.placings, added, id != open) }
+  prove every id, version in @versions {
+    is_put_last(versions[id].placings, version.placings, added, id != open)
   }
 
-  @shared = Shared(made)
+  self = Production { shared: Shared(made), versions }
   added
 }
 
@@ -190,21 +183,63 @@ pub fn Production.split_scene(edit self, cut: Place, second_title: Str) -> Scene
   claim if succeeds { @shared.scenes[result].title == second_title }
 
   var made = @film_of(@first())
+  spec whole = made
   second_half = made.split_scene(cut, second_title)
   @check_spare_ranks()
-  for _, edit version in @versions {
-    var placed = @shared.placed(version.placings)
-    scenes.split(edit placed, cut.scene, cut.second, second_half, second_title)
-    version.placings = placings_of(placed)
+  var versions = copy @versions
+  for _, edit version in versions { put_after(edit version.placings, cut.scene, second_half) }
+  prove every id, version in @versions {
+    is_put_after(versions[id].placings, version.placings, cut.scene, second_half)
   }
 
-  @shared = Shared(made)
+  common = Shared(made)
+  prove every id, version in @versions {
+    common.is_placed_by(versions[id].placings)
+      and is_split(
+        Film.of(common, versions[id].placings),
+        Film.of(@shared, version.placings),
+        cut,
+        second_half,
+      )
+  } by {
+    split_carries_over(
+      made,
+      whole,
+      cut,
+      second_half,
+      common,
+      @shared,
+      versions[id].placings,
+      version.placings,
+    )
+  }
+
+  self = Production { shared: common, versions }
   second_half
+}
+
+// What a split does to one version's footage and moments makes a split of any other's too.
+proof fn split_carries_over(
+  now: Film,
+  was: Film,
+  cut: Place,
+  rest: SceneId,
+  common: Shared,
+  before: Shared,
+  placed: Placings,
+  placed_before: Placings,
+) {
+  require is_split(now, was, cut, rest) and common.is_of(now) and before.is_of(was)
+  require before.is_placed_by(placed_before)
+    and is_put_after(placed, placed_before, cut.scene, rest)
+
+  claim common.is_placed_by(placed)
+  claim is_split(Film.of(common, placed), Film.of(before, placed_before), cut, rest)
 }
 
 // Names are compared as characters' are. No edit makes two alike, but a file isn't checked for
 // that.
-spec fn is_free_name(all: Production, name: Str, owner: VersionId) -> Bool {
+pub spec fn is_free_name(all: Production, name: Str, owner: VersionId) -> Bool {
   not unicode.trim(name).is_empty() and every id, version in all.versions {
     id == owner or unicode.name_key(version.name) != unicode.name_key(name)
   }

@@ -1,7 +1,8 @@
-// Saving a form, whose scene, moment or version another tab may have changed since it was opened. Each part
-// has three values: as the form `opened` with it, as it's now `entered` there, and as it's `saved`.
+// Saving a form, whose scene, moment or version another tab may have changed since it was opened.
+// Each part has three values: as the form `opened` with it, as it's now `entered` there, and as
+// it's `saved`.
 import ./film { Film, Refusal, changes_only, fits, is_scene_set }
-import ./production { Production, VersionId }
+import ./production { Production, VersionId, is_free_name, leaves_the_rest }
 import ./scenes { Length, Scene, SceneId }
 import ./tags { Tag, TagId }
 
@@ -82,6 +83,12 @@ pub fn revise_version(edit all: Production, id: VersionId, opened: Text, entered
     identical(all, old all)
   } else {
     keeps_both(all.versions[id].name, opened, entered, (old all).versions[id].name)
+      and identical(all.versions[id].placings, (old all).versions[id].placings)
+      and leaves_the_rest(all, old all, id)
+  }
+
+  claim if (old all).versions.get(id) is some(saved) and saved.name == opened {
+    succeeds == is_free_name(old all, entered, id)
   }
 
   all.check_version(id)
