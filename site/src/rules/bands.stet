@@ -89,7 +89,9 @@ fn seconds_covered(bands: [Band], length: Int) -> Int {
   claim result == covered_before(bands, length)
 
   sorted = bands.sorted_by(band => band.from)
-  prove every time: Int { covers(bands, time) == covers(sorted, time) }
+
+  // No band that's still to come starts sooner, so whatever lies between `reached` and one is
+  // clear.
   var total = 0, reached = 0
   for done, band in sorted {
     invariant 0 <= total <= reached <= length and total == covered_before(bands, reached)

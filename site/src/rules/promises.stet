@@ -171,8 +171,6 @@ pub proof fn a_new_scene_changes_no_knowledge(
   require is_added(now, was, id, is_left_out)
 
   claim knows_the_same(was, now, knower)
-
-  same_lessons_give_same_knowledge(was, now, knower)
 }
 
 // If each moment teaches someone just when it did, they know just what they did.
