@@ -1,5 +1,7 @@
 import test_tabs { css, open_tab }
-import ./helpers { clock, move_scene, sample_screen_order, screen_order, scrub_to, story_order }
+import ./helpers {
+  clock, make_director, move_scene, sample_screen_order, screen_order, scrub_to, story_order,
+}
 
 with test_tabs
 
@@ -83,6 +85,14 @@ test "the page fits a phone and a tablet" {
 test "random clicks and keys never break the page" {
   set_time_limit(120s)
   open_tab("/").run_random_steps(60)
+}
+
+test "nor do they break a comparison" {
+  set_time_limit(120s)
+  tab = open_tab("/")
+  make_director(tab)
+  tab.type("Compare with", "First cut")
+  tab.run_random_steps(60)
 }
 
 test "each ribbon joins a scene's two clips, and each marker sits at its moment" {

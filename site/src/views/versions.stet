@@ -22,7 +22,12 @@ pub view VersionBar() {
         <span>{project.open_name}</span>
         <Icon name={icons.chevron_down}/>
       }
-      <ul class="version-list" tabindex="-1">
+      // As in a menu, a letter that's typed here isn't a command, such as D for Drop.
+      <ul
+        class="version-list"
+        tabindex="-1"
+        on.keydown={if event.key.size == 1 { event.stop_propagation() }}
+      >
         for id, version in project.whole.versions key id {
           <VersionRow id={id} name={version.name}/>
         }
@@ -41,6 +46,7 @@ view VersionRow(id: VersionId, name: Str) {
       class="ghost version-name"
       aria-label="Open {name}"
       aria-current={project.open_id == id}
+      autofocus={project.open_id == id}
       on.click={
         menus.close_popover()
         project.switch_to(id)

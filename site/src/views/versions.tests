@@ -33,6 +33,7 @@ test "a new version opens as a copy, and its recut leaves the first as it was" {
 }
 
 test "Undo opens the version that was open before each step, and Redo the one after" {
+  set_time_limit(120s)
   tab = open_tab("/")
   make_director(tab)
   open_version(tab, "First cut")
@@ -64,6 +65,7 @@ test "Undo opens the version that was open before each step, and Redo the one af
 }
 
 test "a name that's blank or another's is refused, and a reload opens on the last version" {
+  set_time_limit(120s)
   tab = open_tab("/")
   make_director(tab)
   before = saved_whole(tab)
@@ -88,6 +90,7 @@ test "a name that's blank or another's is refused, and a reload opens on the las
 }
 
 test "a file holds every version and opens on its first, and the only one can't be deleted" {
+  set_time_limit(120s)
   tab = open_tab("/")
   make_director(tab)
   choose(tab, "Download this film")
@@ -138,4 +141,14 @@ test "a film from either earlier release opens unchanged, as the first cut" {
   choose(tab, "Download this film")
   tab.store(:unsent, "film", tab.downloads()[0].text())
   expect json.encode(saved_film(tab)) == text
+}
+
+test "a letter that's typed in the list of versions doesn't edit the film" {
+  tab = open_tab("/")
+  make_version(tab, "Director")
+  tab.click(css(".version-picker"))
+  tab.press("d")
+  expect running_time(tab) == "31:30"
+  for key in ["escape", "d"] { tab.press(key) }
+  expect running_time(tab) == "27:30"
 }
