@@ -57,3 +57,9 @@ pub fn Place.after_split(self, cut: Place, second_half: SceneId) -> Place {
   if @scene != cut.scene or @second < cut.second { return self }
   Place { scene: second_half, second: @second - cut.second }
 }
+
+// Where this place is once the scene `absorbed` has been joined to another, whose end was at `seam`.
+pub fn Place.after_join(self, seam: Place, absorbed: SceneId) -> Place {
+  if @scene != absorbed { return self }
+  Place { scene: seam.scene, second: seam.second + @second }
+}
