@@ -78,7 +78,7 @@ pub spec fn are_alike(a: Film, b: Film) -> Bool {
 }
 
 // Whether the same versions are listed, in the same order and under the same names.
-spec fn has_same_versions(now: Production, was: Production) -> Bool {
+pub spec fn has_same_versions(now: Production, was: Production) -> Bool {
   now.versions.keys() == was.versions.keys()
     and every id, version in was.versions { now.versions[id].name == version.name }
 }

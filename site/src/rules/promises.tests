@@ -3,8 +3,10 @@
 import json
 import ./bands
 import ./comparison
+import ./film { Refusal }
 import ./gaps
 import ./helpers { ann, at, bo, film_with, one, three, two, will }
+import ./joins { Seen }
 import ./production { Production, VersionId }
 import ./setups
 import ./tags { Act }
@@ -38,6 +40,10 @@ fn index_of(order: [List<Int>], frame: Int) -> Int {
   order.find_where(scene => scene.has(frame)) else panic("a frame is lost")
 }
 
+fn second_of(order: [List<Int>], frame: Int) -> Int {
+  order[index_of(order, frame)].find(frame) else panic("a frame is lost")
+}
+
 fn move_in(edit order: List<List<Int>>, frame: Int, next: Int?) {
   if next is some(other) and index_of(order, other) == index_of(order, frame) { return }
   scene = order.remove(index_of(order, frame))
@@ -65,9 +71,32 @@ fn Model.drag(edit self, frame: Int, next: Int?) {
 
 fn split_in(edit order: List<List<Int>>, frame: Int) {
   index = index_of(order, frame)
-  if order[index][0] == frame { return }
-  order.insert(index + 1, order[index].filter(other => other >= frame))
-  order[index].retain(other => other < frame)
+  second = second_of(order, frame)
+  if second == 0 { return }
+  order.insert(index + 1, copy order[index][second..])
+  order[index].truncate(second)
+}
+
+// Whether the scene that opens with `next` runs on from the one that ends with `last`. On
+// screen, it does so too if neither plays.
+fn Model.runs_on(self, last: Int, next: Int) -> Bool {
+  played = @frames(@screen)
+  index_of(@story, next) == index_of(@story, last) + 1
+    and played.find(next) == played.find(last).map(time => time + 1)
+}
+
+fn Model.join(edit self, last: Int, next: Int) {
+  for frame in @story[index_of(@story, next)] {
+    if @flashbacks.has(last) { @flashbacks.add(frame) } else { @flashbacks.swap_remove(frame) }
+  }
+
+  join_in(edit @screen, last, next)
+  join_in(edit @story, last, next)
+}
+
+fn join_in(edit order: List<List<Int>>, last: Int, next: Int) {
+  scene = order.remove(index_of(order, next))
+  order[index_of(order, last)].append(scene)
 }
 
 fn Model.apply(edit self, change: Edit) {
@@ -102,7 +131,7 @@ fn teaches_ann(beat: Beat) -> Bool { beat.has_ann and beat.kind is :shown | :bo_
 // Where the real film has a frame, going by where the model has it in the story.
 fn place_of(made: Film, model: Model, frame: Int) -> Place {
   index = index_of(model.story, frame)
-  at(scenes.in_order(made.scenes, :story)[index], frame - model.story[index][0])
+  at(scenes.in_order(made.scenes, :story)[index], second_of(model.story, frame))
 }
 
 fn apply(edit made: Film, model: Model, change: Edit) {
@@ -238,8 +267,28 @@ test "after any recut, the scenes that are offered are those that would mend the
   }
 }
 
+// Joins the scene that holds a frame to the one that plays next, if the models allow it.
+fn try_join(edit all: Production, edit models: List<Model>, index: Int, frame: Int) {
+  model = copy models[index]
+  scene = model.story[index_of(model.story, frame)]
+  (played, last) = (model.frames(model.screen), scene[scene.size - 1])
+  time = played.find(last) else return
+  next = played.get(time + 1) else return
+
+  open = all.versions.key_at(index)
+  ids = [last, next].map(end => place_of(all.film_of(open), model, end).scene)
+  pair = ids.map(id => Seen { id, footage: all.shared.scenes[id] })
+  if models.all(other => other.runs_on(last, next)) {
+    joins.join(edit all, open, pair[0], pair[1])
+    for edit other in models { other.join(last, next) }
+  } else {
+    refusal: Refusal = if model.runs_on(last, next) { :apart_elsewhere } else { :apart_in_story }
+    expect joins.join(edit all, open, pair[0], pair[1]) fails refusal
+  }
+}
+
 // Each step is taken in the version that its number picks.
-type Step = change(Edit) | new_scene | new_version | delete_version
+type Step = change(Edit) | join(Pick) | new_scene | new_version | delete_version
 
 // A film with versions, and a model for each of them.
 fn recut_versions(beats: List<Beat>, steps: [(Pick, Step)]) -> (Production, List<Model>) {
@@ -261,6 +310,7 @@ fn recut_versions(beats: List<Beat>, steps: [(Pick, Step)]) -> (Production, List
         all.recut(open, made)
         models[index].apply(change)
       }
+      :join(frame) => try_join(edit all, edit models, index, frame)
       :new_scene => {
         _ = all.add_scene(open, "New", 1)
         frame = 3 * scene_length + number
