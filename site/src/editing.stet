@@ -4,6 +4,7 @@ import widgets/dialog
 import widgets/toasts
 import ./playhead
 import ./project
+import ./rules/joins { Seen }
 import ./rules/production { VersionId }
 import ./rules/scenes { SceneId }
 import ./rules/tags { Place, TagId }
@@ -25,6 +26,16 @@ pub var form: Form? = none
 pub live can_split = playhead.place is some(place)
   and playhead.open_scene == place.scene
   and project.current.can_split(place)
+
+// The scene that plays after the open one, unless that's cut or plays last.
+live next_scene: SceneId? = if playhead.open_scene is some(id) { scene_after(id) } else { none }
+
+pub live can_join = @next_scene is not none
+
+fn scene_after(id: SceneId) -> SceneId? {
+  clip = try project.screen_reel.clip_of(id)
+  project.screen_reel.place_at(clip.end())?.scene
+}
 
 pub fn open_form(wanted: Form) {
   playhead.pause()
@@ -56,6 +67,27 @@ pub fn split_at_playhead() {
 
   playhead.open(second_half)
 }
+
+// All that it goes by is read first, since making the change takes in other tabs' saves.
+pub fn join_to_next() {
+  (place, next) = (playhead.place else return, @next_scene else return)
+  (shown, first, second) = (project.open_id, seen(place.scene), seen(next))
+  project.change_whole(all => joins.join(edit all, shown, first, second)) catch refusal {
+    var message = "{refusal.reason}"
+    if refusal == :apart_elsewhere {
+      others = joins.keeping_apart(project.whole, first.id, second.id)
+      names = others.map(id => "“{project.whole.versions[id].name}”")
+      message = "These two scenes can’t be joined in {wording.listed(names)}. {message}"
+    }
+
+    return toasts.show(message, kind: :warning)
+  }
+
+  // If the scene was trimmed, the playhead may be holding on to a later second than it shows.
+  playhead.go_to(place)
+}
+
+fn seen(id: SceneId) -> Seen { Seen { id, footage: project.whole.shared.scenes[id] } }
 
 // The scene stays open either way, so that it's plain what happened to it.
 pub fn drop_or_restore() {

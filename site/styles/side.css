@@ -74,7 +74,8 @@
 .scene-panel hgroup p { font-size: 0.85rem }
 .scene-panel .segmented, .scene-actions { display: flex; width: 100% }
 .scene-panel :is(.segmented, .scene-actions) button { flex: 1 1 auto }
-.scene-actions { gap: 0.35rem }
+.scene-actions { flex-wrap: wrap; gap: 0.35rem }
+.scene-panel .scene-actions .whole-row { flex-basis: 100% }
 .side-panels .scene-panel ul { gap: 0; margin: 0 }
 
 .moment {

@@ -32,7 +32,7 @@ pub table Refusal | reason: Str {
   apart_on_screen | "Those two scenes no longer play one after the other."
   apart_in_story  | "The scene that plays next doesn’t come straight after this one in the story."
   too_long        | "The joined scene would last more than ten hours."
-  apart_elsewhere | "A join happens in every version, so in each the two scenes have to be side by side in the story, and either play in a row or both be cut."
+  apart_elsewhere | "In every version, they have to happen in a row, and play in a row or both be cut."
   out_of_date     | "Another tab has just changed one of those scenes, so they weren’t joined."
 }
 

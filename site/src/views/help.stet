@@ -44,6 +44,10 @@ pub view Help() {
           " too, where the character is ahead. Tab then goes along its row of the table, and says where each of them finds out."
         </p>
         <p>
+          <b>"Join"</b>
+          " makes one scene of the open scene and the one that plays next. They have to be side by side in the story too, and in every version."
+        </p>
+        <p>
           "Each " <b>"version"</b>
           " has its own orders, cut scenes and marks, and shares the rest. Compare two to see what a recut broke or mended."
         </p>

@@ -16,6 +16,7 @@ pub view ScenePanel() {
     } else {
       <h2>"No scene is on screen"</h2>
       <p class="muted">"Add a scene, and then tag the moments where its facts come out."</p>
+      <div class="scene-actions"><SplitAndJoin/></div>
     }
   </section>
 }
@@ -52,19 +53,10 @@ view SceneDetails(id: SceneId) {
     }
   </div>
   <div class="scene-actions">
-    <button class="small" on.click={editing.tag_a_moment()}>
+    <button class="small whole-row" on.click={editing.tag_a_moment()}>
       <Icon name={icons.tag}/>"Tag a moment"
     </button>
-    <button
-      class="small"
-      disabled={not editing.can_split}
-      data-tip="Split the scene at the playhead"
-      data-tip-keys="S"
-      on.click={editing.split_at_playhead()}
-    >
-      <Icon name={icons.square_split_horizontal}/>
-      "Split"
-    </button>
+    <SplitAndJoin/>
     <button class="small" on.click={editing.drop_or_restore()}>
       <Icon name={if @scene.is_cut { icons.archive_restore } else { icons.scissors }}/>
       if @scene.is_cut { "Restore" } else { "Drop" }
@@ -74,6 +66,28 @@ view SceneDetails(id: SceneId) {
   <ul>
     for moment in @moments { <MomentRow id={moment}/> }
   </ul>
+}
+
+view SplitAndJoin() {
+  <button
+    class="small"
+    disabled={not editing.can_split}
+    data-tip="Split the scene at the playhead"
+    data-tip-keys="S"
+    on.click={editing.split_at_playhead()}
+  >
+    <Icon name={icons.square_split_horizontal}/>
+    "Split"
+  </button>
+  <button
+    class="small"
+    disabled={not editing.can_join}
+    data-tip="Join the scene to the one that plays next"
+    on.click={editing.join_to_next()}
+  >
+    <Icon name={icons.merge}/>
+    "Join"
+  </button>
 }
 
 fn mark(id: SceneId, timing: Timing) { project.recut(film => film.set_timing(id, timing)) }
