@@ -2,8 +2,9 @@
 import json
 import test_tabs { BrowserTab, css, open_blank_tab, open_tab, role }
 import ./helpers {
-  delete_version, drop_scene, make_director, make_version, move_scene, open_scene, open_version,
-  rename_version, running_time, saved_film, saved_whole, scrub_to, version_name,
+  clock, delete_version, drop_scene, make_director, make_version, move_scene, open_scene,
+  open_version, rename_version, running_time, saved_film, saved_whole, screen_order, scrub_to,
+  version_name,
 }
 import ./rules/production { Production }
 import ./sample
@@ -268,4 +269,101 @@ test "a version's form doesn't undo or repeat a name that another tab has given,
   tab.click("Save")
   expect saved_whole(tab) == theirs and tab.count(css("dialog")) == Int(not problem.is_empty())
   expect tab.texts(css("dialog .alert")).join("").starts_with(problem)
+}
+
+test "a join is refused if other versions keep the two scenes apart, and names them" {
+  set_time_limit(120s)
+  tab = open_tab("/")
+  make_version(tab, "Short")
+  scrub_to(tab, 350)
+  tab.click("Drop")
+  open_version(tab, "First cut")
+  make_version(tab, "Swap")
+  move_scene(tab, "Theo signs", "story", -1)
+  open_version(tab, "First cut")
+  scrub_to(tab, 240)
+  before = saved_whole(tab)
+  tab.click("Join")
+  expect tab.has_text(css(".toasts"), "can’t be joined in “Short” and “Swap”. In every version")
+  expect saved_whole(tab) == before and clock(tab) == "4:00 / 31:30"
+}
+
+// What another tab can do to the scene that plays after "The clinic", and why that stops a join.
+table Meddling | reason: Str {
+  delete       | "Another tab has just changed one of those scenes"
+  split        | "Another tab has just changed one of those scenes"
+  join         | "Another tab has just changed one of those scenes"
+  drop         | "no longer play one after the other"
+  screen       | "no longer play one after the other"
+  story        | "doesn’t come straight after this one in the story"
+  new_version  | "can’t be joined in “Short”"
+}
+
+fn meddle(tab: BrowserTab, way: Meddling) {
+  scrub_to(tab, 350)
+  match way {
+    :delete => for step in ["Edit scene", "Delete scene", role(:button, "Delete")] {
+      tab.click(step)
+    }
+    :split => tab.click("Split")
+    :join => tab.click("Join")
+    :drop => tab.click("Drop")
+    :screen | :story => move_scene(tab, "Theo signs", way.name, 1)
+    :new_version => {
+      make_version(tab, "Short")
+      tab.click("Drop")
+    }
+  }
+}
+
+test "Join joins no scene but those that the tab showed, whatever another has done unheard" {
+  set_time_limit(120s)
+  way = each(Meddling.all)
+  tab = open_tab("/")
+  scrub_to(tab, 240)
+  theirs = work_unheard(tab, other => meddle(other, way))
+  tab.click("Join")
+  expect tab.has_text(css(".toasts"), way.reason)
+  expect saved_whole(tab) == theirs and tab.is_disabled("Undo")
+  expect tab.is_visible("The clinic 2:30")
+  expect tab.is_visible("Sunday dinner 4:00") == (way != :join)
+}
+
+test "a join is refused if its version has been deleted unheard" {
+  tab = open_tab("/")
+  make_version(tab, "Director")
+  scrub_to(tab, 240)
+  tab.store(:unsent, "film", json.encode(Production(sample.last_harvest())), is_heard: false)
+  tab.click("Join")
+  expect tab.is_visible(version_gone) and saved_film(tab) == sample.last_harvest()
+}
+
+test "a join keeps an unheard change to another scene, and so does its Undo" {
+  tab = open_tab("/")
+  scrub_to(tab, 240)
+  theirs = work_unheard(tab, other => {
+    scrub_to(other, 0)
+    other.click("Drop")
+  })
+
+  tab.click("Join")
+  expect screen_order(tab)[..2] == ["The clinic", "Sunday dinner"] and clock(tab) == "1:00 / 28:30"
+  tab.click("Undo")
+  expect saved_whole(tab) == theirs
+}
+
+test "a moment's form doesn't undo another tab's join" {
+  set_time_limit(120s)
+  mine = each(Field.line, Field.time)
+  (first, second) = (open_tab("/"), open_tab("/"))
+  first.click(mine.form())
+  scrub_to(second, 350)
+  second.click("Join")
+  before = saved_film(second)
+  fill_in(first, mine)
+  first.click("Save")
+  after = saved_film(first)
+  for id, tag in before.tags { expect after.tags[id].place == tag.place }
+  expect (after == before) == (mine == :time)
+  expect first.is_visible(css("dialog .alert")) == (mine == :time)
 }

@@ -1,7 +1,7 @@
 import test_tabs { BrowserTab, css, open_tab }
 import ../helpers {
   choose, delete_version, drop_scene, make_director, make_version, move_scene, open_version,
-  rename_version,
+  rename_version, screen_order, scrub_to, story_order,
 }
 
 with test_tabs
@@ -60,6 +60,19 @@ test "the comparison follows the edits, of the open version and of what's shared
   expect figures(tab, 1)[..2] == ["The cut | Short | Long", "Running time | 26:00 | 30:30"]
   tab.click("Undo")
   expect figures(tab, 1)[0] == "The cut | Short | First cut"
+}
+
+test "a join shows in both versions, and the comparison stays open" {
+  tab = open_tab("/")
+  make_version(tab, "Director")
+  tab.click("Restore “On the porch”")
+  tab.type("Compare with", "First cut")
+  scrub_to(tab, 240)
+  tab.click("Join")
+  expect figures(tab, 1)[1] == "Running time | 33:30 | 31:30"
+  expect figures(tab, 2)[3] == "The orchard is sold | 6:20 in “The clinic” | 6:20 in “The clinic”"
+  open_version(tab, "First cut")
+  expect not (screen_order(tab) + story_order(tab)).has("Theo signs")
 }
 
 test "it ends when it's ended, the open version changes or the other is deleted, and stays ended" {
