@@ -1,9 +1,10 @@
 // Joining two scenes in every version. The result is shared, so the join is refused if any version
 // keeps the two apart, since it would move, drop or restore some of that version's footage.
 import ./film { Film, Refusal, happens_next, is_joined, plays_next }
+import ./placings { are_kept }
 import ./production { Production, VersionId, has_same_versions }
 import ./scenes { SceneId }
-import ./shared { Footage }
+import ./shared { Footage, placing_of }
 
 must not panic
 
@@ -61,9 +62,42 @@ pub fn join(edit all: Production, open: VersionId, first: Seen, second: Seen) {
   }
 
   var made = all.film_of(open)
+  spec parted = made
   made.join_scenes(first.id, second.id)
-  if not keeping_apart(all, first.id, second.id).is_empty() { fail Refusal.apart_elsewhere }
+  if keeping_apart(all, first.id, second.id).first() is some(other) {
+    prove all.versions.has(other) and not are_side_by_side(all.film_of(other), first.id, second.id)
+    fail Refusal.apart_elsewhere
+  }
+
+  prove every id, scene in made.scenes {
+    parted.scenes.has(id)
+      and placing_of(scene) == placing_of(parted.scenes[id])
+      and all.versions[open].placings.get(id) == placing_of(scene)
+  }
 
   // allow(slow-guard): it reads each scene once, as it does for any other shared change.
   all.revise(open, made)
+  prove every id, _ in all.versions {
+    is_joined(all.film_of(id), was.film_of(id), first.id, second.id)
+  } by {
+    join_carries_over(made, parted, first.id, second.id, all, was, id)
+  }
+}
+
+// What a join does to one version's footage and moments makes a join of any other's too.
+proof fn join_carries_over(
+  joined: Film,
+  parted: Film,
+  first: SceneId,
+  second: SceneId,
+  now: Production,
+  was: Production,
+  id: VersionId,
+) {
+  require is_joined(joined, parted, first, second)
+  require now.shared.is_of(joined) and was.shared.is_of(parted)
+  require now.versions.has(id) and was.versions.has(id)
+  require are_kept(now.versions[id].placings, was.versions[id].placings, joined.scenes)
+
+  claim is_joined(now.film_of(id), was.film_of(id), first, second)
 }

@@ -1,6 +1,6 @@
 // Characters, facts, and the tags that mark the moments where a fact is shown, told or relied on.
 import json { Json }
-import ./scenes { SceneId }
+import ./scenes { SceneId, max_length }
 
 pub type CharacterId = distinct Int
 pub type FactId = distinct Int
@@ -58,8 +58,11 @@ pub fn Place.after_split(self, cut: Place, second_half: SceneId) -> Place {
   Place { scene: second_half, second: @second - cut.second }
 }
 
-// Where this place is once the scene `absorbed` has been joined to another, whose end was at `seam`.
+// Where this place is once the scene `absorbed` has been joined to another, whose end was at
+// `seam`.
 pub fn Place.after_join(self, seam: Place, absorbed: SceneId) -> Place {
+  proved require @second < max_length and 0 < seam.second <= max_length
+
   if @scene != absorbed { return self }
   Place { scene: seam.scene, second: seam.second + @second }
 }
