@@ -1,6 +1,6 @@
 // Steps and questions that the page tests share.
 import json
-import test_tabs { BrowserTab, css, role }
+import test_tabs { BrowserTab, css, open_blank_tab, role }
 import ./rules/film { Film }
 import ./rules/production { Production }
 
@@ -8,6 +8,15 @@ pub const sample_screen_order: List<Text> = [
   "Nora comes home", "The clinic", "Theo signs", "Sunday dinner", "The mailbox", "The attic",
   "Survey stakes", "The kitchen", "Winter, 1994", "The ward", "Last harvest",
 ]
+
+// Opens the page in a window of 1440 by 900, on a film that the browser has saved.
+pub fn open_film(made: Film) -> BrowserTab {
+  tab = open_blank_tab()
+  tab.resize(1440, 900)
+  tab.store(:local, "film", json.encode(made))
+  tab.visit("/")
+  tab
+}
 
 pub fn saved_whole(tab: BrowserTab) -> Production {
   json.decode<Production>(tab.stored(:unsent, "film") else "")

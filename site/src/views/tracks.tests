@@ -1,6 +1,12 @@
-// Where a scene lands among the cut scenes, which shows once they're restored.
+// Which scene a press acts on, and where it lands among the cut scenes, which shows once they're
+// restored.
 import test_tabs { BrowserTab, css, open_tab }
-import ../helpers { move_scene, sample_screen_order, screen_order, story_order }
+import ../helpers {
+  move_scene, open_film, sample_screen_order, saved_film, screen_order, scrub_to, story_order,
+}
+import ../rules/film { Film }
+import ../rules/scenes
+import ../sample
 
 with test_tabs
 
@@ -87,4 +93,62 @@ test "a move in the story goes just where it's put, beside a cut scene or not" {
   tab = open_tab("/")
   move_scene(tab, "Sunday dinner", "story", 1)
   expect story_order(tab)[5..8] == ["On the porch", "Sunday dinner", "The attic"]
+}
+
+// The scenes are "Sc 1", "Sc 2" and so on.
+fn film_of_lengths(lengths: [Int]) -> Film {
+  var made = Film("Numbered")
+  for i, length in lengths { _ = made.add_scene("Sc {i + 1}", length) }
+  made
+}
+
+fn saved_titles(tab: BrowserTab, order: Order) -> List<Text> {
+  made = saved_film(tab)
+  scenes.in_order(made.scenes, order).map(id => made.scenes[id].title)
+}
+
+fn track_of(order: Order) -> Text { css(".{order.name}-track") }
+
+// How far down a track the middle of a clip's lower half is.
+const lower_half = 33.0
+
+fn drag_along(tab: BrowserTab, order: Order, from: F64, to: F64) {
+  tab.point_at(track_of(order), from, lower_half)
+  tab.pointer_down()
+  for x in [(from + to) / 2.0, to + 1.0, to] { tab.point_at(track_of(order), x, lower_half) }
+  tab.pointer_up()
+}
+
+fn click_at(tab: BrowserTab, order: Order, x: F64, y: F64) {
+  tab.point_at(track_of(order), x, y)
+  tab.pointer_down()
+  tab.pointer_up()
+}
+
+test "in a film of 120 scenes, a drag or a click on a clip's lower half acts on that scene" {
+  set_time_limit(120s)
+  order = each(Order.all)
+  tab = open_film(film_of_lengths(List.filled(120, 60)))
+  width = tab.bounding_box(track_of(order)).width / 120.0
+  drag_along(tab, order, 9.5 * width, 19.5 * width)
+  titles = saved_titles(tab, order)
+  expect titles[8..10] == ["Sc 9", "Sc 11"] and titles[18..21].has("Sc 10")
+
+  tab.click("Undo")
+  for number in [10, 20] {
+    click_at(tab, order, (F64(number) - 0.5) * width, lower_half)
+    expect tab.texts(css(".scene-panel h2")) == ["Sc {number}"]
+  }
+
+  expect tab.is_disabled("Undo")
+}
+
+test "a scene is dragged by its handle, though the next is only five seconds long" {
+  tab = open_film(sample.last_harvest())
+  scrub_to(tab, 455)
+  tab.click("Split")
+  clip = tab.bounding_box(css(".screen-track .clip", showing: "Theo signs"))
+  drag_along(tab, :screen, clip.x + clip.width - 6.0 - tab.bounding_box(track_of(:screen)).x, 5.0)
+  expect screen_order(tab)[..5]
+    == ["Theo signs", "Nora comes home", "The clinic", "Sunday dinner", "Sunday dinner, part 2"]
 }
