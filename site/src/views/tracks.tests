@@ -110,7 +110,7 @@ fn saved_titles(tab: BrowserTab, order: Order) -> List<Text> {
 fn track_of(order: Order) -> Text { css(".{order.name}-track") }
 
 // How far down a track the middle of a clip's lower half is.
-const lower_half = 33.0
+const lower_half = 37.0
 
 fn drag_along(tab: BrowserTab, order: Order, from: F64, to: F64) {
   tab.point_at(track_of(order), from, lower_half)
@@ -151,4 +151,46 @@ test "a scene is dragged by its handle, though the next is only five seconds lon
   drag_along(tab, :screen, clip.x + clip.width - 6.0 - tab.bounding_box(track_of(:screen)).x, 5.0)
   expect screen_order(tab)[..5]
     == ["Theo signs", "Nora comes home", "The clinic", "Sunday dinner", "Sunday dinner, part 2"]
+}
+
+// Not zoomed, these are from half a pixel to a hundred wide, with narrow ones after wide ones.
+const mixed_lengths = [200, 1, 200, 5, 8, 200, 15, 25, 30, 200, 40, 46, 50, 60, 200, 80, 200, 300]
+
+test "whatever its width, all of a clip is its own, apart from a handle that's inside it" {
+  set_time_limit(120s)
+  order = each(Order.all)
+  tab = open_film(film_of_lengths(mixed_lengths))
+  for _ in 0..each(0, 1, 4) { tab.click("Zoom in") }
+  for i, box in tab.bounding_boxes(css(".{order.name}-track .clip")) {
+    row = ".{order.name}-track .sortable-row:nth-child({i + 1})"
+    handle = css("{row} .sortable-handle")
+
+    // A clip that's too narrow for its title has no handle either.
+    var taken = 0.0
+    if box.width > 1.7 * 16.0 {
+      (grip, clip) = (tab.bounding_box(handle), tab.bounding_box(css("{row} .clip")))
+      expect clip.x + clip.width / 2.0 < grip.x and grip.x + grip.width <= clip.x + clip.width
+      expect grip.width >= 8.0
+      taken = clip.x + clip.width - grip.x
+    }
+
+    // `point_at` fails if anything else is at the point. The pointer can't split a pixel.
+    if box.width < 2.5 or box.width > 300.0 { continue }
+    for x in [1.0, box.width / 2.0, box.width - taken - 1.5] {
+      tab.point_at(css("{row} .clip"), x, lower_half)
+    }
+  }
+}
+
+test "a scene that's too narrow for a handle is moved by the keys, and then opens at a click" {
+  order = each(Order.all)
+  tab = open_film(film_of_lengths(mixed_lengths))
+  scrub_to(tab, 0)
+  move_scene(tab, "Sc 2", order.name, -1)
+  move_scene(tab, "Sc 7", order.name, 1)
+  expect saved_titles(tab, order)[..8]
+    == ["Sc 2", "Sc 1", "Sc 3", "Sc 4", "Sc 5", "Sc 6", "Sc 8", "Sc 7"]
+  clip = tab.bounding_box(css(".{order.name}-track .sortable-row:nth-child(8) .clip"))
+  click_at(tab, order, clip.x + clip.width - 3.0 - tab.bounding_box(track_of(order)).x, lower_half)
+  expect tab.texts(css(".scene-panel h2")) == ["Sc 7"]
 }
