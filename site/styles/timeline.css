@@ -39,17 +39,20 @@
   background: none;
 }
 
+/* A handle keeps to the right half of its clip. Under 1.7rem, where the title goes, it has no width
+   at all, so only the keys reach it. A fixed padding would push it over the clip before. */
 .track .sortable-handle {
+  --width: clamp(0px, (100% - 1.7rem) * 1000, min(1.5rem, 50% - 3px));
   position: absolute;
   right: 2px;
   bottom: 1px;
   z-index: 1;
-  width: min(1.5rem, 50%);
+  width: var(--width);
   min-width: 0;
   height: 1.5rem;
   min-height: 0;
   margin: 0;
-  padding: 3px 6px;
+  padding: 3px max(0px, var(--width) / 2 - 6px);
   overflow: hidden;
   opacity: 0;
 }
