@@ -129,3 +129,11 @@ pub fn drop_scene(tab: BrowserTab, title: Str) {
   open_scene(tab, title)
   tab.click("Drop")
 }
+
+// Tags a moment at this second of the screen, which shows a fact to nobody.
+pub fn tag_moment(tab: BrowserTab, seconds: Int, fact: Str) {
+  scrub_to(tab, seconds)
+  tab.click("Tag a moment")
+  tab.type("Fact", fact)
+  tab.click("Save")
+}

@@ -2,9 +2,9 @@
 import json
 import test_tabs { BrowserTab, css, open_blank_tab, open_tab, role }
 import ./helpers {
-  clock, delete_version, drop_scene, make_director, make_version, move_scene, open_scene,
+  choose, clock, delete_version, drop_scene, make_director, make_version, move_scene, open_scene,
   open_version, rename_version, running_time, saved_film, saved_whole, screen_order, scrub_to,
-  version_name,
+  tag_moment, version_name,
 }
 import ./rules/production { Production }
 import ./sample
@@ -366,4 +366,72 @@ test "a moment's form doesn't undo another tab's join" {
   for id, tag in before.tags { expect after.tags[id].place == tag.place }
   expect (after == before) == (mine == :time)
   expect first.is_visible(css("dialog .alert")) == (mine == :time)
+}
+
+const gone = "That's no longer in the film."
+const replaced = "Another tab has replaced the film, so what you were editing has gone."
+
+fn add_scene(tab: BrowserTab, title: Str) {
+  tab.click("Add scene")
+  tab.type("Title", title)
+  tab.click("Save")
+}
+
+// Presses Delete and then saves a new length, in a form whose scene has gone.
+fn expect_scene_form_refuses(first: BrowserTab, second: BrowserTab, reason: Text) {
+  before = saved_whole(second)
+  steps = each(["Delete scene", "Save"], ["Save", "Delete scene"])
+  first.type("Length", "0:30")
+  for step in steps {
+    first.click(step)
+    expect saved_whole(first) == before and first.texts(css("dialog .alert")) == [reason]
+  }
+
+  for tab in [first, second] { expect tab.is_visible("Funeral 2:00") }
+}
+
+test "a form whose scene was undone leaves the next new scene alone" {
+  set_time_limit(120s)
+  (first, second) = (open_tab("/"), open_tab("/"))
+  add_scene(second, "Epilogue")
+  open_scene(first, "Epilogue")
+  first.click("Edit scene")
+  second.click("Undo")
+  add_scene(second, "Funeral")
+  expect_scene_form_refuses(first, second, gone)
+}
+
+test "a form whose film was replaced leaves the new film's scenes alone" {
+  set_time_limit(120s)
+  (first, second) = (open_tab("/"), open_tab("/"))
+  open_scene(first, "Winter, 1994")
+  first.click("Edit scene")
+  choose(second, "Start a new film")
+  for number in 1..=8 {
+    second.type("New character", "Extra {number}")
+    second.press("enter")
+  }
+
+  second.click("Done")
+  add_scene(second, "Funeral")
+  expect_scene_form_refuses(first, second, replaced)
+}
+
+test "a form whose moment was undone leaves the next new moment alone" {
+  set_time_limit(120s)
+  (first, second) = (open_tab("/"), open_tab("/"))
+  tag_moment(second, 240, "June is Nora’s mother")
+  scrub_to(first, 240)
+  first.click("Edit Shown only to the audience: June is Nora’s mother")
+  second.click("Undo")
+  tag_moment(second, 1200, "Walter is dying")
+  before = saved_whole(second)
+  first.click("It’s the reveal: the audience mustn’t know sooner")
+  for step in each(["Delete moment", "Save"], ["Save", "Delete moment"]) {
+    first.click(step)
+    expect saved_whole(first) == before and first.texts(css("dialog .alert")) == [gone]
+  }
+
+  expect first.count(css(".marker")) == 16
+  expect second.texts(css(".moment"))[0] == "+0:30 Shown only to the audience Walter is dying"
 }
