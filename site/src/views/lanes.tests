@@ -1,5 +1,7 @@
+import json
 import test_tabs { css, open_tab, role }
-import ../helpers { bands_in, clock }
+import ../helpers { bands_in, clock, open_file }
+import ../sample
 
 with test_tabs
 
@@ -51,4 +53,13 @@ test "dragging along a lane moves the playhead, until the button is let go" {
   tab.pointer_up()
   tab.point_at(lane, 300.0, 5.0)
   expect clock(tab) == "0:00 / 31:30"
+}
+
+test "a fact of another film isn't followed in place of the one that was picked" {
+  tab = open_tab("/")
+  tab.type("Fact to follow", "The orchard is sold")
+  open_file(tab, json.encode(sample.last_harvest()).replace("The orchard is sold", "It rains"))
+  expect tab.value("Fact to follow") == "" and not tab.is_visible(role(:group, "Audience’s lane"))
+  tab.type("Fact to follow", "It rains")
+  expect tab.is_visible(role(:group, "Audience’s lane"))
 }
