@@ -13,7 +13,7 @@ import ./sample
 fn empty_film() -> Production { Production(Film("Untitled film")) }
 
 pub fn download() {
-  Files.download(File([json.encode(project.whole)], "{project.current.title}.json"))
+  Files.download(File([json.encode(project.whole.with_id(none))], "{project.current.title}.json"))
 }
 
 pub action start_new_film() {
@@ -45,7 +45,7 @@ pub action open(file: File) {
 fn replace_with(next: Production) -> Bool {
   playhead.pause()
   project.catch_up()
-  has_work = not project.is_sample and project.whole != empty_film()
+  has_work = not project.is_sample and not project.whole.has_same_work(empty_film())
   if has_work {
     question = "Replace “{project.current.title}”?"
     detail = "This browser keeps one film at a time. To keep this one, download it first."

@@ -1,7 +1,7 @@
 import test_tabs { BrowserTab, css, open_blank_tab, open_tab }
 import ./helpers {
-  choose, clock, move_scene, notes, open_file, pick, sample_screen_order, screen_order, scrub_to,
-  who_knows,
+  choose, clock, move_scene, notes, open_file, pick, sample_screen_order, saved_whole, screen_order,
+  scrub_to, who_knows,
 }
 import ./rules/production { Production }
 
@@ -59,6 +59,23 @@ test "a downloaded film opens in another browser" {
   other = open_tab("/", browser: "laptop")
   open_file(other, saved.body)
   expect screen_order(other) == screen_order(tab) and notes(other) == notes(tab)
+  choose(other, "Download this film")
+  expect other.downloads()[0].body == saved.body
+}
+
+test "the sample isn't work to ask about, once it's opened again or its edits are undone" {
+  tab = open_tab("/")
+  choose(tab, "Open the sample")
+  expect tab.is_disabled("Undo")
+  for key in ["s", "ctrl+z"] { tab.press(key) }
+  for film in ["Start a new film", "Open the sample"] {
+    expect tab.is_visible(css(".hint")) == (film == "Start a new film")
+    choose(tab, film)
+    expect not tab.is_visible("Replace")
+    if tab.is_visible("Done") { tab.click("Done") }
+  }
+
+  expect tab.is_visible(css(".hint"))
 }
 
 test "a file that isn't a film changes nothing" {
@@ -134,7 +151,7 @@ test "a film whose ids or ranks have run out says so, and is left as it was" {
   scrub_to(tab, 630)
   tab.click("Split")
   expect tab.is_visible("This film's file has an id or a rank that's too large to go on from.")
-  expect tab.stored(:unsent, "film") == json.encode(json.decode<Production>(text))
+  expect json.encode(saved_whole(tab).with_id(none)) == json.encode(json.decode<Production>(text))
 }
 
 test "a film with very large ids is edited like any other" {

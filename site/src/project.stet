@@ -4,7 +4,7 @@ import storage
 import extra/undo
 import widgets/toasts
 import ./rules/film { Film, Refusal }
-import ./rules/production { Production, VersionId }
+import ./rules/production { FilmId, Production, VersionId }
 import ./rules/reel { Reel }
 import ./rules/setups
 import ./rules/slips
@@ -32,10 +32,11 @@ live store =
   storage.slot(film_key, @earlier.value, area: :unsent, on.outside_change: @history.clear())
 
 pub live whole = @store.value
+pub live film_id = @whole.id()
 pub live open_id = if @chosen is some(id) and @whole.versions.has(id) { id } else { @whole.first() }
 pub live open_name = @whole.versions[@open_id].name
 pub live current = @whole.film_of(@open_id)
-pub live is_sample = @whole == Production(sample.last_harvest())
+pub live is_sample = @whole.has_same_work(Production(sample.last_harvest()))
 pub live screen_reel = Reel.of_screen(@current)
 pub live story_reel = Reel.of_story(@current)
 pub live cues = @screen_reel.cues(@current)
@@ -57,14 +58,22 @@ pub fn switch_to(id: VersionId) {
   _ = Storage.set(:unsent, last_opened_key, "{Int(id)}")
 }
 
-// Makes a change as one step of the history. If it's refused, nothing changes.
+// Makes a change as one step of the history. If it's refused, nothing changes. It only reaches the
+// film that this tab shows, or the one that it was `begun_in`, which a form or a question has to
+// pass, since another tab may have replaced the film while that was open.
 pub fn change_whole<R: Owned>(
   make: pure fn(edit Production) -> R fails Refusal,
   then_open: VersionId? = none,
+  begun_in: FilmId? = none,
 ) -> R fails Refusal {
+  meant = begun_in else @film_id
   catch_up()
   (before, left_from) = (copy @whole, @open_id)
-  outcome = @store.change(make)
+  outcome = @store.change(all => {
+    if all.id() != meant { fail Refusal.replaced }
+    make(edit all)
+  })
+
   if then_open is not none or @open_id != left_from { switch_to(then_open else @open_id) }
   if @whole != before {
     @history.record((before, Stay { ..@stay, left_from }))
@@ -75,18 +84,19 @@ pub fn change_whole<R: Owned>(
 }
 
 // Changes what the versions share, which comes to the same in whichever of them it's done.
-pub fn change<R: Owned>(make: pure fn(edit Film) -> R fails Refusal) -> R fails Refusal {
+pub fn change<R: Owned>(make: pure fn(edit Film) -> R fails Refusal, begun_in: FilmId? = none) -> R
+    fails Refusal {
   change_whole(all => {
     var made = all.film_of(all.first())
     outcome = make(edit made)
     all.revise(all.first(), made)
     outcome
-  })
+  }, begun_in: begun_in)
 }
 
 // The same, for a control that has nowhere of its own to explain a refusal.
-pub fn apply(make: pure fn(edit Film) fails Refusal) {
-  change(make) catch refusal { toasts.show(refusal.reason, kind: :warning) }
+pub fn apply(make: pure fn(edit Film) fails Refusal, begun_in: FilmId? = none) {
+  change(make, begun_in: begun_in) catch refusal { toasts.show(refusal.reason, kind: :warning) }
 }
 
 // Moves, drops, restores or marks scenes in the version that this tab shows, and in no other, even
@@ -109,7 +119,11 @@ pub fn add_version(name: Text) {
   change_whole(all => all.add_version(id, name, from), then_open: id)
 }
 
-pub fn replace_film(next: Production) {
+// The film gets a new id, unless it's the very one that's open, which isn't a step to undo.
+pub fn replace_film(opened: Production) {
+  catch_up()
+  var next = opened.with_id(@whole.given_id)
+  if next != @whole { next = opened.with_id(FilmId(Random.below(Int.max_value()))) }
   change_whole(all => all = copy next, then_open: next.first()) catch refusal {
     toasts.show(refusal.reason, kind: :warning)
   }
@@ -136,7 +150,9 @@ pub fn step_forward() {
 }
 
 fn return_to(state: (Production, Stay), version: VersionId?) {
-  @store.set(state.0)
+  var next = copy @whole
+  next.return_to(state.0)
+  @store.set(next)
   @stay = state.1
   switch_to(version else panic("a step has a version at each end"))
 }

@@ -19,6 +19,7 @@ must not panic
 
 pub table Refusal | reason: Str {
   gone            | "That's no longer in the film."
+  replaced        | "Another tab has replaced the film, so what you were editing has gone."
   outside_scene   | "That time is outside the scene."
   empty_half      | "Put the playhead inside the scene, so that both halves have something in them."
   loses_moments   | "The scene has a tagged moment after that. Move or delete the moment first."
@@ -125,7 +126,7 @@ fn Film.check_spare_ranks(self) {
   }
 }
 
-// Gives out an id that nothing in the film has.
+// Gives out an id that nothing in the film has, or has had.
 fn Film.take_id(edit self) -> Int {
   if @next_id == Int.max_value() { fail Refusal.full }
   @next_id += 1
@@ -442,10 +443,13 @@ pub fn Film.join_scenes(edit self, first: SceneId, second: SceneId) {
 
 // Deletes a scene for good, along with its moments.
 pub fn Film.delete_scene(edit self, id: SceneId) {
+  claim succeeds == (old @scenes).has(id)
+  claim if fails { identical(self, old self) }
   claim every tag_id, tag in old @tags { tag.place.scene == id or @tags.get(tag_id) == tag }
   claim every tag_id, tag in @tags { (old @tags).get(tag_id) == tag }
   claim is_removed(@scenes, old @scenes, id) and changes_only(self, old self, [:scenes, :tags])
 
+  if not @scenes.has(id) { fail Refusal.gone }
   @tags.retain((_, tag) => tag.place.scene != id)
   @scenes.retain((other, _) => other != id)
 }
@@ -605,7 +609,10 @@ pub fn Film.edit_tag(edit self, id: TagId, tag: Tag) {
 }
 
 pub fn Film.delete_tag(edit self, id: TagId) {
+  claim succeeds == (old @tags).has(id)
+  claim if fails { identical(self, old self) }
   claim is_removed(@tags, old @tags, id) and changes_only(self, old self, [:tags])
 
+  if not @tags.has(id) { fail Refusal.gone }
   @tags.retain((other, _) => other != id)
 }

@@ -32,7 +32,7 @@ pub fn keeping_apart(all: Production, first: SceneId, second: SceneId) -> List<V
 }
 
 // A scene as a tab showed it. Its id alone isn't enough, since another tab may have split it or
-// joined it to another, or undone the step that made it and given the id to a new scene.
+// joined it to another.
 pub data Seen { id: SceneId, footage: Footage }
 
 // Joins two scenes that play in a row in the version that's `open`.

@@ -16,12 +16,21 @@ must not panic
 pub type VersionId = distinct Int
 pub data Version { name: Text, placings: Placings }
 
+// Every film numbers its things alike, so an id only names one along with its film's id.
+pub type FilmId = distinct Int
+
 // The versions are listed oldest first.
-pub type Production { pub readonly shared: Shared, pub readonly versions: Map<VersionId, Version> }
+pub type Production {
+  pub readonly shared: Shared,
+  pub readonly versions: Map<VersionId, Version>,
+  // A film gets this as it takes another's place. A browser's first film has none, nor has a file.
+  pub readonly given_id: FilmId? = none,
+}
   claim @versions.size > 0
   // allow(slow-guard): even a long film has only a few hundred scenes.
   claim every _, version in @versions { @shared.is_placed_by(version.placings) }
 
+pub FilmId is Json
 pub VersionId is Json
 pub Version is Json
 
@@ -38,6 +47,32 @@ pub fn Production.new(film: Film) -> Production {
   var versions = Map<VersionId, Version>()
   versions[VersionId(0)] = Version { name: "First cut", placings: placings_of(film.scenes) }
   Production { shared: Shared(film), versions }
+}
+
+pub fn Production.id(self) -> FilmId { @given_id else FilmId(0) }
+
+pub fn Production.with_id(self, given_id: FilmId?) -> Production { Production { ..self, given_id } }
+
+// Goes to the state that Undo or Redo has kept. Within one film the counter for ids doesn't go
+// back, so an id that was given out, and that another tab may still hold, never names anything
+// else.
+pub fn Production.return_to(edit self, kept: Production) {
+  claim @id() == kept.id() and identical(@versions, kept.versions)
+  claim @shared.is_copy_of(kept.shared) and @shared.next_id >= kept.shared.next_id
+  claim if @id() == old @id() { @shared.next_id >= old @shared.next_id }
+
+  var common = copy kept.shared
+  if kept.id() == @id() { common.skip_ids(@shared.next_id) }
+  self = Production { ..kept, shared: common }
+}
+
+// Whether the two are the same, apart from the films' ids and their counters.
+pub fn Production.has_same_work(self, other: Production) -> Bool {
+  if @versions != other.versions { return false }
+  var mine = copy @shared, theirs = copy other.shared
+  mine.skip_ids(theirs.next_id)
+  theirs.skip_ids(mine.next_id)
+  mine == theirs
 }
 
 pub fn Production.first(self) -> VersionId {
@@ -77,15 +112,16 @@ pub spec fn are_alike(a: Film, b: Film) -> Bool {
     and every id: SceneId { a.scenes.get(id) == b.scenes.get(id) }
 }
 
-// Whether the same versions are listed, in the same order and under the same names.
+// Whether it's the same film, with its versions in the same order and under the same names.
 pub spec fn has_same_versions(now: Production, was: Production) -> Bool {
-  now.versions.keys() == was.versions.keys()
+  now.id() == was.id()
+    and now.versions.keys() == was.versions.keys()
     and every id, version in was.versions { now.versions[id].name == version.name }
 }
 
 // Whether what's shared, and every version but this one, is just as it was.
 pub spec fn leaves_the_rest(now: Production, was: Production, id: VersionId) -> Bool {
-  identical(now.shared, was.shared) and every other: VersionId {
+  now.id() == was.id() and identical(now.shared, was.shared) and every other: VersionId {
     other == id or identical(now.versions.get(other), was.versions.get(other))
   }
 }
@@ -115,7 +151,7 @@ pub fn Production.revise(edit self, id: VersionId, film: Film) {
 
   var versions = copy @versions
   for _, edit version in versions { keep_only(edit version.placings, film.scenes) }
-  self = Production { shared: Shared(film), versions }
+  self = Production { ..self, shared: Shared(film), versions }
 }
 
 spec fn has_room_everywhere(all: Production) -> Bool {
@@ -164,7 +200,7 @@ pub fn Production.add_scene(edit self, open: VersionId, title: Str, length: Leng
     is_put_last(versions[id].placings, version.placings, added, id != open)
   }
 
-  self = Production { shared: Shared(made), versions }
+  self = Production { ..self, shared: Shared(made), versions }
   added
 }
 
@@ -214,7 +250,7 @@ pub fn Production.split_scene(edit self, cut: Place, second_title: Str) -> Scene
     )
   }
 
-  self = Production { shared: common, versions }
+  self = Production { ..self, shared: common, versions }
   second_half
 }
 
@@ -259,8 +295,8 @@ pub fn Production.check_version(self, id: VersionId) {
   if not @versions.has(id) { fail Refusal.version_gone }
 }
 
-// Lists a copy of the version `from` last. The caller picks its id, since a counter would go back
-// with Undo, and another tab could then take a new version for one that it still shows.
+// Lists a copy of the version `from` last. The caller picks its id at random, so that no tab takes
+// a new version for an undone one that it still shows.
 pub fn Production.add_version(edit self, id: VersionId, name: Str, from: VersionId) {
   claim succeeds
     == ((old @versions).has(from)

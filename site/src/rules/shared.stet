@@ -56,6 +56,18 @@ pub fn Shared.new(film: Film) -> Shared {
   }
 }
 
+// Whether nothing differs but the counter for ids.
+pub spec fn Shared.is_copy_of(self, other: Shared) -> Bool {
+  identical(self, Shared { ..other, next_id: @next_id })
+}
+
+// Sees to it that no id below this one is given out from now on.
+pub fn Shared.skip_ids(edit self, next_id: Int) {
+  claim @is_copy_of(old self) and @next_id == max(old @next_id, next_id)
+
+  @next_id = max(@next_id, next_id)
+}
+
 // Whether a film has just these things, however it places its scenes.
 pub spec fn Shared.is_of(self, film: Film) -> Bool {
   @title == film.title

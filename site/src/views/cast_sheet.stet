@@ -40,7 +40,8 @@ pub view CastSheet() {
       "Film title" <input value={project.current.title} on.change={retitle(unicode.trim(value))}/>
     </label>
     <h3>"Characters"</h3>
-    <ul tabindex="-1">
+    // By these keys, what's being typed goes with its film, and can't be saved to another's row.
+    <ul tabindex="-1" key={project.film_id}>
       for id, name in project.current.characters key id {
         <li class="entry">
           <input
@@ -54,7 +55,7 @@ pub view CastSheet() {
     </ul>
     <Adder noun="character" typed={edit @new_character} on.add={add_character(value)}/>
     <h3>"Facts"</h3>
-    <ul tabindex="-1">
+    <ul tabindex="-1" key={project.film_id}>
       for id, fact in project.current.facts key id {
         <FactEntry id={id} fact={fact} on.search={@unpicked[id] = value}/>
       }
@@ -138,14 +139,18 @@ action delete_character(id: CharacterId) {
   skip if running
 
   moments = project.current.tags.count((_, tag) => tag.act.actor() == id)
-  name = copy project.current.characters[id]
-  if await editing.may_delete(name, moments) { project.apply(film => film.delete_character(id)) }
+  (name, begun_in) = (copy project.current.characters[id], project.film_id)
+  if await editing.may_delete(name, moments) {
+    project.apply(film => film.delete_character(id), begun_in: begun_in)
+  }
 }
 
 action delete_fact(id: FactId) {
   skip if running
 
   moments = project.current.tags.count((_, tag) => tag.fact == id)
-  name = "“{project.current.facts[id].text}”"
-  if await editing.may_delete(name, moments) { project.apply(film => film.delete_fact(id)) }
+  (name, begun_in) = ("“{project.current.facts[id].text}”", project.film_id)
+  if await editing.may_delete(name, moments) {
+    project.apply(film => film.delete_fact(id), begun_in: begun_in)
+  }
 }

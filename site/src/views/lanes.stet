@@ -4,6 +4,7 @@ import ../playhead
 import ../project
 import ../rules/bands { Band }
 import ../rules/knowledge { Knower }
+import ../rules/production { FilmId }
 import ../rules/tags { FactId }
 import ../rules/timecode
 import ../wording
@@ -16,17 +17,21 @@ table Kind | label: Str {
   known    | "knows"
 }
 
-var chosen_fact: FactId? = none
+var chosen_fact: (FilmId, FactId)? = none
 
-// The choice lapses if its fact is deleted.
-pub live followed: FactId? = if @chosen_fact is some(id) and project.current.facts.has(id) {
+// The choice lapses if its fact is deleted, or its film replaced.
+pub live followed: FactId? = if @chosen_fact is some((film, id))
+    and film == project.film_id
+    and project.current.facts.has(id) {
   id
 } else {
   none
 }
 
+fn follow(fact: FactId?) { @chosen_fact = fact.map(id => (project.film_id, id)) }
+
 pub fn follow_or_drop(fact: FactId) {
-  @chosen_fact = if @followed == fact { none } else { fact }
+  follow(if @followed == fact { none } else { fact })
 }
 
 fn bands_of(kind: Kind, knower: Knower, fact: FactId) -> List<Band> {
@@ -40,7 +45,7 @@ fn bands_of(kind: Kind, knower: Knower, fact: FactId) -> List<Band> {
 
 pub view FactPicker() {
   <div class="fact-picker">
-    <select aria-label="Fact to follow" value={@followed} on.change={@chosen_fact = value}>
+    <select aria-label="Fact to follow" value={@followed} on.change={follow(value)}>
       <option value="">"All facts"</option>
       for id, fact in project.current.facts key id {
         <option value="{Int(id)}">{fact.text}</option>

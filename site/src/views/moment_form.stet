@@ -10,6 +10,7 @@ import ./people_picker { PeoplePicker }
 
 // With no `id`, it tags a new moment at `place`.
 pub view MomentForm(place: Place, id: TagId? = none) {
+  var begun_in = project.film_id
   var draft = if id is some(old_id) {
     drafts.of_tag(old_id, project.current.tags[old_id])
   } else {
@@ -24,7 +25,7 @@ pub view MomentForm(place: Place, id: TagId? = none) {
     if not @problem.is_empty() { return }
 
     entered = copy @draft
-    saved_at = project.change(film => entered.save(edit film)) catch refusal {
+    saved_at = project.change(film => entered.save(edit film), begun_in: @begun_in) catch refusal {
       @problem = refusal.reason
       return
     }
@@ -33,11 +34,20 @@ pub view MomentForm(place: Place, id: TagId? = none) {
     playhead.go_to(saved_at)
   }
 
+  fn delete(moment: TagId) {
+    project.change(film => film.delete_tag(moment), begun_in: @begun_in) catch refusal {
+      @problem = refusal.reason
+      return
+    }
+
+    editing.close_form()
+  }
+
   <dialog.AlertDialog aria-label={@heading} on.close={editing.close_form()}>
     <form on.submit={save()}>
       <h2>
         {@heading}
-        if project.current.scenes.get(place.scene) is some(scene) {
+        if project.film_id == @begun_in and project.current.scenes.get(place.scene) is some(scene) {
           <small class="muted">" in “{scene.title}” ({timecode.format(scene.length)})"</small>
         }
       </h2>
@@ -134,9 +144,4 @@ view ActFields(edit draft: Draft) {
       }
     </small>
   </div>
-}
-
-fn delete(id: TagId) {
-  editing.close_form()
-  project.apply(film => film.delete_tag(id))
 }

@@ -5,6 +5,7 @@ import widgets/toasts
 import ../editing
 import ../playhead
 import ../project
+import ../rules/production { FilmId }
 import ../rules/revisions
 import ../rules/scenes { Length, Scene, SceneId }
 import ../rules/timecode
@@ -13,6 +14,7 @@ const usual_length = 120
 
 // With no `id`, it adds a scene.
 pub view SceneForm(id: SceneId? = none) {
+  var begun_in = project.film_id
   var opened = id.map(old_id => (old_id, project.current.scenes[old_id]))
   var title = if @opened is some((_, scene)) { scene.title } else { "" }
   var length =
@@ -21,7 +23,21 @@ pub view SceneForm(id: SceneId? = none) {
   live heading = if id is none { "New scene" } else { "Edit scene" }
 
   fn save() {
-    @problem = store(@opened, unicode.trim(@title), @length) else return editing.close_form()
+    @problem =
+      store(@begun_in, @opened, unicode.trim(@title), @length) else return editing.close_form()
+  }
+
+  action delete(scene: SceneId) {
+    skip if running
+
+    if not await may_delete(@begun_in, scene) { return }
+    project.change(film => film.delete_scene(scene), begun_in: @begun_in) catch refusal {
+      @problem = refusal.reason
+      return
+    }
+
+    editing.close_form()
+    toasts.show("Deleted the scene and its moments. Undo brings them back.")
   }
 
   <dialog.AlertDialog aria-label={@heading} on.close={editing.close_form()}>
@@ -52,14 +68,17 @@ pub view SceneForm(id: SceneId? = none) {
 }
 
 // Returns what's wrong, if the scene couldn't be stored.
-fn store(opened: (SceneId, Scene)?, title: Str, typed_length: Str) -> Text? {
+fn store(begun_in: FilmId, opened: (SceneId, Scene)?, title: Str, typed_length: Str) -> Text? {
   if title.is_empty() { return "Give the scene a title." }
   seconds = timecode.parse(typed_length)
     else return "Write the length as minutes and seconds, such as 2:30."
   length = Length.of(seconds) else return "A scene lasts from one second to ten hours."
   {
     if opened is some((id, scene)) {
-      project.change(film => revisions.revise_scene(edit film, id, scene, title, length))
+      project.change(
+        film => revisions.revise_scene(edit film, id, scene, title, length),
+        begun_in: begun_in,
+      )
     } else {
       shown = project.open_id
       playhead.open(project.change_whole(all => all.add_scene(shown, title, length)))
@@ -71,19 +90,14 @@ fn store(opened: (SceneId, Scene)?, title: Str, typed_length: Str) -> Text? {
   none
 }
 
-action delete(id: SceneId) {
-  skip if running
-
+// There's nothing to ask about a scene that has gone, since deleting it is refused.
+fn may_delete(begun_in: FilmId, id: SceneId) -> Bool {
   // Another tab may have tagged a moment in it, restored it, or deleted it already.
   project.catch_up()
-  if project.current.scenes.get(id) is some(scene) {
-    (name, moments) = ("“{scene.title}”", project.current.moments_of(id).size)
-    others = project.whole.also_playing(id, project.open_id)
-    plays_in = others.map(other => project.whole.versions[other].name)
-    if not await editing.may_delete(name, moments, plays_in: plays_in) { return }
-  }
-
-  editing.close_form()
-  project.apply(film => film.delete_scene(id))
-  toasts.show("Deleted the scene and its moments. Undo brings them back.")
+  if project.film_id != begun_in { return true }
+  scene = project.current.scenes.get(id) else return true
+  (name, moments) = ("“{scene.title}”", project.current.moments_of(id).size)
+  others = project.whole.also_playing(id, project.open_id)
+  plays_in = others.map(other => project.whole.versions[other].name)
+  await editing.may_delete(name, moments, plays_in: plays_in)
 }

@@ -64,7 +64,7 @@ test "it asks about a moment that another tab has tagged, even if this one hasn'
   expect tab.is_visible("1 tagged moment will be deleted too.") and saved_film(tab) == theirs
 }
 
-test "two tabs can delete the same scene, whether or not the first has asked yet" {
+test "Delete says so if another tab has deleted the scene, whether or not this one has asked yet" {
   (first, second) = (open_tab("/"), open_tab("/"))
   has_asked = each(true, false)
   for tab in [first, second] { tab.click("Edit scene") }
@@ -73,7 +73,9 @@ test "two tabs can delete the same scene, whether or not the first has asked yet
   second.click(role(:button, "Delete"))
   deleted = saved_film(second)
   first.click(role(:button, if has_asked { "Delete" } else { "Delete scene" }))
-  expect first.count(css("dialog")) == 0 and saved_film(first) == deleted
+  expect first.texts(css("dialog .alert")) == ["That's no longer in the film."]
+  expect first.count(css("dialog")) == 1 and saved_film(first) == deleted
+  expect not first.has_text(css("body"), "Deleted the scene")
 }
 
 const sharing = "A scene’s title, length and moments are shared by all versions."

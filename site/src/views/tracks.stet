@@ -29,7 +29,9 @@ pub view Track(order: Order, whole: Reel, label: Str) {
   }
 
   <div class="track {order.name}-track">
+    // By this key, a drag ends with its film, and can't go on with a scene of another.
     <Sortable
+      key={project.film_id}
       items={@entries}
       id={entry => entry.id}
       name={entry => "{entry.scene.title} in {order.name} order"}

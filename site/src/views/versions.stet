@@ -6,7 +6,7 @@ import widgets/menus
 import widgets/toasts
 import ../editing
 import ../project
-import ../rules/production { VersionId }
+import ../rules/production { FilmId, VersionId }
 import ../rules/revisions
 import ./comparison { ComparePicker }
 
@@ -81,26 +81,28 @@ view VersionRow(id: VersionId, name: Str) {
 action delete(id: VersionId, name: Text) {
   skip if running
 
+  begun_in = project.film_id
   question = "Delete “{name}”?"
   detail = "This version’s orders, cuts and marks will go. The scenes and their moments stay."
   if not await dialog.confirm(question, detail: detail, accept: "Delete", is_destructive: true) {
     return
   }
 
-  project.change_whole(all => all.delete_version(id)) catch refusal {
+  project.change_whole(all => all.delete_version(id), begun_in: begun_in) catch refusal {
     toasts.show(refusal.reason, kind: :warning)
   }
 }
 
 // With no `id`, it makes a copy of the open version.
 pub view VersionForm(id: VersionId? = none) {
+  var begun_in = project.film_id
   var opened = id.map(old_id => (old_id, project.whole.versions[old_id].name))
   var name = if @opened is some((_, old_name)) { old_name } else { "" }
   var problem = ""
   live heading = if id is none { "New version" } else { "Rename version" }
 
   fn save() {
-    store(@opened, unicode.trim(@name)) catch refusal {
+    store(@begun_in, @opened, unicode.trim(@name)) catch refusal {
       @problem = refusal.reason
       return
     }
@@ -124,7 +126,10 @@ pub view VersionForm(id: VersionId? = none) {
   </dialog.AlertDialog>
 }
 
-fn store(opened: (VersionId, Text)?, name: Text) {
+fn store(begun_in: FilmId, opened: (VersionId, Text)?, name: Text) {
   some((id, old_name)) = opened else return project.add_version(name)
-  project.change_whole(all => revisions.revise_version(edit all, id, old_name, name))
+  project.change_whole(
+    all => revisions.revise_version(edit all, id, old_name, name),
+    begun_in: begun_in,
+  )
 }
