@@ -435,3 +435,56 @@ test "a form whose moment was undone leaves the next new moment alone" {
   expect first.count(css(".marker")) == 16
   expect second.texts(css(".moment"))[0] == "+0:30 Shown only to the audience Walter is dying"
 }
+
+fn mark(tab: BrowserTab, title: Str, timing: Str) {
+  open_scene(tab, title)
+  tab.click(role(:button, timing))
+}
+
+// When "The clinic" plays in a version, and how it's marked there.
+fn clinic_in(tab: BrowserTab, version: Str) -> List<Text> {
+  open_version(tab, version)
+  open_scene(tab, "The clinic")
+  tab.texts(css(".scene-panel :is(hgroup p, [aria-pressed=true])"))
+}
+
+test "a join is refused until the two scenes are marked alike in another version, cut or not" {
+  set_time_limit(120s)
+  are_cut = each(false, true)
+  tab = open_tab("/")
+  make_version(tab, "Director")
+  mark(tab, "Theo signs", "Flashback")
+  for title in ["The clinic", "Theo signs"] {
+    if are_cut { drop_scene(tab, title) }
+  }
+
+  before = saved_whole(tab)
+  expect clinic_in(tab, "First cut") == ["Plays 3:00–5:30", "In order"]
+  tab.click("Join")
+  expect saved_whole(tab) == before
+  expect tab.is_visible("These two scenes can’t be joined, since their marks differ in “Director”.")
+
+  open_version(tab, "Director")
+  for title in ["The clinic", "Theo signs"] {
+    open_scene(tab, title)
+    if are_cut { tab.click("Restore") }
+  }
+
+  mark(tab, "The clinic", "Flashback")
+  _ = clinic_in(tab, "First cut")
+  tab.click("Join")
+  expect clinic_in(tab, "First cut") == ["Plays 3:00–7:30", "In order"]
+  expect clinic_in(tab, "Director") == ["Plays 3:00–7:30", "Flashback"]
+}
+
+test "in the open version the marks may differ, and the first scene's wins" {
+  set_time_limit(120s)
+  tab = open_tab("/")
+  make_version(tab, "Director")
+  mark(tab, "Theo signs", "Flashback")
+  open_scene(tab, "The clinic")
+  tab.click("Join")
+  for version in ["First cut", "Director"] {
+    expect clinic_in(tab, version) == ["Plays 3:00–7:30", "In order"]
+  }
+}
