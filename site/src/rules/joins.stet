@@ -5,6 +5,7 @@ import ./placings { are_kept }
 import ./production { Production, VersionId, has_same_versions }
 import ./scenes { SceneId }
 import ./shared { Footage, placing_of }
+import ./tags { Place }
 
 must not panic
 
@@ -31,6 +32,15 @@ pub fn keeping_apart(all: Production, first: SceneId, second: SceneId) -> List<V
   })
 }
 
+// Whether each second has the mark that it had before the scene `absorbed` was joined on at `seam`.
+spec fn keeps_marks(now: Film, was: Film, seam: Place, absorbed: SceneId) -> Bool {
+  every place: Place {
+    if was.has_place(place) {
+      now.scenes.get(place.after_join(seam, absorbed).scene)?.timing == was.scenes[place.scene].timing
+    }
+  }
+}
+
 // A scene as a tab showed it. Its id alone isn't enough, since another tab may have split it or
 // joined it to another.
 pub data Seen { id: SceneId, footage: Footage }
@@ -52,6 +62,14 @@ pub fn join(edit all: Production, open: VersionId, first: Seen, second: Seen) {
   } else {
     has_same_versions(all, was) and every id, _ in all.versions {
       is_joined(all.film_of(id), was.film_of(id), first.id, second.id)
+    }
+  }
+
+  // Every second of every other version is marked as it was.
+  claim if succeeds {
+    seam = Place { scene: first.id, second: first.footage.length }
+    every id, _ in was.versions {
+      id == open or keeps_marks(all.film_of(id), was.film_of(id), seam, second.id)
     }
   }
 

@@ -278,12 +278,21 @@ fn try_join(edit all: Production, edit models: List<Model>, index: Int, frame: I
   open = all.versions.key_at(index)
   ids = [last, next].map(end => place_of(all.film_of(open), model, end).scene)
   pair = ids.map(id => Seen { id, footage: all.shared.scenes[id] })
-  if models.all(other => other.runs_on(last, next)) {
-    joins.join(edit all, open, pair[0], pair[1])
-    for edit other in models { other.join(last, next) }
+  var joined = copy models, is_remarked = false
+  for i, edit other in joined {
+    other.join(last, next)
+    if i != index and other.flashbacks != models[i].flashbacks { is_remarked = true }
+  }
+
+  if not model.runs_on(last, next) {
+    expect joins.join(edit all, open, pair[0], pair[1]) fails :apart_in_story
+  } else if not models.all(other => other.runs_on(last, next)) {
+    expect joins.join(edit all, open, pair[0], pair[1]) fails :apart_elsewhere
+  } else if is_remarked {
+    expect joins.join(edit all, open, pair[0], pair[1]) fails _
   } else {
-    refusal: Refusal = if model.runs_on(last, next) { :apart_elsewhere } else { :apart_in_story }
-    expect joins.join(edit all, open, pair[0], pair[1]) fails refusal
+    joins.join(edit all, open, pair[0], pair[1])
+    models = joined
   }
 }
 
