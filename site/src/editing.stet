@@ -4,6 +4,7 @@ import widgets/dialog
 import widgets/toasts
 import ./playhead
 import ./project
+import ./rules/film { Refusal }
 import ./rules/joins { Seen }
 import ./rules/production { VersionId }
 import ./rules/scenes { SceneId }
@@ -73,18 +74,28 @@ pub fn join_to_next() {
   (place, next) = (playhead.place else return, @next_scene else return)
   (shown, first, second) = (project.open_id, seen(place.scene), seen(next))
   project.change_whole(all => joins.join(edit all, shown, first, second)) catch refusal {
-    var message = "{refusal.reason}"
-    if refusal == :apart_elsewhere {
-      others = joins.keeping_apart(project.whole, first.id, second.id)
-      names = others.map(id => "“{project.whole.versions[id].name}”")
-      message = "These two scenes can’t be joined in {wording.listed(names)}. {message}"
-    }
-
-    return toasts.show(message, kind: :warning)
+    return toasts.show(why_not_joined(refusal, shown, first.id, second.id), kind: :warning)
   }
 
   // If the scene was trimmed, the playhead may be holding on to a later second than it shows.
   playhead.go_to(place)
+}
+
+// If other versions are in the way, it names them all, for whichever reason.
+fn why_not_joined(refusal: Refusal, open: VersionId, first: SceneId, second: SceneId) -> Text {
+  if refusal is not :apart_elsewhere | :marks_differ { return refusal.reason }
+  marked = names_of(joins.marking_apart(project.whole, open, first, second))
+  if refusal == :marks_differ {
+    return "These two scenes can’t be joined, since their marks differ in {marked}."
+  }
+
+  apart = names_of(joins.keeping_apart(project.whole, first, second))
+  also = if marked.is_empty() { "" } else { " Their marks also differ in {marked}." }
+  "These two scenes can’t be joined in {apart}. {refusal.reason}{also}"
+}
+
+fn names_of(versions: [VersionId]) -> Text {
+  wording.listed(versions.map(id => "“{project.whole.versions[id].name}”"))
 }
 
 fn seen(id: SceneId) -> Seen { Seen { id, footage: project.whole.shared.scenes[id] } }

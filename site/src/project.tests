@@ -297,6 +297,7 @@ table Meddling | reason: Str {
   screen       | "no longer play one after the other"
   story        | "doesn’t come straight after this one in the story"
   new_version  | "can’t be joined in “Short”"
+  mark         | "their marks differ in “Short”"
 }
 
 fn meddle(tab: BrowserTab, way: Meddling) {
@@ -309,9 +310,9 @@ fn meddle(tab: BrowserTab, way: Meddling) {
     :join => tab.click("Join")
     :drop => tab.click("Drop")
     :screen | :story => move_scene(tab, "Theo signs", way.name, 1)
-    :new_version => {
+    :new_version | :mark => {
       make_version(tab, "Short")
-      tab.click("Drop")
+      tab.click(role(:button, if way == :mark { "Flashback" } else { "Drop" }))
     }
   }
 }
@@ -475,6 +476,37 @@ test "a join is refused until the two scenes are marked alike in another version
   tab.click("Join")
   expect clinic_in(tab, "First cut") == ["Plays 3:00–7:30", "In order"]
   expect clinic_in(tab, "Director") == ["Plays 3:00–7:30", "Flashback"]
+}
+
+test "a refusal names each version whose marks differ, even if another keeps the scenes apart" {
+  set_time_limit(120s)
+  tab = open_tab("/")
+  for name in ["Plain", "Director", "Producer"] {
+    make_version(tab, name)
+    if name == "Director" { mark(tab, "The clinic", "Flash-forward") }
+  }
+
+  open_version(tab, "First cut")
+  mark(tab, "Theo signs", "Flashback")
+  for step in [css(".story-track .clip-title", text: "The clinic"), "Join"] { tab.click(step) }
+  expect tab.has_text(css(".toasts"), "since their marks differ in “Director” and “Producer”.")
+
+  open_version(tab, "Plain")
+  drop_scene(tab, "Theo signs")
+  _ = clinic_in(tab, "First cut")
+  tab.click("Join")
+  expect tab.has_text(css(".toasts"), "can’t be joined in “Plain”. In every version")
+  expect tab.has_text(css(".toasts"), "Their marks also differ in “Director” and “Producer”.")
+}
+
+test "a join is refused by a new scene that's cut in another version, and names that version" {
+  tab = open_tab("/")
+  make_version(tab, "Director")
+  add_scene(tab, "Epilogue")
+  open_scene(tab, "Last harvest")
+  tab.click("Join")
+  expect tab.has_text(css(".toasts"), "can’t be joined in “First cut”.")
+  expect screen_order(tab).last() == "Epilogue"
 }
 
 test "in the open version the marks may differ, and the first scene's wins" {

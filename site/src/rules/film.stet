@@ -34,6 +34,7 @@ pub table Refusal | reason: Str {
   apart_in_story  | "The scene that plays next doesn’t come straight after this one in the story."
   too_long        | "The joined scene would last more than ten hours."
   apart_elsewhere | "In every version, they have to happen in a row, and play in a row or both be cut."
+  marks_differ    | "These two scenes can’t be joined, since their marks differ in another version."
   out_of_date     | "Another tab has just changed one of those scenes, so they weren’t joined."
 }
 

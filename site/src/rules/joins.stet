@@ -1,5 +1,6 @@
 // Joining two scenes in every version. The result is shared, so the join is refused if any version
-// keeps the two apart, since it would move, drop or restore some of that version's footage.
+// keeps the two apart, since it would move, drop or restore some of that version's footage. So it
+// is if any but the open one marks them differently, since it would lose one of those marks.
 import ./film { Film, Refusal, happens_next, is_joined, plays_next }
 import ./placings { are_kept }
 import ./production { Production, VersionId, has_same_versions }
@@ -16,7 +17,11 @@ pub spec fn are_side_by_side(made: Film, first: SceneId, second: SceneId) -> Boo
       or (made.scenes[first].is_cut and made.scenes[second].is_cut))
 }
 
-// The versions that stand in the way of a join.
+pub spec fn are_marked_alike(made: Film, first: SceneId, second: SceneId) -> Bool {
+  made.scenes[first].timing == made.scenes[second].timing
+}
+
+// The versions in which the two don't run on as one.
 pub fn keeping_apart(all: Production, first: SceneId, second: SceneId) -> List<VersionId> {
   require all.shared.scenes.has(first) and all.shared.scenes.has(second)
 
@@ -32,11 +37,34 @@ pub fn keeping_apart(all: Production, first: SceneId, second: SceneId) -> List<V
   })
 }
 
+// The versions other than `open` in which the two have different marks, cut or not.
+pub fn marking_apart(
+  all: Production,
+  open: VersionId,
+  first: SceneId,
+  second: SceneId,
+) -> List<VersionId> {
+  require all.shared.scenes.has(first) and all.shared.scenes.has(second)
+
+  claim every id: VersionId {
+    result.has(id)
+      == (id != open
+        and all.versions.has(id)
+        and not are_marked_alike(all.film_of(id), first, second))
+  }
+
+  all.versions.keys().filter(id => {
+    placed = all.versions[id].placings
+    id != open and placed[first].timing != placed[second].timing
+  })
+}
+
 // Whether each second has the mark that it had before the scene `absorbed` was joined on at `seam`.
 spec fn keeps_marks(now: Film, was: Film, seam: Place, absorbed: SceneId) -> Bool {
   every place: Place {
     if was.has_place(place) {
-      now.scenes.get(place.after_join(seam, absorbed).scene)?.timing == was.scenes[place.scene].timing
+      now.scenes.get(place.after_join(seam, absorbed).scene)?.timing
+        == was.scenes[place.scene].timing
     }
   }
 }
@@ -56,7 +84,11 @@ pub fn join(edit all: Production, open: VersionId, first: Seen, second: Seen) {
       and are_as_seen
       and plays_next(was.film_of(open), first.id, second.id)
       and first.footage.length + second.footage.length <= 10 * 60 * 60
-      and every id, _ in was.versions { are_side_by_side(was.film_of(id), first.id, second.id) })
+      and every id, _ in was.versions {
+        are_side_by_side(was.film_of(id), first.id, second.id)
+          and (id == open or are_marked_alike(was.film_of(id), first.id, second.id))
+      })
+
   claim if fails {
     identical(all, was)
   } else {
@@ -85,6 +117,13 @@ pub fn join(edit all: Production, open: VersionId, first: Seen, second: Seen) {
   if keeping_apart(all, first.id, second.id).first() is some(other) {
     prove all.versions.has(other) and not are_side_by_side(all.film_of(other), first.id, second.id)
     fail Refusal.apart_elsewhere
+  }
+
+  if marking_apart(all, open, first.id, second.id).first() is some(other) {
+    prove other != open
+      and all.versions.has(other)
+      and not are_marked_alike(all.film_of(other), first.id, second.id)
+    fail Refusal.marks_differ
   }
 
   prove every id, scene in made.scenes {

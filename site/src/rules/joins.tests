@@ -1,4 +1,5 @@
 import ./helpers { ann, at, film_with, one, tag_at, three, two }
+import ./scenes { Timing }
 
 const open = VersionId(0)
 const other = VersionId(7)
@@ -18,8 +19,7 @@ fn two_versions(recut: fn(edit Film) fails Refusal) -> Production {
 test "each version gives the joined scene the place and the mark that the first has there" {
   var all = two_versions(made => {
     made.move_scene(:screen, three, one)
-    made.set_timing(one, :flashback)
-    made.set_timing(two, :flash_forward)
+    for id in [one, two] { made.set_timing(id, :flashback) }
   })
 
   join(edit all, open, seen(all, one), seen(all, two))
@@ -27,6 +27,23 @@ test "each version gives the joined scene the place and the mark that the first 
   expect plain.screened() == [one, three] and recut.screened() == [three, one]
   expect [plain, recut].map(made => made.scenes[one].timing) == [:in_order, :flashback]
   expect recut.tags.values() == [tag_at(one, 90, :shown, [ann])]
+}
+
+test "two marks that differ stop a join, unless they're the open version's" {
+  (first, second) = (each(Timing.all), each(Timing.all))
+  var all = two_versions(made => {
+    made.set_timing(one, first)
+    made.set_timing(two, second)
+  })
+
+  before = copy all
+  if first != second {
+    expect join(edit all, open, seen(all, one), seen(all, two)) fails :marks_differ
+    expect all == before and marking_apart(all, open, one, two) == [other]
+  }
+
+  join(edit all, other, seen(all, one), seen(all, two))
+  expect [open, other].map(id => all.film_of(id).scenes[one].timing) == [:in_order, first]
 }
 
 test "where both are cut, the joined scene is, and it keeps the first one's place on screen" {

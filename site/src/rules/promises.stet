@@ -1,6 +1,6 @@
 // The rules that compare a film before and after an edit, or at two times. Nothing here runs.
 import ./film { Film, is_joined, is_reordered, is_scene_set, is_split, plays_next }
-import ./joins { are_side_by_side }
+import ./joins { are_marked_alike, are_side_by_side }
 import ./knowledge { Knower, knew_before, knows_at, taught_before }
 import ./production { is_added }
 import ./reel { Reel }
@@ -281,7 +281,7 @@ spec fn time_on(reel: Reel, place: Place) -> Int {
 pub proof fn a_join_undoes_a_split(was: Film, halved: Film, now: Film, cut: Place, rest: SceneId) {
   require is_split(halved, was, cut, rest)
 
-  claim are_side_by_side(halved, cut.scene, rest)
+  claim are_side_by_side(halved, cut.scene, rest) and are_marked_alike(halved, cut.scene, rest)
   claim was.scenes[cut.scene].is_cut or plays_next(halved, cut.scene, rest)
   claim halved.scenes[cut.scene].length + halved.scenes[rest].length <= 10 * 60 * 60
   claim if is_joined(now, halved, cut.scene, rest) {

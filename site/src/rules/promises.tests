@@ -289,7 +289,7 @@ fn try_join(edit all: Production, edit models: List<Model>, index: Int, frame: I
   } else if not models.all(other => other.runs_on(last, next)) {
     expect joins.join(edit all, open, pair[0], pair[1]) fails :apart_elsewhere
   } else if is_remarked {
-    expect joins.join(edit all, open, pair[0], pair[1]) fails _
+    expect joins.join(edit all, open, pair[0], pair[1]) fails :marks_differ
   } else {
     joins.join(edit all, open, pair[0], pair[1])
     models = joined

@@ -45,7 +45,7 @@ pub view Help() {
         </p>
         <p>
           <b>"Join"</b>
-          " makes one scene of the open scene and the one that plays next. They have to be side by side in the story too, and in every version."
+          " makes one scene of the open scene and the one that plays next. They have to be side by side in the story too, and in every version. In the other versions they also need the same mark."
         </p>
         <p>
           "Each " <b>"version"</b>
