@@ -9,7 +9,7 @@
   --light: #8fa3b0;
   --shade: #26333f;
   display: grid;
-  grid-template-rows: auto minmax(0, 1fr) 2.7rem;
+  grid-template-rows: auto minmax(0, 1fr) auto;
   height: 100%;
   overflow: hidden;
   border-radius: 4px;
@@ -96,16 +96,23 @@
 .subtitle {
   display: grid;
   grid-row: 3;
-  place-items: safe center;
+  align-content: center;
+  min-height: 2.7rem;
   margin: 0;
-  padding-inline: 0.7rem;
-  overflow: hidden;
+  padding: 0.1rem 0.7rem;
   background: #14161a;
   color: #f6e7b4;
   font-size: 0.98rem;
   line-height: 1.25;
   text-align: center;
 }
+
+/* There's room for four rows. Every second line is paler, to show where a wrapped one ends. */
+#lines { max-height: 4lh; overflow: hidden }
+#lines p { margin: 0; overflow-wrap: anywhere }
+#lines p:nth-child(even) { color: #f3f0e8 }
+#lines .cut-off { visibility: hidden }
+.subtitle small { color: var(--primary-text); font: 600 0.7rem var(--font-sans) }
 
 .stalls {
   position: absolute;

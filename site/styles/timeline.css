@@ -12,7 +12,7 @@
 .row-name {
   position: sticky;
   left: 0;
-  z-index: 4;
+  z-index: 5;
   display: flex;
   flex-direction: column;
   justify-content: center;
@@ -224,8 +224,10 @@
   font-size: 0.75rem;
 }
 
+/* It stands for all the moments of one second, so it has no fact's color. */
+.marker.several { --fact: #f3f0e8; z-index: 4; font-weight: 700; line-height: 1 }
 .marker.hollow { background: var(--card); color: var(--fact) }
-.marker:hover, .marker:focus-visible { z-index: 5; scale: 1.15 }
+.marker:hover, .marker:focus-visible { z-index: 6; scale: 1.15 }
 .marker.faded { opacity: 0.25 }
 
 .marker.flagged::after {
@@ -247,6 +249,17 @@
   margin-left: -2px;
   border-width: 1px;
   border-radius: 2px;
+}
+
+/* It's wide enough for its number, and low enough to leave the markers beside it in sight. */
+.crowded .marker.several {
+  top: 0.75rem;
+  width: auto;
+  height: 0.8rem;
+  margin: 0;
+  padding-inline: 1px;
+  font-size: 0.65rem;
+  translate: -50%;
 }
 
 .crowded .marker svg { display: none }

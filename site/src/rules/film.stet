@@ -175,6 +175,32 @@ pub fn Film.moments_of(self, scene: SceneId) -> List<TagId> {
   found.sorted_by(id => @tags[id].place.second)
 }
 
+// The moments that the monitor shows at a place: those of the scene's latest second so far to have
+// any, or else of its first.
+pub fn Film.staged_at(self, place: Place) -> List<TagId> {
+  claim every id, tag in @tags {
+    if tag.place == place { result.has(id) }
+  }
+
+  // None hides another of its second.
+  claim every shown in result {
+    @tags.has(shown)
+      and every id, tag in @tags { result.has(id) == (tag.place == @tags[shown].place) }
+  }
+
+  moments = @moments_of(place.scene)
+  prove every id, tag in @tags { moments.has(id) == (tag.place.scene == place.scene) }
+  prove every later in 0..moments.size {
+    every earlier in 0..later {
+      @tags[moments[earlier]].place.second <= @tags[moments[later]].place.second
+    }
+  }
+
+  latest = moments.last_where(id => @tags[id].place.second <= place.second)
+  one = latest else (moments.first() else return [])
+  moments.filter(id => @tags[id].place == @tags[one].place)
+}
+
 pub type Part = title | characters | facts | scenes | tags
 
 // Whether all the other parts of a film are just as they were, down to their order.

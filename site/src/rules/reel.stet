@@ -117,5 +117,15 @@ pub fn Reel.cues(self, film: Film) -> List<Cue> {
   found.sorted_by(cue => cue.time)
 }
 
+// The moments that come at each time. They share a marker, so that none can cover another.
+pub fn by_time(cues: [Cue]) -> Map<Int, List<TagId>> {
+  claim every cue in cues { result.get(cue.time) is some(ids) and ids.has(cue.id) }
+  claim every time, ids in result { ids.size == cues.count(cue => cue.time == time) }
+
+  var found = Map<Int, List<TagId>>()
+  for cue in cues { found.get_or_insert(cue.time, []).push(cue.id) }
+  found
+}
+
 // How far along the reel this many seconds are, out of 100.
 pub fn Reel.percent(self, seconds: Int) -> F64 { 100.0 * F64(seconds) / F64(max(@length, 1)) }

@@ -1,5 +1,6 @@
-// A little cinema, which shows the moment at the playhead. Everyone in it has a dot overhead for
+// A little cinema, which shows the moments at the playhead. Everyone in them has a dot overhead for
 // each fact that they know.
+import page
 import ../playhead
 import ../project
 import ../rules/knowledge { Knower }
@@ -31,11 +32,11 @@ pub view Monitor() {
 
 view Picture(place: Place) {
   live scene = project.current.scenes[place.scene]
-  live moments = project.current.moments_of(place.scene).map(id => project.current.tags[id])
-  live latest = @moments.last_where(tag => tag.place.second <= place.second)
+  live staged = project.current.staged_at(place).map(id => project.current.tags[id])
 
-  // Until the scene's first moment comes, its people are already waiting.
-  live staged = if @latest is none { @moments.first() } else { @latest }
+  // Until the scene's first moments come, their people are only waiting.
+  live begun = @staged.filter(tag => tag.place.second <= place.second)
+  live lines = @begun.map(wording_of)
 
   <div class="picture {@scene.timing.name}">
     <p class="slate">
@@ -44,8 +45,8 @@ view Picture(place: Place) {
     </p>
     <div class="figures">
       for id, name in project.current.characters key id {
-        if @staged is some(tag) and is_in(tag, id) {
-          <div class="figure" class.acting={@latest?.act.actor() == id}>
+        if @staged.any(tag => is_in(tag, id)) {
+          <div class="figure" class.acting={@begun.any(tag => tag.act.actor() == id)}>
             <Thoughts knower={:character(id)} place={place}/>
             <Silhouette/>
             <span class="figure-name">{name}</span>
@@ -53,12 +54,43 @@ view Picture(place: Place) {
         }
       }
     </div>
-    <p class="subtitle">
-      if @latest is some(tag) {
-        if tag.line.is_blank() { {wording.summary(project.current, tag)} } else { {tag.line} }
-      }
-    </p>
+    <Subtitle lines={@lines} key={@lines}/>
   </div>
+}
+
+fn wording_of(tag: Tag) -> Text {
+  if tag.line.is_blank() { wording.summary(project.current, tag) } else { tag.line }
+}
+
+// Lines that don't fit are counted. They keep their room, so hiding them can't change what fits.
+view Subtitle(lines: [Text]) {
+  var more = 0
+
+  task measure {
+    run while lines.size > 1
+
+    // Until then, the lines on the page are those of the second before.
+    await next_draw()
+    await page.watch_rect("#lines", _ => @more = count_cut_off(lines.size))
+  }
+
+  <div class="subtitle">
+    <div id="lines">
+      for i, line in lines key i { <p class.cut-off={i >= lines.size - @more}>{line}</p> }
+    </div>
+    if @more > 0 { <small>"and {@more} more"</small> }
+  </div>
+}
+
+// The first line always shows, as much of it as fits.
+fn count_cut_off(lines: Int) -> Int {
+  room = page.rect("#lines") else return 0
+  for shown in 1..lines {
+    line = page.rect("#lines > :nth-child({shown + 1})") else break
+    if line.y + line.height > room.y + room.height + 1.0 { return lines - shown }
+  }
+
+  0
 }
 
 fn is_in(tag: Tag, character: CharacterId) -> Bool {

@@ -95,3 +95,16 @@ test "however moments share their seconds, each is shown or counted, on a desk o
   tab.resize(390, 800)
   expect_none_hidden(tab, beats, 1)
 }
+
+test "lines are counted afresh for each second, and as the window changes" {
+  beats = [(0, 12), (0, 16), (1, 12), (1, 16), (1, 0), (1, 0)].map(((second, words)) => {
+    Beat { second, is_ann: false, has_bo: true, words }
+  })
+
+  tab = open_film(film_of(beats))
+  for (second, width, shown) in [(0, 1440, 2), (1, 1440, 2), (1, 2400, 4), (1, 390, 2)] {
+    tab.resize(width, 900)
+    expect_none_hidden(tab, beats, second)
+    expect lines(tab).size == shown
+  }
+}

@@ -1,6 +1,7 @@
 // The ruler that the playhead is dragged along, and the row of moments under it.
 import ../playhead
 import ../project
+import ../rules/reel
 import ../rules/tags { TagId }
 import ../rules/timecode
 import ../wording
@@ -42,21 +43,26 @@ pub view Ruler() {
 }
 
 pub view Moments() {
+  live markers = reel.by_time(project.cues)
+
   <div class="moments" class.crowded={project.cues.size > markers_in_view * zoom.level}>
-    for cue in project.cues {
-      tag = project.current.tags.get(cue.id) else continue
-      label = "{timecode.format(cue.time)} {wording.summary(project.current, tag)}"
+    for time, ids in @markers key time {
+      moments = ids.filter_map(id => project.current.tags.get(id))
+      first = moments.first() else continue
+      summaries = moments.map(tag => wording.summary(project.current, tag))
+      label = "{timecode.format(time)} {summaries.join("; ")}"
       <button
-        class="plain marker fact-{color_of(tag.fact)}"
-        class.faded={lanes.followed is some(fact) and fact != tag.fact}
-        class.flagged={has_note(cue.id)}
-        class.hollow={not tag.act.discloses()}
-        style.left="{project.screen_reel.percent(cue.time)}%"
+        class="plain marker fact-{color_of(first.fact)}"
+        class.several={moments.size > 1}
+        class.faded={lanes.followed is some(fact) and moments.all(tag => tag.fact != fact)}
+        class.flagged={ids.any(has_note)}
+        class.hollow={not moments.any(tag => tag.act.discloses())}
+        style.left="{project.screen_reel.percent(time)}%"
         aria-label={label}
         data-tip={label}
-        on.click={playhead.seek(cue.time)}
+        on.click={playhead.seek(time)}
       >
-        <ActIcon act={tag.act}/>
+        if moments.size > 1 { "{moments.size}" } else { <ActIcon act={first.act}/> }
       </button>
     }
   </div>
