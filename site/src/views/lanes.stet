@@ -10,6 +10,7 @@ import ../rules/timecode
 import ../wording
 import ./marks { color_of }
 import ./tracks { second_under }
+import ./zoom
 
 table Kind | label: Str {
   suspense | "suspense: the audience is ahead"
@@ -80,7 +81,10 @@ view Lane(knower: Knower, name: Str) {
     aria-label="{name}’s lane"
     on.pointerdown={
       @is_scrubbing = event.button == 0 and not event.touch
-      if @is_scrubbing { scrub(event) }
+      if @is_scrubbing {
+        zoom.hold_still()
+        scrub(event)
+      }
     }
     on.pointermove={if @is_scrubbing { scrub(event) }}
     on.pointerup={@is_scrubbing = false}

@@ -37,6 +37,7 @@ pub view Ruler() {
       min="0"
       max={max(project.screen_reel.length - 1, 0)}
       value={playhead.time}
+      on.pointerdown={if event.button == 0 { zoom.hold_still() }}
       on.input={playhead.seek(value)}
     />
   </div>

@@ -77,7 +77,7 @@ fn is_under(tab: BrowserTab, x: F64) -> Bool {
 fn sweep(tab: BrowserTab) -> List<F64> {
   (left, right) = edges(tab)
   middle = (left + right) / 2.0
-  [left + 3.0, middle, right - 9.0, right - 3.0, right - 6.0, left + 9.0, left + 2.0, left + 4.0]
+  [left + 3.0, middle, right - 9.0, right - 3.0, right - 6.0, left + 9.0, left + 4.0, left + 1.0]
 }
 
 test "wherever a pointer scrubs, at any zoom, the playhead is under it, and stays when it lets go" {
