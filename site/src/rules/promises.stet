@@ -214,6 +214,8 @@ pub proof fn a_join_moves_no_marker(was: Film, now: Film, seam: Place, second: S
   if is_on_screen(was, place) {
     each_place_has_its_time(was, before, place)
     a_join_keeps_the_footage(was, now, before, after, seam, second, time_on(before, place))
+
+    // Both times show the same place, so neither can be the earlier.
     time_follows_the_order(now, after, :screen, time_on(before, place), time_on(after, moved))
     time_follows_the_order(now, after, :screen, time_on(after, moved), time_on(before, place))
   }
