@@ -108,3 +108,10 @@ test "lines are counted afresh for each second, and as the window changes" {
     expect lines(tab).size == shown
   }
 }
+
+test "a marker's number isn't under the rows' names, even in the film's first second" {
+  tab = open_film(sample.last_harvest())
+  for _ in 0..2 { tag_moment(tab, 0, "Walter is dying") }
+  (marker, row) = (tab.bounding_box(css(".marker", text: "2")), tab.bounding_box(css(".moments")))
+  expect marker.x + marker.width / 2.0 >= row.x + 5.0
+}

@@ -52,13 +52,16 @@ pub view Moments() {
       first = moments.first() else continue
       summaries = moments.map(tag => wording.summary(project.current, tag))
       label = "{timecode.format(time)} {summaries.join("; ")}"
+
+      // At the very start, a number would be half under the rows' names.
+      least_left = if moments.size > 1 { 0.4 } else { 0.0 }
       <button
         class="plain marker fact-{color_of(first.fact)}"
         class.several={moments.size > 1}
         class.faded={lanes.followed is some(fact) and moments.all(tag => tag.fact != fact)}
         class.flagged={ids.any(has_note)}
         class.hollow={not moments.any(tag => tag.act.discloses())}
-        style.left="{project.screen_reel.percent(time)}%"
+        style.left="max({project.screen_reel.percent(time)}%, {least_left}rem)"
         aria-label={label}
         data-tip={label}
         on.click={playhead.seek(time)}
