@@ -4,7 +4,7 @@ import test_tabs { BrowserTab, css, open_blank_tab, open_tab, role }
 import ./helpers {
   choose, clock, delete_version, drop_scene, make_director, make_version, move_scene, open_scene,
   open_version, rename_version, running_time, saved_film, saved_whole, screen_order, scrub_to,
-  tag_moment, version_name,
+  story_order, tag_moment, version_name,
 }
 import ./rules/production { Production }
 import ./sample
@@ -437,6 +437,61 @@ test "a form whose moment was undone leaves the next new moment alone" {
   expect second.texts(css(".moment"))[0] == "+0:30 Shown only to the audience Walter is dying"
 }
 
+fn start_new_film(tab: BrowserTab) {
+  choose(tab, "Start a new film")
+  tab.click("Done")
+}
+
+test "a new scene goes into the film that has replaced the one that its form was opened in" {
+  (first, second) = (open_tab("/"), open_tab("/"))
+  first.click("Add scene")
+  first.type("Title", "Epilogue")
+  start_new_film(second)
+  first.click("Save")
+  expect first.count(css("dialog")) == 0
+  for tab in [first, second] {
+    expect tab.texts(css(".film-title")) == ["Untitled film"] and story_order(tab) == ["Epilogue"]
+  }
+}
+
+test "so does a new version" {
+  (first, second) = (open_tab("/"), open_tab("/"))
+  first.click("New version")
+  first.type("Name", "Director")
+  start_new_film(second)
+  first.click("Save")
+  saved = saved_whole(first)
+  expect first.count(css("dialog")) == 0 and version_name(first) == "Director"
+  expect saved.shared.title == "Untitled film" and saved.versions.size == 2
+}
+
+test "a new moment is refused while its film is replaced, and saved once Undo brings that back" {
+  set_time_limit(120s)
+  (first, second) = (open_tab("/"), open_tab("/"))
+  scrub_to(first, 630)
+  first.click("Tag a moment")
+  start_new_film(second)
+  first.click("Save")
+  expect first.texts(css("dialog .alert")) == [replaced]
+
+  second.click("Undo")
+  first.click("Save")
+  expect first.count(css("dialog")) == 0
+  for tab in [first, second] { expect tab.count(css(".marker")) == 16 }
+  expect first.texts(css(".scene-panel h2")) == ["Sunday dinner"]
+  expect first.texts(css(".moment")).map(row => "{row.cut(' ').0}") == ["+1:00", "+2:50", "+3:00"]
+}
+
+test "a form is saved even if its tab has heard of the film's replacement, but not of the Undo" {
+  (first, second) = (open_tab("/"), open_tab("/"))
+  first.click("Tag a moment")
+  start_new_film(second)
+  expect first.texts(css(".film-title")) == ["Untitled film"]
+  first.store(:unsent, "film", json.encode(Production(sample.last_harvest())), is_heard: false)
+  first.click("Save")
+  expect first.count(css("dialog")) == 0 and first.count(css(".marker")) == 16
+}
+
 fn mark(tab: BrowserTab, title: Str, timing: Str) {
   open_scene(tab, title)
   tab.click(role(:button, timing))
@@ -519,4 +574,23 @@ test "in the open version the marks may differ, and the first scene's wins" {
   for version in ["First cut", "Director"] {
     expect clinic_in(tab, version) == ["Plays 3:00–7:30", "In order"]
   }
+}
+
+test "a refusal gives both of a version's reasons, unless the joined scene would be too long" {
+  set_time_limit(120s)
+  tab = open_tab("/")
+  make_version(tab, "Director")
+  mark(tab, "Theo signs", "Flashback")
+  tab.click("Drop")
+  open_version(tab, "First cut")
+  scrub_to(tab, 240)
+  tab.click("Join")
+  both = "These two scenes can’t be joined in “Director”. In every version, they have to happen in a row, and play in a row or both be cut. Their marks also differ in “Director”."
+  expect tab.is_visible(both)
+
+  tab.click("Edit scene")
+  tab.type("Length", "10:00:00")
+  for step in ["Save", "Join"] { tab.click(step) }
+  expect tab.is_visible("The joined scene would last more than ten hours.")
+  expect tab.count(css(".toasts .toast")) == 2
 }

@@ -1,5 +1,5 @@
 // Several moments in one second, on the monitor and on the row of markers.
-import test_tabs { BrowserTab, css, wait }
+import test_tabs { BrowserTab, css, open_tab, wait }
 import ../helpers { clock, notes, open_film, scrub_to, tag_moment }
 import ../rules/film { Film }
 import ../rules/tags { Fact, Place, Tag }
@@ -34,6 +34,21 @@ test "a second moment at 17:10 hides neither Nora's line, nor her marker, nor wh
   expect tab.texts(marker) == ["2"] and tab.count(css(".marker")) == 15
   expect tab.name_of(marker)
     == "17:10 Nora relies on: The orchard is sold; Shown only to the audience: Walter is dying"
+}
+
+test "a numbered marker fades only if none of its moments has the followed fact, and keeps its !" {
+  tab = open_tab("/")
+  tag_moment(tab, 1030, "Walter is dying")
+  for (fact, unfaded, is_faded) in [
+    ("Walter is dying", 5, false),
+    ("The orchard is sold", 4, false),
+    ("Walter hid the letters", 3, true),
+  ] {
+    tab.type("Fact to follow", fact)
+    expect tab.count(css(".marker")) == 15 and tab.count(css(".marker:not(.faded)")) == unfaded
+    expect tab.count(css(".marker.several.faded")) == Int(is_faded)
+    expect tab.texts(css(".marker.several.flagged")) == ["2"]
+  }
 }
 
 type Second = Int where 0 <= it < 2

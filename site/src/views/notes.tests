@@ -165,6 +165,12 @@ test "two late scenes that open the film are blamed as flash-forwards" {
   expect tab.texts(css(".screen-track .flash_forward .clip-title")) == ["The ward", "Last harvest"]
 }
 
+test "the focus stays on a jump's button, if mending it leaves another jump to the same scene" {
+  tab = open_on_the_ending()
+  tab.press_in("Mark as flash-forward", "enter")
+  expect jump_notes(tab)[0].starts_with("0:00 The ward") and tab.is_focused("Mark as flash-forward")
+}
+
 test "two late scenes that open the film are the ones that move in the story" {
   tab = open_on_the_ending()
   for _ in 0..2 { tab.click("Move it in the story too") }

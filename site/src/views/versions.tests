@@ -1,9 +1,9 @@
 import json
 import test_tabs { BrowserTab, TabStorageArea, css, open_tab, role }
 import ../helpers {
-  choose, running_time, delete_version, make_director, make_version, move_scene, notes, open_file,
-  open_version, rename_version, sample_screen_order, saved_film, saved_whole, screen_order,
-  story_order, version_name,
+  choose, running_time, delete_version, drop_scene, make_director, make_version, move_scene, notes,
+  open_file, open_version, rename_version, sample_screen_order, saved_film, saved_whole,
+  screen_order, story_order, version_name,
 }
 import ../sample
 
@@ -62,6 +62,23 @@ test "Undo opens the version that was open before each step, and Redo the one af
     tab.click(button)
     expect (version_name(tab), version_names(tab).join(", ")) == (open, all)
   }
+}
+
+test "a new name is shared by the versions, and Undo goes back to the one that it was given in" {
+  set_time_limit(120s)
+  tab = open_tab("/")
+  make_version(tab, "Director")
+  drop_scene(tab, "Winter, 1994")
+  tab.click("Cast & facts")
+  tab.type("Name of Theo", "Ted")
+  tab.click("Done")
+  open_version(tab, "First cut")
+  expect running_time(tab) == "31:30" and tab.texts(css(".lane-name")).last() == "Ted"
+  tab.click("Undo")
+  expect (version_name(tab), running_time(tab)) == ("Director", "29:00")
+  expect tab.texts(css(".lane-name")).last() == "Theo"
+  tab.click("Undo")
+  expect (version_name(tab), running_time(tab)) == ("Director", "31:30")
 }
 
 test "a name that's blank or another's is refused, and a reload opens on the last version" {
