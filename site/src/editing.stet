@@ -1,7 +1,6 @@
 // Which form is open, and the edits that act on the scene at the playhead.
 import router
 import widgets/dialog
-import widgets/toasts
 import ./playhead
 import ./project
 import ./rules/film { Refusal }
@@ -63,7 +62,7 @@ pub fn split_at_playhead() {
   cut = playhead.place else return
   title = wording.second_half_title(project.current, project.current.scenes[cut.scene].title)
   second_half = project.change_whole(all => all.split_scene(cut, title)) catch refusal {
-    return toasts.show(refusal.reason, kind: :warning)
+    return project.warn(refusal.reason)
   }
 
   playhead.open(second_half)
@@ -74,7 +73,7 @@ pub fn join_to_next() {
   (place, next) = (playhead.place else return, @next_scene else return)
   (shown, first, second) = (project.open_id, seen(place.scene), seen(next))
   project.change_whole(all => joins.join(edit all, shown, first, second)) catch refusal {
-    return toasts.show(why_not_joined(refusal, shown, first.id, second.id), kind: :warning)
+    return project.warn(why_not_joined(refusal, shown, first.id, second.id))
   }
 
   // If the scene was trimmed, the playhead may be holding on to a later second than it shows.
@@ -105,7 +104,7 @@ pub fn drop_or_restore() {
   id = playhead.open_scene else return
   is_cut = not project.current.scenes[id].is_cut
   playhead.open(id)
-  project.recut(film => film.set_cut(id, is_cut))
+  project.recut_or_warn(film => film.set_cut(id, is_cut))
   playhead.open(id)
 }
 

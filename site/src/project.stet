@@ -84,8 +84,10 @@ pub fn change_whole<R: Owned>(
 }
 
 // Changes what the versions share, which comes to the same in whichever of them it's done.
-pub fn change<R: Owned>(make: pure fn(edit Film) -> R fails Refusal, begun_in: FilmId? = none) -> R
-    fails Refusal {
+pub fn change_shared<R: Owned>(
+  make: pure fn(edit Film) -> R fails Refusal,
+  begun_in: FilmId? = none,
+) -> R fails Refusal {
   change_whole(all => {
     var made = all.film_of(all.first())
     outcome = make(edit made)
@@ -95,13 +97,13 @@ pub fn change<R: Owned>(make: pure fn(edit Film) -> R fails Refusal, begun_in: F
 }
 
 // The same, for a control that has nowhere of its own to explain a refusal.
-pub fn apply(make: pure fn(edit Film) fails Refusal, begun_in: FilmId? = none) {
-  change(make, begun_in: begun_in) catch refusal { toasts.show(refusal.reason, kind: :warning) }
+pub fn change_shared_or_warn(make: pure fn(edit Film) fails Refusal, begun_in: FilmId? = none) {
+  change_shared(make, begun_in: begun_in) catch refusal { warn(refusal.reason) }
 }
 
 // Moves, drops, restores or marks scenes in the version that this tab shows, and in no other, even
 // if another tab has just deleted it.
-pub fn recut(make: pure fn(edit Film) fails Refusal) {
+pub fn recut_or_warn(make: pure fn(edit Film) fails Refusal) {
   shown = @open_id
   change_whole(all => {
     all.check_version(shown)
@@ -109,9 +111,12 @@ pub fn recut(make: pure fn(edit Film) fails Refusal) {
     make(edit made)
     all.recut(shown, made)
   }) catch refusal {
-    toasts.show(refusal.reason, kind: :warning)
+    warn(refusal.reason)
   }
 }
+
+// Says why something wasn't done.
+pub fn warn(reason: Text) { toasts.show(reason, kind: :warning) }
 
 // Copies the open version, and opens the copy.
 pub fn add_version(name: Text) {
@@ -125,7 +130,7 @@ pub fn replace_film(opened: Production) {
   var next = opened.with_id(@whole.given_id)
   if next != @whole { next = opened.with_id(FilmId(Random.below(Int.max_value()))) }
   change_whole(all => all = copy next, then_open: next.first()) catch refusal {
-    toasts.show(refusal.reason, kind: :warning)
+    warn(refusal.reason)
   }
 }
 

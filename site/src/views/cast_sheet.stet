@@ -2,7 +2,6 @@
 import icons { Icon }
 import unicode
 import widgets/dialog
-import widgets/toasts
 import ../editing
 import ../project
 import ../rules/tags { CharacterId, Fact, FactId }
@@ -25,7 +24,7 @@ pub view CastSheet() {
     add_fact(unicode.trim(@new_fact))
     for id, name in @unpicked {
       if unicode.trim(name).is_empty() or not project.current.facts.has(id) { continue }
-      toasts.show("“{name}” wasn’t picked from the list, so it wasn’t saved.", kind: :warning)
+      project.warn("“{name}” wasn’t picked from the list, so it wasn’t saved.")
     }
 
     editing.close_form()
@@ -103,7 +102,7 @@ view Adder(noun: Str, edit typed: Text, on.add: Text) {
 }
 
 fn retitle(title: Str) {
-  if not title.is_empty() { project.apply(film => film.retitle(title)) }
+  if not title.is_empty() { project.change_shared_or_warn(film => film.retitle(title)) }
 }
 
 // Two characters with one name couldn't be told apart anywhere on the page.
@@ -112,27 +111,32 @@ fn check_name(name: Str, owner: CharacterId? = none) -> Bool {
   is_taken = project.current.characters.any(
     (id, other) => id != owner and unicode.name_key(other) == unicode.name_key(name)
   )
-  if is_taken {
-    toasts.show("There’s already a character called {name}.", kind: :warning)
-  }
-
+  if is_taken { project.warn("There’s already a character called {name}.") }
   not is_taken
 }
 
 fn add_character(name: Str) {
-  if check_name(name) { project.apply(film => _ = film.add_character(name)) }
+  if check_name(name) {
+    project.change_shared_or_warn(film => _ = film.add_character(name))
+  }
 }
 
 fn rename(id: CharacterId, name: Str) {
-  if check_name(name, owner: id) { project.apply(film => film.rename_character(id, name)) }
+  if check_name(name, owner: id) {
+    project.change_shared_or_warn(film => film.rename_character(id, name))
+  }
 }
 
 fn add_fact(text: Str) {
-  if not text.is_empty() { project.apply(film => _ = film.add_fact(Fact { text })) }
+  if not text.is_empty() {
+    project.change_shared_or_warn(film => _ = film.add_fact(Fact { text }))
+  }
 }
 
 fn edit_fact(id: FactId, fact: Fact) {
-  if not fact.text.is_empty() { project.apply(film => film.edit_fact(id, fact)) }
+  if not fact.text.is_empty() {
+    project.change_shared_or_warn(film => film.edit_fact(id, fact))
+  }
 }
 
 action delete_character(id: CharacterId) {
@@ -141,7 +145,7 @@ action delete_character(id: CharacterId) {
   moments = project.current.tags.count((_, tag) => tag.act.actor() == id)
   (name, begun_in) = (copy project.current.characters[id], project.film_id)
   if await editing.may_delete(name, moments) {
-    project.apply(film => film.delete_character(id), begun_in: begun_in)
+    project.change_shared_or_warn(film => film.delete_character(id), begun_in: begun_in)
   }
 }
 
@@ -151,6 +155,6 @@ action delete_fact(id: FactId) {
   moments = project.current.tags.count((_, tag) => tag.fact == id)
   (name, begun_in) = ("“{project.current.facts[id].text}”", project.film_id)
   if await editing.may_delete(name, moments) {
-    project.apply(film => film.delete_fact(id), begun_in: begun_in)
+    project.change_shared_or_warn(film => film.delete_fact(id), begun_in: begun_in)
   }
 }

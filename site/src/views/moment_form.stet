@@ -25,7 +25,10 @@ pub view MomentForm(place: Place, id: TagId? = none) {
     if not @problem.is_empty() { return }
 
     entered = copy @draft
-    saved_at = project.change(film => entered.save(edit film), begun_in: @begun_in) catch refusal {
+    saved_at = project.change_shared(
+      film => entered.save(edit film),
+      begun_in: @begun_in,
+    ) catch refusal {
       @problem = refusal.reason
       return
     }
@@ -35,7 +38,7 @@ pub view MomentForm(place: Place, id: TagId? = none) {
   }
 
   fn delete(moment: TagId) {
-    project.change(film => film.delete_tag(moment), begun_in: @begun_in) catch refusal {
+    project.change_shared(film => film.delete_tag(moment), begun_in: @begun_in) catch refusal {
       @problem = refusal.reason
       return
     }

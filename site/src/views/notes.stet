@@ -131,7 +131,7 @@ view MissingSetup(film: Film, reel: Reel, need: Need, standing: Standing) {
 
   fn mark_as_mystery() {
     (id, marked) = (need.tag, Tag { ..@tag, is_secret: true })
-    project.apply(made => made.edit_tag(id, marked))
+    project.change_shared_or_warn(made => made.edit_tag(id, marked))
   }
 
   <Card heading="Missing setup" place={@tag.place} reel={reel} standing={standing}>
@@ -159,7 +159,7 @@ view MissingSetup(film: Film, reel: Reel, need: Need, standing: Standing) {
 }
 
 fn restore(scene: SceneId, need: Need) {
-  project.recut(film => setups.supply(edit film, scene, need))
+  project.recut_or_warn(film => setups.supply(edit film, scene, need))
 }
 
 view GivenAway(reel: Reel, giveaway: Giveaway, standing: Standing) {
@@ -193,10 +193,10 @@ view UnmarkedJump(reel: Reel, jump: Jump, standing: Standing) {
 }
 
 fn mark(jump: Jump) {
-  project.recut(film => film.set_timing(jump.stray(), jump.timing()))
+  project.recut_or_warn(film => film.set_timing(jump.stray(), jump.timing()))
 }
 
-fn retime(jump: Jump) { project.recut(film => slips.retime(edit film, jump)) }
+fn retime(jump: Jump) { project.recut_or_warn(film => slips.retime(edit film, jump)) }
 
 view QuotedFact(tag: Tag) {
   <b class="fact-{color_of(tag.fact)}">"“{project.current.facts[tag.fact].text}”"</b>

@@ -31,7 +31,7 @@ pub view SceneForm(id: SceneId? = none) {
     skip if running
 
     if not await may_delete(@begun_in, scene) { return }
-    project.change(film => film.delete_scene(scene), begun_in: @begun_in) catch refusal {
+    project.change_shared(film => film.delete_scene(scene), begun_in: @begun_in) catch refusal {
       @problem = refusal.reason
       return
     }
@@ -75,7 +75,7 @@ fn store(begun_in: FilmId, opened: (SceneId, Scene)?, title: Str, typed_length: 
   length = Length.of(seconds) else return "A scene lasts from one second to ten hours."
   {
     if opened is some((id, scene)) {
-      project.change(
+      project.change_shared(
         film => revisions.revise_scene(edit film, id, scene, title, length),
         begun_in: begun_in,
       )

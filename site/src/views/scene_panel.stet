@@ -90,7 +90,7 @@ view SplitAndJoin() {
   </button>
 }
 
-fn mark(id: SceneId, timing: Timing) { project.recut(film => film.set_timing(id, timing)) }
+fn mark(id: SceneId, timing: Timing) { project.recut_or_warn(film => film.set_timing(id, timing)) }
 
 view MomentRow(id: TagId) {
   live tag = project.current.tags[id]

@@ -23,8 +23,8 @@ pub view Track(order: Order, whole: Reel, label: Str) {
 
   fn move(id: SceneId, next: SceneId?) {
     match order {
-      :screen => project.recut(film => gaps.move_on_screen(edit film, id, next))
-      :story => project.recut(film => film.move_scene(:story, id, next))
+      :screen => project.recut_or_warn(film => gaps.move_on_screen(edit film, id, next))
+      :story => project.recut_or_warn(film => film.move_scene(:story, id, next))
     }
   }
 

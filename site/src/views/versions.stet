@@ -3,7 +3,6 @@ import icons { Icon }
 import unicode
 import widgets/dialog
 import widgets/menus
-import widgets/toasts
 import ../editing
 import ../project
 import ../rules/production { FilmId, VersionId }
@@ -89,7 +88,7 @@ action delete(id: VersionId, name: Text) {
   }
 
   project.change_whole(all => all.delete_version(id), begun_in: begun_in) catch refusal {
-    toasts.show(refusal.reason, kind: :warning)
+    project.warn(refusal.reason)
   }
 }
 
