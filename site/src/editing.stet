@@ -1,6 +1,5 @@
 // Which form is open, and the edits that act on the scene at the playhead.
 import router
-import widgets/dialog
 import ./playhead
 import ./project
 import ./rules/film { Refusal }
@@ -83,18 +82,18 @@ pub fn join_to_next() {
 // If other versions are in the way, it names them all, for whichever reason.
 fn why_not_joined(refusal: Refusal, open: VersionId, first: SceneId, second: SceneId) -> Text {
   if refusal is not :apart_elsewhere | :marks_differ { return refusal.reason }
-  marked = names_of(joins.marking_apart(project.whole, open, first, second))
+  marked = wording.names_of_versions(
+    project.whole,
+    joins.marking_apart(project.whole, open, first, second),
+  )
   if refusal == :marks_differ {
     return "These two scenes can’t be joined, since their marks differ in {marked}."
   }
 
-  apart = names_of(joins.keeping_apart(project.whole, first, second))
+  apart =
+    wording.names_of_versions(project.whole, joins.keeping_apart(project.whole, first, second))
   also = if marked.is_empty() { "" } else { " Their marks also differ in {marked}." }
   "These two scenes can’t be joined in {apart}. {refusal.reason}{also}"
-}
-
-fn names_of(versions: [VersionId]) -> Text {
-  wording.listed(versions.map(id => "“{project.whole.versions[id].name}”"))
 }
 
 fn seen(id: SceneId) -> Seen { Seen { id, footage: project.whole.shared.scenes[id] } }
@@ -106,21 +105,4 @@ pub fn drop_or_restore() {
   playhead.open(id)
   project.recut_or_warn(film => film.set_cut(id, is_cut))
   playhead.open(id)
-}
-
-// It only asks if moments would go too, or if it's a scene that plays in these other versions.
-pub fn may_delete(name: Str, moments: Int, plays_in: List<Text> = []) -> Bool {
-  var losses = List<Text>()
-  if moments > 0 {
-    losses.push("{moments.with_noun("tagged moment", "tagged moments")} will be deleted too.")
-  }
-
-  if not plays_in.is_empty() {
-    versions = wording.listed(plays_in.map(version => "“{version}”"))
-    losses.push("It plays in {versions}, and will leave every version.")
-  }
-
-  if losses.is_empty() { return true }
-  detail = losses.join(" ")
-  await dialog.confirm("Delete {name}?", detail: detail, accept: "Delete", is_destructive: true)
 }

@@ -58,19 +58,25 @@ pub fn switch_to(id: VersionId) {
   _ = Storage.set(:unsent, last_opened_key, "{Int(id)}")
 }
 
-// Makes a change as one step of the history. If it's refused, nothing changes. It only reaches the
-// film that this tab shows, or the one that it was `begun_in`, which a form or a question has to
-// pass, since another tab may have replaced the film while that was open.
+// A change only reaches the film that this tab shows. But another tab may replace that while a form
+// or a question is open, so those first check that it's still the one that they were `begun_in`.
+pub fn check_film(begun_in: FilmId) {
+  // An Undo that this tab hasn't heard of may have brought it back.
+  if @film_id != begun_in { catch_up() }
+  if @film_id != begun_in { fail Refusal.replaced }
+}
+
+// Makes any change to the film and its versions, as one step of the history. If it's refused,
+// nothing changes.
 pub fn change_whole<R: Owned>(
   make: pure fn(edit Production) -> R fails Refusal,
   then_open: VersionId? = none,
-  begun_in: FilmId? = none,
 ) -> R fails Refusal {
-  meant = begun_in else @film_id
+  shown = @film_id
   catch_up()
   (before, left_from) = (copy @whole, @open_id)
   outcome = @store.change(all => {
-    if all.id() != meant { fail Refusal.replaced }
+    if all.id() != shown { fail Refusal.replaced }
     make(edit all)
   })
 
@@ -84,21 +90,18 @@ pub fn change_whole<R: Owned>(
 }
 
 // Changes what the versions share, which comes to the same in whichever of them it's done.
-pub fn change_shared<R: Owned>(
-  make: pure fn(edit Film) -> R fails Refusal,
-  begun_in: FilmId? = none,
-) -> R fails Refusal {
+pub fn change_shared<R: Owned>(make: pure fn(edit Film) -> R fails Refusal) -> R fails Refusal {
   change_whole(all => {
     var made = all.film_of(all.first())
     outcome = make(edit made)
     all.revise(all.first(), made)
     outcome
-  }, begun_in: begun_in)
+  })
 }
 
 // The same, for a control that has nowhere of its own to explain a refusal.
-pub fn change_shared_or_warn(make: pure fn(edit Film) fails Refusal, begun_in: FilmId? = none) {
-  change_shared(make, begun_in: begun_in) catch refusal { warn(refusal.reason) }
+pub fn change_shared_or_warn(make: pure fn(edit Film) fails Refusal) {
+  change_shared(make) catch refusal { warn(refusal.reason) }
 }
 
 // Moves, drops, restores or marks scenes in the version that this tab shows, and in no other, even

@@ -1,6 +1,7 @@
 // The page's words for what's in a film.
 import ./rules/film { Film }
 import ./rules/knowledge { Knower, Source }
+import ./rules/production { Production, VersionId }
 import ./rules/tags { Place, Tag }
 
 pub fn name_of(film: Film, knower: Knower) -> Text {
@@ -14,6 +15,10 @@ pub fn name_of(film: Film, knower: Knower) -> Text {
 pub fn listed(names: [Text]) -> Text {
   if names.size < 2 { return names.join("") }
   "{names[..names.size - 1].join(", ")} and {names[names.size - 1]}"
+}
+
+pub fn names_of_versions(all: Production, ids: [VersionId]) -> Text {
+  listed(ids.map(id => "“{all.versions[id].name}”"))
 }
 
 // Such as "Theo tells Nora: The orchard is sold".

@@ -2,6 +2,7 @@
 import icons { Icon }
 import unicode
 import widgets/dialog
+import ../deleting
 import ../editing
 import ../project
 import ../rules/tags { CharacterId, Fact, FactId }
@@ -143,18 +144,20 @@ action delete_character(id: CharacterId) {
   skip if running
 
   moments = project.current.tags.count((_, tag) => tag.act.actor() == id)
-  (name, begun_in) = (copy project.current.characters[id], project.film_id)
-  if await editing.may_delete(name, moments) {
-    project.change_shared_or_warn(film => film.delete_character(id), begun_in: begun_in)
-  }
+  await deleting.delete_or_warn(
+    project.current.characters[id],
+    deleting.loss_of_moments(moments),
+    () => project.change_shared(film => film.delete_character(id)),
+  )
 }
 
 action delete_fact(id: FactId) {
   skip if running
 
   moments = project.current.tags.count((_, tag) => tag.fact == id)
-  (name, begun_in) = ("“{project.current.facts[id].text}”", project.film_id)
-  if await editing.may_delete(name, moments) {
-    project.change_shared_or_warn(film => film.delete_fact(id), begun_in: begun_in)
-  }
+  await deleting.delete_or_warn(
+    "“{project.current.facts[id].text}”",
+    deleting.loss_of_moments(moments),
+    () => project.change_shared(film => film.delete_fact(id)),
+  )
 }

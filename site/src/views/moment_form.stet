@@ -6,51 +6,35 @@ import ../playhead
 import ../project
 import ../rules/tags { Place, TagId }
 import ../rules/timecode
+import ./form_parts { FormEnd, form_state }
 import ./people_picker { PeoplePicker }
 
 // With no `id`, it tags a new moment at `place`.
 pub view MomentForm(place: Place, id: TagId? = none) {
-  var begun_in = project.film_id
+  live form = form_state()
   var draft = if id is some(old_id) {
     drafts.of_tag(old_id, project.current.tags[old_id])
   } else {
     drafts.blank(project.current, place)
   }
 
-  var problem = ""
   live heading = if id is none { "Tag a moment" } else { "Edit moment" }
 
   fn save() {
-    @problem = @draft.problem() else ""
-    if not @problem.is_empty() { return }
-
+    if @draft.problem() is some(problem) { return @form.refuse(problem) }
     entered = copy @draft
-    saved_at = project.change_shared(
-      film => entered.save(edit film),
-      begun_in: @begun_in,
-    ) catch refusal {
-      @problem = refusal.reason
-      return
-    }
-
-    editing.close_form()
-    playhead.go_to(saved_at)
+    @form.submit(() => playhead.go_to(project.change_shared(film => entered.save(edit film))))
   }
 
   fn delete(moment: TagId) {
-    project.change_shared(film => film.delete_tag(moment), begun_in: @begun_in) catch refusal {
-      @problem = refusal.reason
-      return
-    }
-
-    editing.close_form()
+    @form.submit(() => project.change_shared(film => film.delete_tag(moment)))
   }
 
   <dialog.AlertDialog aria-label={@heading} on.close={editing.close_form()}>
     <form on.submit={save()}>
       <h2>
         {@heading}
-        if project.film_id == @begun_in and project.current.scenes.get(place.scene) is some(scene) {
+        if not @form.is_film_replaced and project.current.scenes.get(place.scene) is some(scene) {
           <small class="muted">" in “{scene.title}” ({timecode.format(scene.length)})"</small>
         }
       </h2>
@@ -71,16 +55,13 @@ pub view MomentForm(place: Place, id: TagId? = none) {
           "It’s the reveal: the audience mustn’t know sooner"
         }
       </label>
-      if not @problem.is_empty() { <p class="alert danger" role="alert">{@problem}</p> }
-      <footer>
+      <FormEnd form={@form}>
         if id is some(old_id) {
           <button type="button" class="ghost danger apart" on.click={delete(old_id)}>
             "Delete moment"
           </button>
         }
-        <button type="button" on.click={editing.close_form()}>"Cancel"</button>
-        <button class="primary">"Save"</button>
-      </footer>
+      </FormEnd>
     </form>
   </dialog.AlertDialog>
 }

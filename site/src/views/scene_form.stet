@@ -2,42 +2,52 @@
 import unicode
 import widgets/dialog
 import widgets/toasts
+import ../deleting
 import ../editing
 import ../playhead
 import ../project
-import ../rules/production { FilmId }
 import ../rules/revisions
 import ../rules/scenes { Length, Scene, SceneId }
 import ../rules/timecode
+import ../wording
+import ./form_parts { FormEnd, form_state }
 
 const usual_length = 120
 
-// With no `id`, it adds a scene.
+// With no `id`, it adds a scene to whichever version is open when it's saved, in whichever film.
 pub view SceneForm(id: SceneId? = none) {
-  var begun_in = project.film_id
+  live form = form_state(suits_any_film: id is none)
   var opened = id.map(old_id => (old_id, project.current.scenes[old_id]))
   var title = if @opened is some((_, scene)) { scene.title } else { "" }
   var length =
     timecode.format(if @opened is some((_, scene)) { scene.length } else { usual_length })
-  var problem = ""
   live heading = if id is none { "New scene" } else { "Edit scene" }
 
   fn save() {
-    @problem =
-      store(@begun_in, @opened, unicode.trim(@title), @length) else return editing.close_form()
+    trimmed = unicode.trim(@title)
+    if trimmed.is_empty() { return @form.refuse("Give the scene a title.") }
+    seconds = timecode.parse(@length)
+      else return @form.refuse("Write the length as minutes and seconds, such as 2:30.")
+    lasts =
+      Length.of(seconds) else return @form.refuse("A scene lasts from one second to ten hours.")
+    @form.submit(() => save_scene(@opened, trimmed, lasts))
   }
 
   action delete(scene: SceneId) {
     skip if running
 
-    if not await may_delete(@begun_in, scene) { return }
-    project.change_shared(film => film.delete_scene(scene), begun_in: @begun_in) catch refusal {
-      @problem = refusal.reason
-      return
+    // Another tab may have tagged a moment in it, restored it, or deleted it already. There's
+    // nothing to ask about a scene that has gone, since deleting it is refused.
+    project.catch_up()
+    if not @form.is_film_replaced and project.current.scenes.has(scene) {
+      name = "“{project.current.scenes[scene].title}”"
+      if not await deleting.is_agreed(name, losses_of(scene)) { return }
     }
 
-    editing.close_form()
-    toasts.show("Deleted the scene and its moments. Undo brings them back.")
+    @form.submit(() => {
+      project.change_shared(film => film.delete_scene(scene))
+      toasts.show("Deleted the scene and its moments. Undo brings them back.")
+    })
   }
 
   <dialog.AlertDialog aria-label={@heading} on.close={editing.close_form()}>
@@ -53,51 +63,30 @@ pub view SceneForm(id: SceneId? = none) {
           }
         </p>
       }
-      if not @problem.is_empty() { <p class="alert danger" role="alert">{@problem}</p> }
-      <footer>
+      <FormEnd form={@form}>
         if id is some(old_id) {
           <button type="button" class="ghost danger apart" on.click={delete(old_id)}>
             "Delete scene"
           </button>
         }
-        <button type="button" on.click={editing.close_form()}>"Cancel"</button>
-        <button class="primary">"Save"</button>
-      </footer>
+      </FormEnd>
     </form>
   </dialog.AlertDialog>
 }
 
-// Returns what's wrong, if the scene couldn't be stored.
-fn store(begun_in: FilmId, opened: (SceneId, Scene)?, title: Str, typed_length: Str) -> Text? {
-  if title.is_empty() { return "Give the scene a title." }
-  seconds = timecode.parse(typed_length)
-    else return "Write the length as minutes and seconds, such as 2:30."
-  length = Length.of(seconds) else return "A scene lasts from one second to ten hours."
-  {
-    if opened is some((id, scene)) {
-      project.change_shared(
-        film => revisions.revise_scene(edit film, id, scene, title, length),
-        begun_in: begun_in,
-      )
-    } else {
-      shown = project.open_id
-      playhead.open(project.change_whole(all => all.add_scene(shown, title, length)))
-    }
-  } catch refusal {
-    return refusal.reason
+fn save_scene(opened: (SceneId, Scene)?, title: Str, length: Length) {
+  if opened is some((id, scene)) {
+    project.change_shared(film => revisions.revise_scene(edit film, id, scene, title, length))
+  } else {
+    shown = project.open_id
+    playhead.open(project.change_whole(all => all.add_scene(shown, title, length)))
   }
-
-  none
 }
 
-// There's nothing to ask about a scene that has gone, since deleting it is refused.
-fn may_delete(begun_in: FilmId, id: SceneId) -> Bool {
-  // Another tab may have tagged a moment in it, restored it, or deleted it already.
-  project.catch_up()
-  if project.film_id != begun_in { return true }
-  scene = project.current.scenes.get(id) else return true
-  (name, moments) = ("“{scene.title}”", project.current.moments_of(id).size)
-  others = project.whole.also_playing(id, project.open_id)
-  plays_in = others.map(other => project.whole.versions[other].name)
-  await editing.may_delete(name, moments, plays_in: plays_in)
+fn losses_of(scene: SceneId) -> List<Text> {
+  moments = deleting.loss_of_moments(project.current.moments_of(scene).size)
+  others = project.whole.also_playing(scene, project.open_id)
+  if others.is_empty() { return moments }
+  names = wording.names_of_versions(project.whole, others)
+  moments + ["It plays in {names}, and will leave every version."]
 }

@@ -3,11 +3,13 @@ import icons { Icon }
 import unicode
 import widgets/dialog
 import widgets/menus
+import ../deleting
 import ../editing
 import ../project
-import ../rules/production { FilmId, VersionId }
+import ../rules/production { VersionId }
 import ../rules/revisions
 import ./comparison { ComparePicker }
+import ./form_parts { FormEnd, form_state }
 
 pub view VersionBar() {
   <div class="version-bar">
@@ -80,33 +82,22 @@ view VersionRow(id: VersionId, name: Str) {
 action delete(id: VersionId, name: Text) {
   skip if running
 
-  begun_in = project.film_id
-  question = "Delete “{name}”?"
-  detail = "This version’s orders, cuts and marks will go. The scenes and their moments stay."
-  if not await dialog.confirm(question, detail: detail, accept: "Delete", is_destructive: true) {
-    return
-  }
-
-  project.change_whole(all => all.delete_version(id), begun_in: begun_in) catch refusal {
-    project.warn(refusal.reason)
-  }
+  await deleting.delete_or_warn(
+    "“{name}”",
+    ["This version’s orders, cuts and marks will go. The scenes and their moments stay."],
+    () => project.change_whole(all => all.delete_version(id)),
+  )
 }
 
-// With no `id`, it makes a copy of the open version.
+// With no `id`, it makes a copy of whichever version is open when it's saved, in whichever film.
 pub view VersionForm(id: VersionId? = none) {
-  var begun_in = project.film_id
+  live form = form_state(suits_any_film: id is none)
   var opened = id.map(old_id => (old_id, project.whole.versions[old_id].name))
   var name = if @opened is some((_, old_name)) { old_name } else { "" }
-  var problem = ""
   live heading = if id is none { "New version" } else { "Rename version" }
 
   fn save() {
-    store(@begun_in, @opened, unicode.trim(@name)) catch refusal {
-      @problem = refusal.reason
-      return
-    }
-
-    editing.close_form()
+    @form.submit(() => save_version(@opened, unicode.trim(@name)))
   }
 
   <dialog.AlertDialog aria-label={@heading} on.close={editing.close_form()}>
@@ -116,19 +107,12 @@ pub view VersionForm(id: VersionId? = none) {
       if id is none {
         <p class="muted">"It starts as a copy of “{project.open_name}”."</p>
       }
-      if not @problem.is_empty() { <p class="alert danger" role="alert">{@problem}</p> }
-      <footer>
-        <button type="button" on.click={editing.close_form()}>"Cancel"</button>
-        <button class="primary">"Save"</button>
-      </footer>
+      <FormEnd form={@form}/>
     </form>
   </dialog.AlertDialog>
 }
 
-fn store(begun_in: FilmId, opened: (VersionId, Text)?, name: Text) {
+fn save_version(opened: (VersionId, Text)?, name: Text) {
   some((id, old_name)) = opened else return project.add_version(name)
-  project.change_whole(
-    all => revisions.revise_version(edit all, id, old_name, name),
-    begun_in: begun_in,
-  )
+  project.change_whole(all => revisions.revise_version(edit all, id, old_name, name))
 }
