@@ -24,7 +24,7 @@ pub var form: Form? = none
 // A cut scene that's open isn't the one at the playhead, so it can't be split.
 pub live can_split = playhead.place is some(place)
   and playhead.open_scene == place.scene
-  and project.current.can_split(place)
+  and project.whole.shared.can_split(place)
 
 // The scene that plays after the open one, unless that's cut or plays last.
 live next_scene: SceneId? = if playhead.open_scene is some(id) { scene_after(id) } else { none }

@@ -3,6 +3,7 @@
 import test_tabs { css, open_tab, role }
 import ./helpers { move_scene, saved_film, scrub_to }
 import ./rules/film { Film }
+import ./rules/helpers as rules
 import ./rules/scenes { Timing }
 import ./rules/tags { Fact, Tag }
 import ./sample
@@ -26,7 +27,7 @@ test "a flashback is dropped, restored and split, and nothing else changes" {
 
   scrub_to(tab, 700)
   tab.click("Split")
-  _ = expected.split_scene(Place { scene: mailbox, second: 10 }, "The mailbox, part 2")
+  _ = rules.split_scene(edit expected, Place { scene: mailbox, second: 10 }, "The mailbox, part 2")
   expect saved_film(tab) == expected
 }
 

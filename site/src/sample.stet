@@ -1,12 +1,14 @@
 // The film that a first visit opens with. It's in the middle of a recut: two scenes have been
 // dropped, and each has left a character acting on news that never reached them.
 import ./rules/film { Film }
+import ./rules/production { Production }
 import ./rules/scenes { Length, SceneId }
 import ./rules/tags { Act, CharacterId, Fact, FactId, Place, Tag }
 
-pub fn last_harvest() -> Film {
-  build() catch _ { panic("the sample breaks a film's rules") }
-}
+// The page compares the film with the sample at every change, so it's built ahead of time.
+const built = build() catch _ { panic("the sample breaks a film's rules") }
+
+pub fn last_harvest() -> Film { built }
 
 fn build() -> Film {
   var made = Film("The Last Harvest")
@@ -87,7 +89,9 @@ fn beat(second: Int, fact: FactId, act: Act, present: List<CharacterId>, line: S
 fn secret(tag: Tag) -> Tag { Tag { ..tag, is_secret: true } }
 
 fn add(edit made: Film, title: Str, length: Length, take beats: List<Tag>) -> SceneId {
-  scene = made.add_scene(title, length)
+  var all = Production(made)
+  scene = all.add_scene(all.first(), title, length)
+  made = all.film_of(all.first())
   for tag in take beats {
     _ = made.add_tag(Tag { ..tag, place: Place { ..tag.place, scene } })
   }

@@ -117,21 +117,11 @@ pub fn Film.has_place(self, place: Place) -> Bool { is_inside(@scenes, place) }
 // Only a file that was edited by hand gets near the last id.
 pub spec fn has_spare_id(film: Film) -> Bool { film.next_id < Int.max_value() }
 
-pub spec fn has_room_for_scene(film: Film) -> Bool {
-  has_spare_id(film) and every order: Order { has_spare_rank(film.scenes, order) }
-}
-
-fn Film.check_spare_ranks(self) {
-  if not has_spare_rank(@scenes, :screen) or not has_spare_rank(@scenes, :story) {
-    fail Refusal.full
-  }
-}
-
 // Gives out an id that nothing in the film has, or has had.
-fn Film.take_id(edit self) -> Int {
-  if @next_id == Int.max_value() { fail Refusal.full }
-  @next_id += 1
-  @next_id - 1
+pub fn take_id(edit next_id: Int) -> Int {
+  if next_id == Int.max_value() { fail Refusal.full }
+  next_id += 1
+  next_id - 1
 }
 
 pub fn Film.comes_before(self, order: Order, a: SceneId, b: SceneId) -> Bool {
@@ -232,36 +222,6 @@ pub fn Film.retitle(edit self, title: Str) {
   @title = title
 }
 
-// Adds a scene at the end of both orders.
-pub fn Film.add_scene(edit self, title: Str, length: Length) -> SceneId {
-  claim succeeds == has_room_for_scene(old self)
-  claim if succeeds { not (old @scenes).has(result) and @scenes.has(result) }
-  claim every id, was in old @scenes { @scenes.get(id) == was }
-  claim if fails {
-    identical(self, old self)
-  } else {
-    added = @scenes[result]
-    is_scene_set(self, old self, result, added)
-      and added.title == title
-      and added.length == length
-      and added.timing == :in_order
-      and not added.is_cut
-  }
-
-  claim if succeeds {
-    every id, _ in old @scenes {
-      @comes_before(:screen, id, result) and @comes_before(:story, id, result)
-    }
-  }
-
-  @check_spare_ranks()
-  id = SceneId(@take_id())
-  screen_rank = scenes.rank_at_end(@scenes, :screen)
-  story_rank = scenes.rank_at_end(@scenes, :story)
-  @scenes[id] = Scene { title, length, screen_rank, story_rank }
-  id
-}
-
 // Whether two films differ only in this order of their scenes.
 pub spec fn is_reordered(now: Film, was: Film, order: Order) -> Bool {
   now.characters == was.characters
@@ -344,44 +304,6 @@ pub fn Film.edit_scene(edit self, id: SceneId, title: Str, length: Length) {
 
   @scenes[id].title = title
   @scenes[id].length = length
-}
-
-pub fn Film.can_split(self, cut: Place) -> Bool {
-  claim result == (@scenes.get(cut.scene) is some(whole) and 0 < cut.second < whole.length)
-
-  @has_place(cut) and cut.second > 0
-}
-
-// Whether `now` is `was` with a scene split at `cut`.
-pub spec fn is_split(now: Film, was: Film, cut: Place, second_half: SceneId) -> Bool {
-  // No moment is lost or doubled. Each of the scene's is in one half, at the instant that it was.
-  has_same_moments = (every id: TagId { now.tags.has(id) == was.tags.has(id) })
-    and every id, tag in was.tags {
-      is_after_cut = tag.place.scene == cut.scene and tag.place.second >= cut.second
-      moved = Place { scene: second_half, second: tag.place.second - cut.second }
-      now.tags[id] == if is_after_cut { Tag { ..tag, place: moved } } else { tag }
-    }
-
-  changes_only(now, was, [:scenes, :tags])
-    and has_same_moments
-    and scenes.are_split(now.scenes, was.scenes, cut.scene, cut.second, second_half)
-}
-
-// Splits a scene in two, side by side in both orders. The first half keeps the scene's id, and the
-// second's is returned. A moment that's exactly at the cut opens the second half.
-pub fn Film.split_scene(edit self, cut: Place, second_title: Str) -> SceneId {
-  spec has_two_halves =
-    (old @scenes).get(cut.scene) is some(whole) and 0 < cut.second < whole.length
-  claim succeeds == (has_two_halves and has_room_for_scene(old self))
-  claim if fails { identical(self, old self) } else { is_split(self, old self, cut, result) }
-  claim if succeeds { @scenes[result].title == second_title }
-
-  if not @can_split(cut) { fail Refusal.empty_half }
-  @check_spare_ranks()
-  second_half = SceneId(@take_id())
-  scenes.split(edit @scenes, cut.scene, cut.second, second_half, second_title)
-  for _, edit tag in @tags { tag.place = tag.place.after_split(cut, second_half) }
-  second_half
 }
 
 // Whether both scenes play, and the second comes next on screen.
@@ -491,7 +413,7 @@ pub fn Film.add_character(edit self, name: Str) -> CharacterId {
 
   claim changes_only(self, old self, [:characters])
 
-  id = CharacterId(@take_id())
+  id = CharacterId(take_id(edit @next_id))
   @characters[id] = name
   id
 }
@@ -559,7 +481,7 @@ pub fn Film.add_fact(edit self, fact: Fact) -> FactId {
 
   if not are_in_cast(@characters, fact.known_to) { fail Refusal.gone }
   @check_wording(fact.text)
-  id = FactId(@take_id())
+  id = FactId(take_id(edit @next_id))
   @facts[id] = fact
   id
 }
@@ -620,7 +542,7 @@ pub fn Film.add_tag(edit self, tag: Tag) -> TagId {
   claim changes_only(self, old self, [:tags])
 
   @check_tag(tag)
-  id = TagId(@take_id())
+  id = TagId(take_id(edit @next_id))
   @tags[id] = tag
   id
 }

@@ -1,6 +1,9 @@
+import ./helpers { add_scene, split_scene }
+
 fn three_scenes() -> (Film, SceneId, SceneId, SceneId) {
   var film = Film("Test")
-  (a, b, c) = (film.add_scene("A", 60), film.add_scene("B", 60), film.add_scene("C", 60))
+  (a, b, c) =
+    (add_scene(edit film, "A", 60), add_scene(edit film, "B", 60), add_scene(edit film, "C", 60))
   (film, a, b, c)
 }
 
@@ -116,7 +119,7 @@ test "a split shares out the moments, and one that's at the cut opens the second
   }
 
   film.move_scene(:screen, b, a)
-  half = film.split_scene(Place { scene: b, second: 20 }, "B2")
+  half = split_scene(edit film, Place { scene: b, second: 20 }, "B2")
   expect film.tags.map((_, tag) => (tag.place.scene, tag.place.second))
     == [(b, 19), (half, 0), (half, 39)]
   expect film.screened() == [b, half, a, c]
@@ -127,7 +130,7 @@ test "a split shares out the moments, and one that's at the cut opens the second
 test "a split can't leave a half empty" {
   var (film, a, _, _) = three_scenes()
   for second in [0, 60] {
-    expect film.split_scene(Place { scene: a, second }, "A2") fails :empty_half
+    expect split_scene(edit film, Place { scene: a, second }, "A2") fails :empty_half
   }
 }
 
@@ -168,12 +171,12 @@ test "the last id is given out, and after that nothing more can be added" {
   fact = film.add_fact(Fact { text: "The will is forged" })
   text = json.encode(film).replace(`"next_id":5`, "\"next_id\":{Int.max_value() - 1}")
   film = json.decode<Film>(text)
-  half = film.split_scene(Place { scene: a, second: 20 }, "A2")
+  half = split_scene(edit film, Place { scene: a, second: 20 }, "A2")
   expect film.screened() == [a, half, b, c]
 
   before = copy film
-  expect film.split_scene(Place { scene: b, second: 20 }, "B2") fails :full
-  expect film.add_scene("D", 60) fails :full
+  expect split_scene(edit film, Place { scene: b, second: 20 }, "B2") fails :full
+  expect add_scene(edit film, "D", 60) fails :full
   expect film.add_character("Ann") fails :full
   expect film.add_fact(Fact { text: "The well is dry" }) fails :full
   expect film.add_tag(Tag { place: Place { scene: a, second: 0 }, fact, act: :shown }) fails :full
@@ -190,8 +193,8 @@ test "the last rank is given out, and after that only the other order can change
 
   before = copy film
   expect film.move_scene(order, c, b) fails :full
-  expect film.split_scene(Place { scene: b, second: 20 }, "B2") fails :full
-  expect film.add_scene("D", 60) fails :full
+  expect split_scene(edit film, Place { scene: b, second: 20 }, "B2") fails :full
+  expect add_scene(edit film, "D", 60) fails :full
   expect film == before
   film.move_scene(other, c, a)
   expect scenes.in_order(film.scenes, other) == [c, a, b]
@@ -200,7 +203,7 @@ test "the last rank is given out, and after that only the other order can change
 test "a flashback keeps its mark when it's split, dropped and restored" {
   var (film, a, _, _) = three_scenes()
   film.set_timing(a, :flashback)
-  half = film.split_scene(Place { scene: a, second: 20 }, "A2")
+  half = split_scene(edit film, Place { scene: a, second: 20 }, "A2")
   for is_cut in [true, false] { film.set_cut(a, is_cut) }
   expect [a, half].map(id => (film.scenes[id].title, film.scenes[id].timing))
     == [("A", :flashback), ("A2", :flashback)]

@@ -1,9 +1,9 @@
-import ./helpers { one, small_film, three, two }
+import ./helpers { add_scene, one, small_film, three, two }
 
 test "in any order of four scenes, with any of them cut, every move lands where the model's does" {
   // The scenes are numbered in story order, and `played` has their numbers in screen order.
   var made = Film("Test"), played = List<Int>()
-  ids = List.filled_by(4, _ => made.add_scene("Scene", 60))
+  ids = List.filled_by(4, _ => add_scene(edit made, "Scene", 60))
   for number in 0..4 { played.insert(each(0..number + 1), number) }
   for number in played { made.move_scene(:screen, ids[number], none) }
   cut = played.filter(number => each(false, true))

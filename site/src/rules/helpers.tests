@@ -1,6 +1,7 @@
 // A small film for the rules' tests: three scenes of a minute each, two characters and one fact.
 import ./film { Film }
-import ./scenes { SceneId }
+import ./production { Production }
+import ./scenes { Length, SceneId }
 import ./tags { Act, CharacterId, Fact, FactId, Place, Tag, TagId }
 
 // These are the ids that `small_film` gets.
@@ -11,9 +12,24 @@ pub const ann = CharacterId(4)
 pub const bo = CharacterId(5)
 pub const will = FactId(6)
 
+// Only a Production can add or split a scene, so these two make one with a single version.
+pub fn add_scene(edit made: Film, title: Str, length: Length) -> SceneId {
+  var all = Production(made)
+  added = all.add_scene(all.first(), title, length)
+  made = all.film_of(all.first())
+  added
+}
+
+pub fn split_scene(edit made: Film, cut: Place, second_title: Str) -> SceneId {
+  var all = Production(made)
+  second_half = all.split_scene(cut, second_title)
+  made = all.film_of(all.first())
+  second_half
+}
+
 pub fn small_film() -> Film {
   var made = Film("Test")
-  for title in ["One", "Two", "Three"] { _ = made.add_scene(title, 60) }
+  for title in ["One", "Two", "Three"] { _ = add_scene(edit made, title, 60) }
   for name in ["Ann", "Bo"] { _ = made.add_character(name) }
   _ = made.add_fact(Fact { text: "The will is forged" })
   made

@@ -3,13 +3,13 @@
 // `revise`. Adding or splitting a scene is done here, since every version has to place the new one.
 import json { Json }
 import unicode
-import ./film { Film, Refusal, is_split }
+import ./film { Film, Refusal }
 import ./placings {
   are_kept, has_spare_ranks, is_put_after, is_put_last, keep_only, put_after, put_last,
 }
 import ./scenes { Length, Order, SceneId }
-import ./shared { Placings, Shared, placing_of, placings_of }
-import ./tags { Place }
+import ./shared { Footage, Placings, Shared, placing_of, placings_of }
+import ./tags { Place, Tag, TagId }
 
 must not panic
 
@@ -192,19 +192,34 @@ pub fn Production.add_scene(edit self, open: VersionId, title: Str, length: Leng
 
   @check_version(open)
   @check_spare_ranks()
-  var made = @film_of(open)
-  added = made.add_scene(title, length)
-  var versions = copy @versions
+  var common = copy @shared, versions = copy @versions
+  added = common.add_scene(Footage { title, length })
   for id, edit version in versions { put_last(edit version.placings, added, id != open) }
   prove every id, version in @versions {
     is_put_last(versions[id].placings, version.placings, added, id != open)
   }
 
-  self = Production { ..self, shared: Shared(made), versions }
+  self = Production { ..self, shared: common, versions }
   added
 }
 
-// Splits a scene in every version, as `Film.split_scene` does in one.
+// Whether `now` is `was` with a scene split at `cut`.
+pub spec fn is_split(now: Film, was: Film, cut: Place, second_half: SceneId) -> Bool {
+  // No moment is lost or doubled. Each of the scene's is in one half, at the instant that it was.
+  has_same_moments = (every id: TagId { now.tags.has(id) == was.tags.has(id) })
+    and every id, tag in was.tags {
+      is_after_cut = tag.place.scene == cut.scene and tag.place.second >= cut.second
+      moved = Place { scene: second_half, second: tag.place.second - cut.second }
+      now.tags[id] == if is_after_cut { Tag { ..tag, place: moved } } else { tag }
+    }
+
+  film.changes_only(now, was, [:scenes, :tags])
+    and has_same_moments
+    and scenes.are_split(now.scenes, was.scenes, cut.scene, cut.second, second_half)
+}
+
+// Splits a scene in two, side by side in both orders of every version. The first half keeps the
+// scene's id, and the second's is returned. A moment that's exactly at the cut opens the second.
 pub fn Production.split_scene(edit self, cut: Place, second_title: Str) -> SceneId {
   spec has_two_halves =
     (old @shared).scenes.get(cut.scene) is some(whole) and 0 < cut.second < whole.length
@@ -218,9 +233,8 @@ pub fn Production.split_scene(edit self, cut: Place, second_title: Str) -> Scene
 
   claim if succeeds { @shared.scenes[result].title == second_title }
 
-  var made = @film_of(@first())
-  spec whole = made
-  second_half = made.split_scene(cut, second_title)
+  var common = copy @shared
+  second_half = common.split_scene(cut, second_title)
   @check_spare_ranks()
   var versions = copy @versions
   for _, edit version in versions { put_after(edit version.placings, cut.scene, second_half) }
@@ -228,49 +242,8 @@ pub fn Production.split_scene(edit self, cut: Place, second_title: Str) -> Scene
     is_put_after(versions[id].placings, version.placings, cut.scene, second_half)
   }
 
-  common = Shared(made)
-  prove every id, version in @versions {
-    common.is_placed_by(versions[id].placings)
-      and is_split(
-        Film.of(common, versions[id].placings),
-        Film.of(@shared, version.placings),
-        cut,
-        second_half,
-      )
-  } by {
-    split_carries_over(
-      made,
-      whole,
-      cut,
-      second_half,
-      common,
-      @shared,
-      versions[id].placings,
-      version.placings,
-    )
-  }
-
   self = Production { ..self, shared: common, versions }
   second_half
-}
-
-// What a split does to one version's footage and moments makes a split of any other's too.
-proof fn split_carries_over(
-  now: Film,
-  was: Film,
-  cut: Place,
-  rest: SceneId,
-  common: Shared,
-  before: Shared,
-  placed: Placings,
-  placed_before: Placings,
-) {
-  require is_split(now, was, cut, rest) and common.is_of(now) and before.is_of(was)
-  require before.is_placed_by(placed_before)
-    and is_put_after(placed, placed_before, cut.scene, rest)
-
-  claim common.is_placed_by(placed)
-  claim is_split(Film.of(common, placed), Film.of(before, placed_before), cut, rest)
 }
 
 // Names are compared as characters' are. No edit makes two alike, but a file isn't checked for

@@ -1,8 +1,8 @@
 // The rules that compare a film before and after an edit, or at two times. Nothing here runs.
-import ./film { Film, is_joined, is_reordered, is_scene_set, is_split, plays_next }
+import ./film { Film, is_joined, is_reordered, is_scene_set, plays_next }
 import ./joins { are_marked_alike, are_side_by_side }
 import ./knowledge { Knower, knew_before, knows_at, taught_before }
-import ./production { is_added }
+import ./production { is_added, is_split }
 import ./reel { Reel }
 import ./scenes { Order, Scene, SceneId, Timing }
 import ./setups { Need, can_supply, is_missing, is_restored }

@@ -5,7 +5,7 @@ import ./bands
 import ./comparison
 import ./film { Refusal }
 import ./gaps
-import ./helpers { ann, at, bo, film_with, one, three, two, will }
+import ./helpers { ann, at, bo, film_with, one, split_scene, three, two, will }
 import ./joins { Seen }
 import ./production { Production, VersionId }
 import ./setups
@@ -146,7 +146,7 @@ fn apply(edit made: Film, model: Model, change: Edit) {
     }
     :split(frame) => {
       cut = place_of(made, model, frame)
-      if made.can_split(cut) { _ = made.split_scene(cut, "Half") }
+      if cut.second > 0 { _ = split_scene(edit made, cut, "Half") }
     }
     :drop(frame) => made.set_cut(place_of(made, model, frame).scene, true)
     :restore(frame) => made.set_cut(place_of(made, model, frame).scene, false)
@@ -311,7 +311,7 @@ fn recut_versions(beats: List<Beat>, steps: [(Pick, Step)]) -> (Production, List
     match step {
       :change(:split(frame)) => {
         cut = place_of(made, models[index], frame)
-        if made.can_split(cut) { _ = all.split_scene(cut, "Half") }
+        if cut.second > 0 { _ = all.split_scene(cut, "Half") }
         for edit other in models { other.apply(:split(frame)) }
       }
       :change(change) => {

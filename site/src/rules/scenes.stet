@@ -153,22 +153,3 @@ pub spec fn are_split(now: Scenes, was: Scenes, id: SceneId, second: Int, rest: 
         }
     }
 }
-
-// Ends a scene at this second, and puts the rest of it straight afterward in both orders.
-pub fn split(edit scenes: Scenes, id: SceneId, second: Int, rest: SceneId, rest_title: Str) {
-  require scenes.get(id) is some(scene) and 0 < second < scene.length
-  proved require has_spare_rank(scenes, :screen) and has_spare_rank(scenes, :story)
-
-  whole = copy scenes[id]
-  (screen_rank, story_rank) = (whole.screen_rank + 1, whole.story_rank + 1)
-  make_room(edit scenes, :screen, screen_rank)
-  make_room(edit scenes, :story, story_rank)
-  scenes[id].length = second
-  scenes[rest] = Scene {
-    ..whole,
-    title: rest_title,
-    length: whole.length - second,
-    screen_rank,
-    story_rank,
-  }
-}

@@ -1,9 +1,9 @@
 // What all the versions of a film have in common, and how one of them places its scenes.
 import json { Json }
 import ./cast { Cast, are_in_cast }
-import ./film { Film }
+import ./film { Film, Refusal, take_id }
 import ./scenes { Length, Scene, SceneId, Scenes, Timing }
-import ./tags { Fact, FactId, Tag, TagId }
+import ./tags { Fact, FactId, Place, Tag, TagId }
 
 must not panic
 
@@ -66,6 +66,34 @@ pub fn Shared.skip_ids(edit self, next_id: Int) {
   claim @is_copy_of(old self) and @next_id == max(old @next_id, next_id)
 
   @next_id = max(@next_id, next_id)
+}
+
+// Each version then has to place the new scene.
+pub fn Shared.add_scene(edit self, footage: Footage) -> SceneId {
+  id = SceneId(take_id(edit @next_id))
+  @scenes[id] = footage
+  id
+}
+
+pub fn Shared.can_split(self, cut: Place) -> Bool {
+  claim result == (@scenes.get(cut.scene) is some(whole) and 0 < cut.second < whole.length)
+
+  scene = @scenes.get(cut.scene) else return false
+  cut.second > 0 and cut.second < scene.length
+}
+
+// Shares out a scene's length and its moments. Each version then has to place the second half.
+pub fn Shared.split_scene(edit self, cut: Place, second_title: Str) -> SceneId {
+  if not @can_split(cut) { fail Refusal.empty_half }
+  second_half = SceneId(take_id(edit @next_id))
+  @scenes[second_half] = Footage {
+    title: second_title,
+    length: @scenes[cut.scene].length - cut.second,
+  }
+
+  @scenes[cut.scene].length = cut.second
+  for _, edit tag in @tags { tag.place = tag.place.after_split(cut, second_half) }
+  second_half
 }
 
 // Whether a film has just these things, however it places its scenes.

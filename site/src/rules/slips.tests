@@ -1,4 +1,4 @@
-import ./helpers { ann, film_with, one, small_film, tag_at, three, two }
+import ./helpers { add_scene, ann, film_with, one, small_film, tag_at, three, two }
 import ./tags { Tag }
 
 test "a reveal is given away by a scene that plays before it, unless either is cut" {
@@ -69,7 +69,7 @@ test "a jump is noticed across a scene that's marked or cut" {
 test "in any order of five scenes, with any one cut or marked, the count picks who's blamed" {
   // The scenes are numbered in story order, and `played` has their numbers in screen order.
   var made = Film("Test"), played = List<Int>()
-  ids = List.filled_by(5, _ => made.add_scene("Scene", 60))
+  ids = List.filled_by(5, _ => add_scene(edit made, "Scene", 60))
   for number in 0..5 { played.insert(each(0..number + 1), number) }
   for number in played { made.move_scene(:screen, ids[number], none) }
   expect blames(made) == model_blames(played, ids)

@@ -2,6 +2,7 @@
 import test_tabs { BrowserTab, css, open_tab, wait }
 import ../helpers { clock, notes, open_film, scrub_to, tag_moment }
 import ../rules/film { Film }
+import ../rules/helpers as rules
 import ../rules/tags { Fact, Place, Tag }
 import ../sample
 
@@ -60,7 +61,7 @@ type Beats = List<Beat> where it.size <= 8
 fn film_of(beats: [Beat]) -> Film {
   var made = Film("Beats")
   (ann, bo) = (made.add_character("Ann"), made.add_character("Bo"))
-  scene = made.add_scene("The speech", 60)
+  scene = rules.add_scene(edit made, "The speech", 60)
   for i, beat in beats {
     _ = made.add_tag(Tag {
       place: Place { scene, second: 10 + 30 * beat.second },

@@ -5,6 +5,7 @@ import ../helpers {
   move_scene, open_film, sample_screen_order, saved_film, screen_order, scrub_to, story_order,
 }
 import ../rules/film { Film }
+import ../rules/helpers as rules
 import ../rules/scenes
 import ../sample
 
@@ -98,7 +99,7 @@ test "a move in the story goes just where it's put, beside a cut scene or not" {
 // The scenes are "Sc 1", "Sc 2" and so on.
 fn film_of_lengths(lengths: [Int]) -> Film {
   var made = Film("Numbered")
-  for i, length in lengths { _ = made.add_scene("Sc {i + 1}", length) }
+  for i, length in lengths { _ = rules.add_scene(edit made, "Sc {i + 1}", length) }
   made
 }
 
