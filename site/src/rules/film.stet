@@ -7,10 +7,8 @@ import ./cast {
   are_facts_recast, are_in_cast, are_moments_recast, is_moment_recast, recast_facts, recast_moments,
 }
 import ./film_v1 { FilmV1 }
-import ./scenes {
-  Length, Order, Scene, SceneId, Scenes, Timing, are_in_order, has_spare_rank, have_no_ties,
-  is_only_moved,
-}
+import ./ranks { has_spare_rank }
+import ./scenes { Length, Order, Scene, SceneId, Scenes, Timing, are_in_order, have_no_ties }
 import ./shared { Placings, Shared }
 import ./tags { CharacterId, Fact, FactId, Place, Tag, TagId }
 
@@ -228,7 +226,7 @@ pub spec fn is_reordered(now: Film, was: Film, order: Order) -> Bool {
     and now.facts == was.facts
     and now.tags == was.tags
     and (every id: SceneId { now.scenes.has(id) == was.scenes.has(id) })
-    and (every id, scene in was.scenes { is_only_moved(now.scenes[id], scene, order) })
+    and (every id, scene in was.scenes { now.scenes[id].is_only_moved(scene, order) })
 }
 
 // Moves a scene, in one order only, to just before `next`, or to the end if that's none.

@@ -1,16 +1,17 @@
 // How each version places a scene that has been added or split off, and lets go of a deleted one.
+import ./ranks { has_spare_rank, make_room, rank_at_end }
 import ./scenes { SceneId, Scenes }
 import ./shared { Placing, Placings }
 
 must not panic
 
-// Only a file that was edited by hand gets near the last rank.
+// A new scene needs a rank in both orders.
 pub fn has_spare_ranks(all: Placings) -> Bool {
   claim result == every _, placing in all {
     placing.screen_rank < Int.max_value() and placing.story_rank < Int.max_value()
   }
 
-  all.all((_, placing) => max(placing.screen_rank, placing.story_rank) < Int.max_value())
+  has_spare_rank(all, :screen) and has_spare_rank(all, :story)
 }
 
 pub spec fn is_put_last(now: Placings, was: Placings, id: SceneId, is_cut: Bool) -> Bool {
@@ -28,12 +29,7 @@ pub fn put_last(edit all: Placings, id: SceneId, is_cut: Bool) {
 
   claim is_put_last(all, old all, id, is_cut)
 
-  var screen_rank = 0, story_rank = 0
-  for _, placing in all {
-    screen_rank = max(screen_rank, placing.screen_rank + 1)
-    story_rank = max(story_rank, placing.story_rank + 1)
-  }
-
+  (screen_rank, story_rank) = (rank_at_end(all, :screen), rank_at_end(all, :story))
   all[id] = Placing { timing: :in_order, is_cut, screen_rank, story_rank }
 }
 
@@ -60,16 +56,10 @@ pub fn put_after(edit all: Placings, id: SceneId, rest: SceneId) {
   claim is_put_after(all, old all, id, rest)
 
   whole = copy all[id]
-  for _, edit placing in all {
-    if placing.screen_rank > whole.screen_rank { placing.screen_rank += 1 }
-    if placing.story_rank > whole.story_rank { placing.story_rank += 1 }
-  }
-
-  all[rest] = Placing {
-    ..whole,
-    screen_rank: whole.screen_rank + 1,
-    story_rank: whole.story_rank + 1,
-  }
+  (screen_rank, story_rank) = (whole.screen_rank + 1, whole.story_rank + 1)
+  make_room(edit all, :screen, screen_rank)
+  make_room(edit all, :story, story_rank)
+  all[rest] = Placing { ..whole, screen_rank, story_rank }
 }
 
 pub spec fn are_kept(now: Placings, was: Placings, kept: Scenes) -> Bool {

@@ -1,6 +1,7 @@
 // A film's scenes, and the two orders that they stand in. Each scene carries its own rank in both,
 // so neither order can lose a scene or hold it twice.
 import json { Json }
+import ./ranks { Ranked, has_spare_rank, make_room, rank_at_end }
 
 // No scene is longer than this many seconds, which is ten hours.
 pub const max_length = 36_000
@@ -35,27 +36,28 @@ pub SceneId is Json
 pub Timing is Json
 pub Scene is Json
 
-pub fn Scene.rank(self, order: Order) -> Int {
-  claim result == if order == :screen { @screen_rank } else { @story_rank }
+pub Scene is Ranked {
+  fn rank(self, order: Order) -> Int {
+    claim result == if order == :screen { @screen_rank } else { @story_rank }
 
-  match order {
-    :screen => @screen_rank
-    :story => @story_rank
+    match order {
+      :screen => @screen_rank
+      :story => @story_rank
+    }
   }
-}
 
-fn Scene.set_rank(edit self, order: Order, rank: Int) {
-  match order {
-    :screen => @screen_rank = rank
-    :story => @story_rank = rank
+  spec fn is_only_moved(self, was: Scene, order: Order) -> Bool {
+    match order {
+      :screen => self == Scene { ..was, screen_rank: @screen_rank }
+      :story => self == Scene { ..was, story_rank: @story_rank }
+    }
   }
-}
 
-// Whether the two are the same in all but their rank in this order.
-pub spec fn is_only_moved(now: Scene, was: Scene, order: Order) -> Bool {
-  match order {
-    :screen => now == Scene { ..was, screen_rank: now.screen_rank }
-    :story => now == Scene { ..was, story_rank: now.story_rank }
+  fn set_rank(edit self, order: Order, rank: Int) {
+    match order {
+      :screen => @screen_rank = rank
+      :story => @story_rank = rank
+    }
   }
 }
 
@@ -86,39 +88,6 @@ pub fn in_order(scenes: Scenes, order: Order) -> List<SceneId> {
   claim if have_no_ties(scenes) { are_in_order(scenes, order, result) }
 
   scenes.keys().sorted_by(id => scenes[id].rank(order))
-}
-
-// Whether every rank in this order can go up by one. Only a file that was edited by hand gets near.
-pub fn has_spare_rank(scenes: Scenes, order: Order) -> Bool {
-  claim result == every _, scene in scenes { scene.rank(order) < Int.max_value() }
-
-  scenes.all((_, scene) => scene.rank(order) < Int.max_value())
-}
-
-// A rank that comes after every scene's.
-pub fn rank_at_end(scenes: Scenes, order: Order) -> Int {
-  proved require has_spare_rank(scenes, order)
-
-  claim every _, scene in scenes { scene.rank(order) < result }
-
-  var rank = 0
-  for _, scene in scenes { rank = max(rank, scene.rank(order) + 1) }
-  rank
-}
-
-// Frees a rank, by pushing back the scene that has it and all that come later.
-pub fn make_room(edit scenes: Scenes, order: Order, rank: Int) {
-  proved require has_spare_rank(scenes, order)
-
-  claim every id: SceneId { scenes.has(id) == (old scenes).has(id) }
-  claim every id, was in old scenes {
-    is_only_moved(scenes[id], was, order)
-      and scenes[id].rank(order) == was.rank(order) + (if was.rank(order) >= rank { 1 } else { 0 })
-  }
-
-  for _, edit scene in scenes {
-    if scene.rank(order) >= rank { scene.set_rank(order, scene.rank(order) + 1) }
-  }
 }
 
 // Puts a scene just before `next`, or last if that's none.

@@ -2,7 +2,8 @@
 import json { Json }
 import ./cast { Cast, are_in_cast }
 import ./film { Film, Refusal, take_id }
-import ./scenes { Length, Scene, SceneId, Scenes, Timing }
+import ./ranks { Ranked }
+import ./scenes { Length, Order, Scene, SceneId, Scenes, Timing }
 import ./tags { Fact, FactId, Place, Tag, TagId }
 
 must not panic
@@ -10,6 +11,29 @@ must not panic
 // The two sides of a Scene: what's the same in every version, and what each has for itself.
 pub data Footage { title: Text, length: Length }
 pub data Placing { timing: Timing, is_cut: Bool, screen_rank: Int, story_rank: Int }
+
+pub Placing is Ranked {
+  fn rank(self, order: Order) -> Int {
+    match order {
+      :screen => @screen_rank
+      :story => @story_rank
+    }
+  }
+
+  spec fn is_only_moved(self, was: Placing, order: Order) -> Bool {
+    match order {
+      :screen => self == Placing { ..was, screen_rank: @screen_rank }
+      :story => self == Placing { ..was, story_rank: @story_rank }
+    }
+  }
+
+  fn set_rank(edit self, order: Order, rank: Int) {
+    match order {
+      :screen => @screen_rank = rank
+      :story => @story_rank = rank
+    }
+  }
+}
 
 pub type Placings = Map<SceneId, Placing>
 

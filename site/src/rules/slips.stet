@@ -2,7 +2,8 @@
 // that isn't marked.
 import ./film { Film, Refusal, changes_only, is_reordered }
 import ./knowledge { knew_before, source_of, taught_before }
-import ./scenes { SceneId, Timing, are_in_order, has_spare_rank }
+import ./ranks { has_spare_rank }
+import ./scenes { SceneId, Timing, are_in_order }
 import ./tags { TagId }
 
 must not panic
