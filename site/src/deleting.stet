@@ -1,7 +1,7 @@
 // Asking before something is deleted. Each of the `losses` is a sentence on what would go with it.
 import widgets/dialog
 import ./project
-import ./rules/film { Refusal }
+import ./rules/refusals { Refusal }
 
 pub fn loss_of_moments(count: Int) -> List<Text> {
   if count == 0 { return [] }

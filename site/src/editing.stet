@@ -2,9 +2,9 @@
 import router
 import ./playhead
 import ./project
-import ./rules/film { Refusal }
 import ./rules/joins { Seen }
 import ./rules/production { VersionId }
+import ./rules/refusals { Refusal }
 import ./rules/scenes { SceneId }
 import ./rules/tags { Place, TagId }
 import ./wording

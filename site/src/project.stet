@@ -3,9 +3,10 @@
 import storage
 import extra/undo
 import widgets/toasts
-import ./rules/film { Film, Refusal }
+import ./rules/film { Film }
 import ./rules/production { FilmId, Production, VersionId }
 import ./rules/reel { Reel }
+import ./rules/refusals { Refusal }
 import ./rules/setups
 import ./rules/slips
 import ./sample

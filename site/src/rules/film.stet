@@ -8,33 +8,13 @@ import ./cast {
 }
 import ./film_v1 { FilmV1 }
 import ./ranks { has_spare_rank }
+import ./refusals { Refusal }
 import ./scenes { Length, Order, Scene, SceneId, Scenes, Timing, are_in_order, have_no_ties }
 import ./shared { Placings, Shared }
 import ./tags { CharacterId, Fact, FactId, Place, Tag, TagId }
 
 // Whatever a file holds, an edit of it is either made or refused.
 must not panic
-
-pub table Refusal | reason: Str {
-  gone            | "That's no longer in the film."
-  replaced        | "Another tab has replaced the film, so what you were editing has gone."
-  outside_scene   | "That time is outside the scene."
-  empty_half      | "Put the playhead inside the scene, so that both halves have something in them."
-  loses_moments   | "The scene has a tagged moment after that. Move or delete the moment first."
-  clash           | "Another tab has changed the same thing. Cancel, and open this again to see how."
-  same_wording    | "There’s already a fact with that wording."
-  full            | "This film's file has an id or a rank that's too large to go on from."
-  version_gone    | "That version has been deleted."
-  only_version    | "A film’s only version can’t be deleted."
-  blank_name      | "Give the version a name."
-  same_name       | "There’s already a version with that name."
-  apart_on_screen | "Those two scenes no longer play one after the other."
-  apart_in_story  | "The scene that plays next doesn’t come straight after this one in the story."
-  too_long        | "The joined scene would last more than ten hours."
-  apart_elsewhere | "In every version, they have to happen in a row, and play in a row or both be cut."
-  marks_differ    | "These two scenes can’t be joined, since their marks differ in another version."
-  out_of_date     | "Another tab has just changed one of those scenes, so they weren’t joined."
-}
 
 // No field has a default, so that some other JSON with a title isn't taken for an empty film.
 pub type Film {
@@ -161,32 +141,6 @@ pub fn Film.moments_of(self, scene: SceneId) -> List<TagId> {
 
   found = @tags.keys().filter(id => @tags[id].place.scene == scene)
   found.sorted_by(id => @tags[id].place.second)
-}
-
-// The moments that the monitor shows at a place: those of the scene's latest second so far to have
-// any, or else of its first.
-pub fn Film.staged_at(self, place: Place) -> List<TagId> {
-  claim every id, tag in @tags {
-    if tag.place == place { result.has(id) }
-  }
-
-  // None hides another of its second.
-  claim every shown in result {
-    @tags.has(shown)
-      and every id, tag in @tags { result.has(id) == (tag.place == @tags[shown].place) }
-  }
-
-  moments = @moments_of(place.scene)
-  prove every id, tag in @tags { moments.has(id) == (tag.place.scene == place.scene) }
-  prove every later in 0..moments.size {
-    every earlier in 0..later {
-      @tags[moments[earlier]].place.second <= @tags[moments[later]].place.second
-    }
-  }
-
-  latest = moments.last_where(id => @tags[id].place.second <= place.second)
-  one = latest else (moments.first() else return [])
-  moments.filter(id => @tags[id].place == @tags[one].place)
 }
 
 pub type Part = title | characters | facts | scenes | tags

@@ -1,7 +1,8 @@
 // Moving a scene along the Screen track. That shows no cut scenes, so the gap that a scene is put
 // down in may hold some, and it has to be given a place among them.
-import ./film { Film, Refusal, changes_only, is_reordered }
+import ./film { Film, changes_only, is_reordered }
 import ./ranks { has_spare_rank }
+import ./refusals { Refusal }
 import ./scenes { SceneId }
 
 must not panic

@@ -1,9 +1,10 @@
 // Joining two scenes in every version. The result is shared, so the join is refused if any version
 // keeps the two apart, since it would move, drop or restore some of that version's footage. So it
 // is if any but the open one marks them differently, since it would lose one of those marks.
-import ./film { Film, Refusal, happens_next, is_joined, plays_next }
+import ./film { Film, happens_next, is_joined, plays_next }
 import ./placings { are_kept }
 import ./production { Production, VersionId, has_same_versions }
+import ./refusals { Refusal }
 import ./scenes { SceneId }
 import ./shared { Footage, placing_of }
 import ./tags { Place }

@@ -3,10 +3,11 @@
 // `revise`. Adding or splitting a scene is done here, since every version has to place the new one.
 import json { Json }
 import unicode
-import ./film { Film, Refusal }
+import ./film { Film }
 import ./placings {
   are_kept, has_spare_ranks, is_put_after, is_put_last, keep_only, put_after, put_last,
 }
+import ./refusals { Refusal }
 import ./scenes { Length, Order, SceneId }
 import ./shared { Footage, Placings, Shared, placing_of, placings_of }
 import ./tags { Place, Tag, TagId }

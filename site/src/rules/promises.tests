@@ -3,11 +3,11 @@
 import json
 import ./bands
 import ./comparison
-import ./film { Refusal }
 import ./gaps
 import ./helpers { ann, at, bo, film_with, one, split_scene, three, two, will }
 import ./joins { Seen }
 import ./production { Production, VersionId }
+import ./refusals { Refusal }
 import ./setups
 import ./tags { Act }
 

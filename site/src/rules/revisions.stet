@@ -1,8 +1,9 @@
 // Saving a form, whose scene, moment or version another tab may have changed since it was opened.
 // Each part has three values: as the form `opened` with it, as it's now `entered` there, and as
 // it's `saved`.
-import ./film { Film, Refusal, changes_only, fits, is_scene_set }
+import ./film { Film, changes_only, fits, is_scene_set }
 import ./production { Production, VersionId, is_free_name, leaves_the_rest }
+import ./refusals { Refusal }
 import ./scenes { Length, Scene, SceneId }
 import ./tags { Tag, TagId }
 

@@ -1,7 +1,8 @@
 // Moments that lean on a fact before it has been set up, and the cut scenes that could mend them.
-import ./film { Film, Refusal, changes_only }
+import ./film { Film, changes_only }
 import ./knowledge { Knower, knew_before, source_of, teaches }
 import ./ranks { has_spare_rank }
+import ./refusals { Refusal }
 import ./scenes { Scene, SceneId, are_in_order }
 import ./tags { Tag, TagId }
 

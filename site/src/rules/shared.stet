@@ -1,8 +1,9 @@
 // What all the versions of a film have in common, and how one of them places its scenes.
 import json { Json }
 import ./cast { Cast, are_in_cast }
-import ./film { Film, Refusal, take_id }
+import ./film { Film, take_id }
 import ./ranks { Ranked }
+import ./refusals { Refusal }
 import ./scenes { Length, Order, Scene, SceneId, Scenes, Timing }
 import ./tags { Fact, FactId, Place, Tag, TagId }
 

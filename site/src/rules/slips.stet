@@ -1,8 +1,9 @@
 // Two other things that a recut can get wrong: a secret that's given away, and a jump back in time
 // that isn't marked.
-import ./film { Film, Refusal, changes_only, is_reordered }
+import ./film { Film, changes_only, is_reordered }
 import ./knowledge { knew_before, source_of, taught_before }
 import ./ranks { has_spare_rank }
+import ./refusals { Refusal }
 import ./scenes { SceneId, Timing, are_in_order }
 import ./tags { TagId }
 

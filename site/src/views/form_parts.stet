@@ -1,7 +1,7 @@
 // What the forms for a scene, a moment and a version have in common.
 import ../editing
 import ../project
-import ../rules/film { Refusal }
+import ../rules/refusals { Refusal }
 
 // A form's edit is for the film that it was opened in, since its ids would name other things in
 // another. One that holds none of a film's ids `suits_any_film`.

@@ -4,6 +4,7 @@ import page
 import ../playhead
 import ../project
 import ../rules/knowledge { Knower }
+import ../rules/stage
 import ../rules/tags { CharacterId, Place, Tag }
 import ../wording
 import ./marks { color_of }
@@ -32,7 +33,7 @@ pub view Monitor() {
 
 view Picture(place: Place) {
   live scene = project.current.scenes[place.scene]
-  live staged = project.current.staged_at(place).map(id => project.current.tags[id])
+  live staged = stage.staged_at(project.current, place).map(id => project.current.tags[id])
 
   // Until the scene's first moments come, their people are only waiting.
   live begun = @staged.filter(tag => tag.place.second <= place.second)
