@@ -2,7 +2,7 @@
 import router
 import ./playhead
 import ./project
-import ./rules/joins { Seen }
+import ./rules/joins { Objections, Seen }
 import ./rules/production { VersionId }
 import ./rules/refusals { Refusal }
 import ./rules/scenes { SceneId }
@@ -71,29 +71,15 @@ pub fn split_at_playhead() {
 pub fn join_to_next() {
   (place, next) = (playhead.place else return, @next_scene else return)
   (shown, first, second) = (project.open_id, seen(place.scene), seen(next))
-  project.change_whole(all => joins.join(edit all, shown, first, second)) catch refusal {
-    return project.warn(why_not_joined(refusal, shown, first.id, second.id))
+  project.change_whole(all => joins.join(edit all, shown, first, second)) catch failure {
+    return project.warn(match failure {
+      Refusal(refusal) => refusal.reason
+      Objections(found) => wording.objections(project.whole, found)
+    })
   }
 
   // If the scene was trimmed, the playhead may be holding on to a later second than it shows.
   playhead.go_to(place)
-}
-
-// If other versions are in the way, it names them all, for whichever reason.
-fn why_not_joined(refusal: Refusal, open: VersionId, first: SceneId, second: SceneId) -> Text {
-  if refusal is not :apart_elsewhere | :marks_differ { return refusal.reason }
-  marked = wording.names_of_versions(
-    project.whole,
-    joins.marking_apart(project.whole, open, first, second),
-  )
-  if refusal == :marks_differ {
-    return "These two scenes can’t be joined, since their marks differ in {marked}."
-  }
-
-  apart =
-    wording.names_of_versions(project.whole, joins.keeping_apart(project.whole, first, second))
-  also = if marked.is_empty() { "" } else { " Their marks also differ in {marked}." }
-  "These two scenes can’t be joined in {apart}. {refusal.reason}{also}"
 }
 
 fn seen(id: SceneId) -> Seen { Seen { id, footage: project.whole.shared.scenes[id] } }

@@ -69,10 +69,10 @@ pub fn check_film(begun_in: FilmId) {
 
 // Makes any change to the film and its versions, as one step of the history. If it's refused,
 // nothing changes.
-pub fn change_whole<R: Owned>(
-  make: pure fn(edit Production) -> R fails Refusal,
+pub fn change_whole<R: Owned, E>(
+  make: pure fn(edit Production) -> R fails Refusal | E,
   then_open: VersionId? = none,
-) -> R fails Refusal {
+) -> R fails Refusal | E {
   shown = @film_id
   catch_up()
   (before, left_from) = (copy @whole, @open_id)

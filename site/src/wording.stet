@@ -1,5 +1,6 @@
 // The page's words for what's in a film.
 import ./rules/film { Film }
+import ./rules/joins { Objections }
 import ./rules/knowledge { Knower, Source }
 import ./rules/production { Production, VersionId }
 import ./rules/tags { Place, Tag }
@@ -19,6 +20,19 @@ pub fn listed(names: [Text]) -> Text {
 
 pub fn names_of_versions(all: Production, ids: [VersionId]) -> Text {
   listed(ids.map(id => "“{all.versions[id].name}”"))
+}
+
+// Names every version that stops a join, for whichever reason.
+pub fn objections(all: Production, found: Objections) -> Text {
+  apart = names_of_versions(all, found.apart_in)
+  marked = names_of_versions(all, found.marks_differ_in)
+  if apart.is_empty() {
+    return "These two scenes can’t be joined, since their marks differ in {marked}."
+  }
+
+  rule = "In every version, they have to happen in a row, and play in a row or both be cut."
+  also = if marked.is_empty() { "" } else { " Their marks also differ in {marked}." }
+  "These two scenes can’t be joined in {apart}. {rule}{also}"
 }
 
 // Such as "Theo tells Nora: The orchard is sold".

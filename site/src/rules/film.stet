@@ -258,90 +258,6 @@ pub fn Film.edit_scene(edit self, id: SceneId, title: Str, length: Length) {
   @scenes[id].length = length
 }
 
-// Whether both scenes play, and the second comes next on screen.
-pub spec fn plays_next(film: Film, first: SceneId, second: SceneId) -> Bool {
-  film.scenes.get(first) is some(a)
-    and film.scenes.get(second) is some(b)
-    and not a.is_cut
-    and not b.is_cut
-    and a.screen_rank < b.screen_rank
-    and every _, other in film.scenes {
-      other.is_cut or not (a.screen_rank < other.screen_rank < b.screen_rank)
-    }
-}
-
-// Whether the second comes next in the story, where cut scenes count.
-pub spec fn happens_next(film: Film, first: SceneId, second: SceneId) -> Bool {
-  film.scenes.get(first) is some(a)
-    and film.scenes.get(second) is some(b)
-    and a.story_rank < b.story_rank
-    and every _, other in film.scenes { not (a.story_rank < other.story_rank < b.story_rank) }
-}
-
-// Whether the second scene is the next on an order's track. Only the story's has the cut scenes.
-pub fn Film.is_next(self, order: Order, first: SceneId, second: SceneId) -> Bool {
-  proved require @scenes.has(first) and @scenes.has(second)
-
-  claim result == match order {
-    :screen => plays_next(self, first, second)
-    :story => happens_next(self, first, second)
-  }
-
-  (from, to) = (@scenes[first].rank(order), @scenes[second].rank(order))
-  from < to and @scenes.all((id, scene) => {
-    is_on_track = order == :story or not scene.is_cut
-    if id == first or id == second {
-      is_on_track
-    } else {
-      not (is_on_track and from < scene.rank(order) < to)
-    }
-  })
-}
-
-// Whether `now` is `was` with the second scene joined to the end of the first.
-pub spec fn is_joined(now: Film, was: Film, first: SceneId, second: SceneId) -> Bool {
-  was.scenes.get(first) is some(a)
-    and was.scenes.get(second) is some(b)
-    and changes_only(now, was, [:scenes, :tags])
-    and now.scenes.get(first) is some(joined)
-    and joined == Scene { ..a, length: joined.length }
-    and joined.length == a.length + b.length
-    and not now.scenes.has(second)
-    and (every id: SceneId {
-      id == first or id == second or now.scenes.get(id) == was.scenes.get(id)
-    })
-    // No moment is lost or doubled, and the second scene's come later by the first one's length.
-    and (every id: TagId { now.tags.has(id) == was.tags.has(id) })
-    and every id, tag in was.tags {
-      moved = now.tags[id]
-      if tag.place.scene == second {
-        moved == Tag { ..tag, place: moved.place }
-          and moved.place.scene == first
-          and moved.place.second == tag.place.second + a.length
-      } else {
-        moved == tag
-      }
-    }
-}
-
-// Makes one scene of two that are side by side on both tracks. It keeps the first one's id.
-pub fn Film.join_scenes(edit self, first: SceneId, second: SceneId) {
-  claim succeeds
-    == (plays_next(old self, first, second)
-      and happens_next(old self, first, second)
-      and (old @scenes)[first].length + (old @scenes)[second].length <= 10 * 60 * 60)
-  claim if fails { identical(self, old self) } else { is_joined(self, old self, first, second) }
-
-  if not @scenes.has(first) or not @scenes.has(second) { fail Refusal.gone }
-  if not @is_next(:screen, first, second) { fail Refusal.apart_on_screen }
-  if not @is_next(:story, first, second) { fail Refusal.apart_in_story }
-  seam = Place { scene: first, second: @scenes[first].length }
-  length = Length.of(seam.second + @scenes[second].length) else fail Refusal.too_long
-  for _, edit tag in @tags { tag.place = tag.place.after_join(seam, second) }
-  @scenes[first].length = length
-  @scenes.retain((other, _) => other != second)
-}
-
 // Deletes a scene for good, along with its moments.
 pub fn Film.delete_scene(edit self, id: SceneId) {
   claim succeeds == (old @scenes).has(id)

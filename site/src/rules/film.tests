@@ -67,50 +67,6 @@ test "a file with a moment past the end of its scene isn't read" {
   expect json.try_decode<Film>(text.replace("47", "60")) is none
 }
 
-test "a join moves the second scene's moments later, and keeps the first one's title and mark" {
-  var (film, a, b, c) = three_scenes()
-  fact = film.add_fact(Fact { text: "The will is forged" })
-  film.edit_scene(a, "A", 45)
-  film.set_timing(b, :flashback)
-  for (scene, second) in [(a, 44), (b, 0), (b, 59), (c, 0)] {
-    _ = film.add_tag(Tag { place: Place { scene, second }, fact, act: :shown })
-  }
-
-  before = copy film
-  film.join_scenes(a, b)
-  expect film.screened() == [a, c] and film.scenes[a] == Scene { ..before.scenes[a], length: 105 }
-  expect film.tags.map((_, tag) => (tag.place.scene, tag.place.second))
-    == [(a, 44), (a, 45), (a, 104), (c, 0)]
-}
-
-test "a cut scene may lie between two that are joined on screen, but not in the story" {
-  var (film, a, b, c) = three_scenes()
-  expect film.join_scenes(a, c) fails :apart_on_screen
-  film.set_cut(b, true)
-  expect film.join_scenes(a, c) fails :apart_in_story
-  film.move_scene(:story, b, a)
-  film.join_scenes(a, c)
-  expect scenes.in_order(film.scenes, :screen) == [a, b]
-  expect scenes.in_order(film.scenes, :story) == [b, a]
-}
-
-test "a scene isn't joined to itself, or to one that's earlier, cut, gone or too long" {
-  var (film, a, b, c) = three_scenes()
-  film.set_cut(c, true)
-  film.edit_scene(a, "A", 35_941)
-  before = copy film
-  for (first, second) in [(a, a), (b, a), (b, c)] {
-    expect film.join_scenes(first, second) fails :apart_on_screen
-  }
-
-  expect film.join_scenes(b, SceneId(99)) fails :gone
-  expect film.join_scenes(a, b) fails :too_long
-  expect film == before
-  film.edit_scene(a, "A", 35_940)
-  film.join_scenes(a, b)
-  expect film.scenes[a].length == 36_000
-}
-
 test "a split shares out the moments, and one that's at the cut opens the second half" {
   var (film, a, b, c) = three_scenes()
   fact = film.add_fact(Fact { text: "The will is forged" })

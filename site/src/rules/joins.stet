@@ -1,15 +1,114 @@
 // Joining two scenes in every version. The result is shared, so the join is refused if any version
 // keeps the two apart, since it would move, drop or restore some of that version's footage. So it
 // is if any but the open one marks them differently, since it would lose one of those marks.
-import ./film { Film, happens_next, is_joined, plays_next }
+import ./film { Film, changes_only }
 import ./placings { are_kept }
 import ./production { Production, VersionId, has_same_versions }
 import ./refusals { Refusal }
-import ./scenes { SceneId }
+import ./scenes { Length, Order, Scene, SceneId }
 import ./shared { Footage, placing_of }
-import ./tags { Place }
+import ./tags { Place, Tag, TagId }
 
 must not panic
+
+// Whether both scenes play, and the second comes next on screen.
+pub spec fn plays_next(film: Film, first: SceneId, second: SceneId) -> Bool {
+  film.scenes.get(first) is some(a)
+    and film.scenes.get(second) is some(b)
+    and not a.is_cut
+    and not b.is_cut
+    and a.screen_rank < b.screen_rank
+    and every _, other in film.scenes {
+      other.is_cut or not (a.screen_rank < other.screen_rank < b.screen_rank)
+    }
+}
+
+// Whether the second comes next in the story, where cut scenes count.
+spec fn happens_next(film: Film, first: SceneId, second: SceneId) -> Bool {
+  film.scenes.get(first) is some(a)
+    and film.scenes.get(second) is some(b)
+    and a.story_rank < b.story_rank
+    and every _, other in film.scenes { not (a.story_rank < other.story_rank < b.story_rank) }
+}
+
+// Whether the second scene is the next on an order's track. Only the story's has the cut scenes.
+fn is_next(film: Film, order: Order, first: SceneId, second: SceneId) -> Bool {
+  proved require film.scenes.has(first) and film.scenes.has(second)
+
+  claim result == match order {
+    :screen => plays_next(film, first, second)
+    :story => happens_next(film, first, second)
+  }
+
+  (from, to) = (film.scenes[first].rank(order), film.scenes[second].rank(order))
+  from < to and film.scenes.all((id, scene) => {
+    is_on_track = order == :story or not scene.is_cut
+    if id == first or id == second {
+      is_on_track
+    } else {
+      not (is_on_track and from < scene.rank(order) < to)
+    }
+  })
+}
+
+// Whether `now` is `was` with the second scene joined to the end of the first.
+pub spec fn is_joined(now: Film, was: Film, first: SceneId, second: SceneId) -> Bool {
+  was.scenes.get(first) is some(a)
+    and was.scenes.get(second) is some(b)
+    and changes_only(now, was, [:scenes, :tags])
+    and now.scenes.get(first) is some(joined)
+    and joined == Scene { ..a, length: joined.length }
+    and joined.length == a.length + b.length
+    and not now.scenes.has(second)
+    and (every id: SceneId {
+      id == first or id == second or now.scenes.get(id) == was.scenes.get(id)
+    })
+    // No moment is lost or doubled, and the second scene's come later by the first one's length.
+    and (every id: TagId { now.tags.has(id) == was.tags.has(id) })
+    and every id, tag in was.tags {
+      moved = now.tags[id]
+      if tag.place.scene == second {
+        moved == Tag { ..tag, place: moved.place }
+          and moved.place.scene == first
+          and moved.place.second == tag.place.second + a.length
+      } else {
+        moved == tag
+      }
+    }
+}
+
+// Makes one scene of two that are side by side on both tracks. It keeps the first one's id.
+fn join_scenes(edit film: Film, first: SceneId, second: SceneId) {
+  claim succeeds
+    == (plays_next(old film, first, second)
+      and happens_next(old film, first, second)
+      and (old film.scenes)[first].length + (old film.scenes)[second].length <= 10 * 60 * 60)
+  claim if fails { identical(film, old film) } else { is_joined(film, old film, first, second) }
+
+  if not film.scenes.has(first) or not film.scenes.has(second) { fail Refusal.gone }
+  if not is_next(film, :screen, first, second) { fail Refusal.apart_on_screen }
+  if not is_next(film, :story, first, second) { fail Refusal.apart_in_story }
+  seam = Place { scene: first, second: film.scenes[first].length }
+  length = Length.of(seam.second + film.scenes[second].length) else fail Refusal.too_long
+
+  // The first scene grows to take in the second one's moments, and the second then goes empty.
+  film.edit_scene(first, copy film.scenes[first].title, length)
+  spec lengthened = film
+  moving = film.tags.filter((_, tag) => tag.place.scene == second)
+  for id, tag in moving {
+    invariant changes_only(film, lengthened, [:tags])
+    invariant every other: TagId { film.tags.has(other) == lengthened.tags.has(other) }
+    invariant every other, was in lengthened.tags {
+      is_moved = moving.has(other) and not _rest.has(other)
+      film.tags[other]
+        == if is_moved { Tag { ..was, place: was.place.after_join(seam, second) } } else { was }
+    }
+
+    film.edit_tag(id, Tag { ..copy tag, place: tag.place.after_join(seam, second) })
+  }
+
+  film.delete_scene(second)
+}
 
 // Whether the two already run on as one scene, on each track that has either of them.
 pub spec fn are_side_by_side(made: Film, first: SceneId, second: SceneId) -> Bool {
@@ -23,7 +122,7 @@ pub spec fn are_marked_alike(made: Film, first: SceneId, second: SceneId) -> Boo
 }
 
 // The versions in which the two don't run on as one.
-pub fn keeping_apart(all: Production, first: SceneId, second: SceneId) -> List<VersionId> {
+fn versions_keeping_apart(all: Production, first: SceneId, second: SceneId) -> List<VersionId> {
   require all.shared.scenes.has(first) and all.shared.scenes.has(second)
 
   claim every id: VersionId {
@@ -34,12 +133,13 @@ pub fn keeping_apart(all: Production, first: SceneId, second: SceneId) -> List<V
   all.versions.keys().filter(id => {
     made = all.film_of(id)
     are_cut = made.scenes[first].is_cut and made.scenes[second].is_cut
-    not (made.is_next(:story, first, second) and (are_cut or made.is_next(:screen, first, second)))
+    not (is_next(made, :story, first, second)
+      and (are_cut or is_next(made, :screen, first, second)))
   })
 }
 
 // The versions other than `open` in which the two have different marks, cut or not.
-pub fn marking_apart(
+fn versions_with_differing_marks(
   all: Production,
   open: VersionId,
   first: SceneId,
@@ -74,6 +174,9 @@ spec fn keeps_marks(now: Film, was: Film, seam: Place, absorbed: SceneId) -> Boo
 // joined it to another.
 pub data Seen { id: SceneId, footage: Footage }
 
+// A join fails with this if other versions are in its way, and otherwise with a Refusal.
+pub data Objections { apart_in: List<VersionId>, marks_differ_in: List<VersionId> }
+
 // Joins two scenes that play in a row in the version that's `open`.
 pub fn join(edit all: Production, open: VersionId, first: Seen, second: Seen) {
   spec was = old all
@@ -98,6 +201,16 @@ pub fn join(edit all: Production, open: VersionId, first: Seen, second: Seen) {
     }
   }
 
+  // The message can name every version that's in the way, for either reason, and no other.
+  claim if fails Objections { apart_in, marks_differ_in } {
+    every id: VersionId {
+      is_other = id != open and was.versions.has(id)
+      apart_in.has(id) == (is_other and not are_side_by_side(was.film_of(id), first.id, second.id))
+        and marks_differ_in.has(id)
+          == (is_other and not are_marked_alike(was.film_of(id), first.id, second.id))
+    }
+  }
+
   // Every second of every other version is marked as it was.
   claim if succeeds {
     seam = Place { scene: first.id, second: first.footage.length }
@@ -114,17 +227,14 @@ pub fn join(edit all: Production, open: VersionId, first: Seen, second: Seen) {
 
   var made = all.film_of(open)
   spec parted = made
-  made.join_scenes(first.id, second.id)
-  if keeping_apart(all, first.id, second.id).first() is some(other) {
-    prove all.versions.has(other) and not are_side_by_side(all.film_of(other), first.id, second.id)
-    fail Refusal.apart_elsewhere
-  }
-
-  if marking_apart(all, open, first.id, second.id).first() is some(other) {
-    prove other != open
-      and all.versions.has(other)
-      and not are_marked_alike(all.film_of(other), first.id, second.id)
-    fail Refusal.marks_differ
+  join_scenes(edit made, first.id, second.id)
+  apart_in = versions_keeping_apart(all, first.id, second.id)
+  marks_differ_in = versions_with_differing_marks(all, open, first.id, second.id)
+  if (apart_in.first() else marks_differ_in.first()) is some(other) {
+    prove all.versions.has(other)
+      and (not are_side_by_side(all.film_of(other), first.id, second.id)
+        or (other != open and not are_marked_alike(all.film_of(other), first.id, second.id)))
+    fail Objections { apart_in, marks_differ_in }
   }
 
   prove every id, scene in made.scenes {

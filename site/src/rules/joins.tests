@@ -1,5 +1,49 @@
-import ./helpers { ann, at, film_with, one, tag_at, three, two }
+import ./helpers { ann, at, film_with, one, small_film, tag_at, three, two }
 import ./scenes { Timing }
+
+test "a join moves the second scene's moments later, and keeps the first one's title and mark" {
+  var film = small_film()
+  film.edit_scene(one, "One", 45)
+  film.set_timing(two, :flashback)
+  for (scene, second) in [(one, 44), (two, 0), (two, 59), (three, 0)] {
+    _ = film.add_tag(tag_at(scene, second, :shown))
+  }
+
+  before = copy film
+  join_scenes(edit film, one, two)
+  expect film.screened() == [one, three]
+    and film.scenes[one] == Scene { ..before.scenes[one], length: 105 }
+  expect film.tags.map((_, tag) => (tag.place.scene, tag.place.second))
+    == [(one, 44), (one, 45), (one, 104), (three, 0)]
+}
+
+test "a cut scene may lie between two that are joined on screen, but not in the story" {
+  var film = small_film()
+  expect join_scenes(edit film, one, three) fails :apart_on_screen
+  film.set_cut(two, true)
+  expect join_scenes(edit film, one, three) fails :apart_in_story
+  film.move_scene(:story, two, one)
+  join_scenes(edit film, one, three)
+  expect scenes.in_order(film.scenes, :screen) == [one, two]
+  expect scenes.in_order(film.scenes, :story) == [two, one]
+}
+
+test "a scene isn't joined to itself, or to one that's earlier, cut, gone or too long" {
+  var film = small_film()
+  film.set_cut(three, true)
+  film.edit_scene(one, "One", 35_941)
+  before = copy film
+  for (first, second) in [(one, one), (two, one), (two, three)] {
+    expect join_scenes(edit film, first, second) fails :apart_on_screen
+  }
+
+  expect join_scenes(edit film, two, SceneId(99)) fails :gone
+  expect join_scenes(edit film, one, two) fails :too_long
+  expect film == before
+  film.edit_scene(one, "One", 35_940)
+  join_scenes(edit film, one, two)
+  expect film.scenes[one].length == 36_000
+}
 
 const open = VersionId(0)
 const other = VersionId(7)
@@ -38,8 +82,12 @@ test "two marks that differ stop a join, unless they're the open version's" {
 
   before = copy all
   if first != second {
-    expect join(edit all, open, seen(all, one), seen(all, two)) fails :marks_differ
-    expect all == before and marking_apart(all, open, one, two) == [other]
+    expect join(edit all, open, seen(all, one), seen(all, two)) fails Objections {
+      apart_in: [],
+      marks_differ_in: [other],
+    }
+
+    expect all == before
   }
 
   join(edit all, other, seen(all, one), seen(all, two))
@@ -69,8 +117,12 @@ test "a join is refused if it would move, drop or restore footage in another ver
   })
 
   before = copy all
-  expect join(edit all, open, seen(all, one), seen(all, two)) fails :apart_elsewhere
-  expect all == before and keeping_apart(all, one, two) == [other]
+  expect join(edit all, open, seen(all, one), seen(all, two)) fails Objections {
+    apart_in: [other],
+    marks_differ_in: [],
+  }
+
+  expect all == before
 }
 
 test "a scene that has been split since it was seen isn't joined, nor one that took its id" {

@@ -1,6 +1,6 @@
 // The rules that compare a film before and after an edit, or at two times. Nothing here runs.
-import ./film { Film, is_joined, is_reordered, is_scene_set, plays_next }
-import ./joins { are_marked_alike, are_side_by_side }
+import ./film { Film, is_reordered, is_scene_set }
+import ./joins { are_marked_alike, are_side_by_side, is_joined, plays_next }
 import ./knowledge { Knower, knew_before, knows_at, taught_before }
 import ./production { is_added, is_split }
 import ./reel { Reel }

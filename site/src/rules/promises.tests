@@ -5,7 +5,7 @@ import ./bands
 import ./comparison
 import ./gaps
 import ./helpers { ann, at, bo, film_with, one, split_scene, three, two, will }
-import ./joins { Seen }
+import ./joins { Objections, Seen }
 import ./production { Production, VersionId }
 import ./refusals { Refusal }
 import ./setups
@@ -278,18 +278,23 @@ fn try_join(edit all: Production, edit models: List<Model>, index: Int, frame: I
   open = all.versions.key_at(index)
   ids = [last, next].map(end => place_of(all.film_of(open), model, end).scene)
   pair = ids.map(id => Seen { id, footage: all.shared.scenes[id] })
-  var joined = copy models, is_remarked = false
+  var joined = copy models, apart_in = List<VersionId>(), marks_differ_in = List<VersionId>()
   for i, edit other in joined {
+    id = all.versions.key_at(i)
+    if not other.runs_on(last, next) { apart_in.push(id) }
     other.join(last, next)
-    if i != index and other.flashbacks != models[i].flashbacks { is_remarked = true }
+    if i != index and other.flashbacks != models[i].flashbacks { marks_differ_in.push(id) }
   }
 
   if not model.runs_on(last, next) {
     expect joins.join(edit all, open, pair[0], pair[1]) fails :apart_in_story
-  } else if not models.all(other => other.runs_on(last, next)) {
-    expect joins.join(edit all, open, pair[0], pair[1]) fails :apart_elsewhere
-  } else if is_remarked {
-    expect joins.join(edit all, open, pair[0], pair[1]) fails :marks_differ
+  } else if not apart_in.is_empty() or not marks_differ_in.is_empty() {
+    joins.join(edit all, open, pair[0], pair[1]) catch Objections(found) {
+      expect found == Objections { apart_in, marks_differ_in }
+      return
+    }
+
+    panic("the join wasn't refused")
   } else {
     joins.join(edit all, open, pair[0], pair[1])
     models = joined

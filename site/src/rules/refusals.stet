@@ -19,11 +19,9 @@ pub table Refusal | reason: Str {
   replaced        | "Another tab has replaced the film, so what you were editing has gone."
   clash           | "Another tab has changed the same thing. Cancel, and open this again to see how."
 
-  // Joining.
+  // Joining, which other versions can stop too, as `joins.Objections`.
   out_of_date     | "Another tab has just changed one of those scenes, so they weren’t joined."
   apart_on_screen | "Those two scenes no longer play one after the other."
   apart_in_story  | "The scene that plays next doesn’t come straight after this one in the story."
   too_long        | "The joined scene would last more than ten hours."
-  apart_elsewhere | "In every version, they have to happen in a row, and play in a row or both be cut."
-  marks_differ    | "These two scenes can’t be joined, since their marks differ in another version."
 }
