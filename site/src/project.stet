@@ -4,11 +4,10 @@ import storage
 import extra/undo
 import widgets/toasts
 import ./rules/film { Film }
+import ./rules/notes { notes_of }
 import ./rules/production { FilmId, Production, VersionId }
 import ./rules/reel { Reel }
 import ./rules/refusals { Refusal }
-import ./rules/setups
-import ./rules/slips
 import ./sample
 
 pub const film_key = "film"
@@ -41,9 +40,7 @@ pub live is_sample = @whole.has_same_work(Production(sample.last_harvest()))
 pub live screen_reel = Reel.of_screen(@current)
 pub live story_reel = Reel.of_story(@current)
 pub live cues = @screen_reel.cues(@current)
-pub live missing_setups = setups.missing_setups(@current)
-pub live giveaways = slips.giveaways(@current)
-pub live jumps = slips.jumps(@current)
+pub live notes = notes_of(@current)
 pub live can_undo = @history.can_undo()
 pub live can_redo = @history.can_redo()
 

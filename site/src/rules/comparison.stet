@@ -1,9 +1,9 @@
 // What differs between two versions of a film: the scenes that play, and the continuity notes.
 import ./film { Film }
+import ./notes { Note, Subject, has_note, lists, notes_of }
 import ./scenes { SceneId, are_in_order }
-import ./setups { Need, is_missing, missing_setups }
-import ./slips { Giveaway, Jump, giveaways, is_given_away, is_jump, jumps }
-import ./tags { TagId }
+import ./setups { Need }
+import ./slips { Giveaway }
 
 must not panic
 
@@ -19,55 +19,6 @@ pub fn playing_only_in(film: Film, other: Film) -> List<SceneId> {
   claim are_in_order(film.scenes, :screen, result)
 
   film.screened().filter(id => not plays(other, id))
-}
-
-pub type Note = giveaway(Giveaway) | setup(Need) | jump(Jump)
-
-// Two notes are the same if they have one subject, whichever moment leaks or scene is blamed.
-pub type Subject = secret(TagId) | setup(Need) | jump(first: SceneId, second: SceneId)
-
-pub fn Note.subject(self) -> Subject {
-  match self {
-    :giveaway(giveaway) => :secret(giveaway.secret)
-    :setup(need) => :setup(need)
-    :jump(jump) => :jump(jump.first, jump.second)
-  }
-}
-
-spec fn has_note(film: Film, subject: Subject) -> Bool {
-  match subject {
-    :secret(id) => is_given_away(film, id)
-    :setup(need) => is_missing(film, need)
-    :jump(first, second) => is_jump(film, first, second)
-  }
-}
-
-spec fn lists(notes: [Note], subject: Subject) -> Bool {
-  any note in notes { note.subject() == subject }
-}
-
-// They're in the order in which the page lists them.
-fn notes_of(film: Film) -> List<Note> {
-  claim every subject: Subject { lists(result, subject) == has_note(film, subject) }
-
-  secrets = giveaways(film).map(giveaway => Note.giveaway(giveaway))
-  needs = missing_setups(film).map(need => Note.setup(need))
-  leaps = jumps(film).map(jump => Note.jump(jump))
-  prove every id: TagId {
-    if is_given_away(film, id) { lists(secrets, :secret(id)) }
-  }
-
-  prove every need: Need {
-    if is_missing(film, need) { lists(needs, :setup(need)) }
-  }
-
-  prove every first: SceneId {
-    every second: SceneId {
-      if is_jump(film, first, second) { lists(leaps, :jump(first, second)) }
-    }
-  }
-
-  secrets + needs + leaps
 }
 
 // Whether the scene of a note's moment, or either scene of its jump, is cut in this version.

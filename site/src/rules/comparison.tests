@@ -1,4 +1,5 @@
 import ./helpers { ann, film_with, one, small_film, tag_at, three, two }
+import ./slips { jumps }
 import ./tags { Tag }
 
 fn subjects(notes: [Note]) -> List<Subject> { notes.map(note => note.subject()) }

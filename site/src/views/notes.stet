@@ -3,9 +3,10 @@ import icons { Icon }
 import ../comparing { Side }
 import ../playhead
 import ../project
-import ../rules/comparison { Changes, Note, Subject }
+import ../rules/comparison { Changes }
 import ../rules/film { Film }
 import ../rules/knowledge
+import ../rules/notes { Note, Subject }
 import ../rules/reel { Reel }
 import ../rules/scenes { SceneId }
 import ../rules/setups { Need }
@@ -20,15 +21,18 @@ type Standing = unlabeled | new | mended | gone
 
 fn Standing.is_here(self) -> Bool { self is :unlabeled | :new }
 
+// Mending a jump can leave another to the same scene, which keeps its row, and so the focus.
+type Row = about(Subject) | jump_to(SceneId)
+
+fn row_of(note: Note) -> Row {
+  if note is :jump(jump) { :jump_to(jump.second) } else { :about(note.subject()) }
+}
+
 pub view Notes() {
-  live count = project.missing_setups.size + project.giveaways.size + project.jumps.size
+  live count = project.notes.size
   live new = Set.of(
     if comparing.changes is some(found) { found.new.map(note => note.subject()) } else { [] }
   )
-
-  fn standing_of(subject: Subject) -> Standing {
-    if @new.has(subject) { :new } else { :unlabeled }
-  }
 
   <section class="panel notes" aria-label="Continuity notes" tabindex="-1">
     <h2>
@@ -46,22 +50,12 @@ pub view Notes() {
       </p>
     }
     <ul>
-      (film, reel) = (project.current, project.screen_reel)
-      for giveaway in project.giveaways key giveaway.secret {
-        <GivenAway
-          reel={reel}
-          giveaway={giveaway}
-          standing={standing_of(:secret(giveaway.secret))}
-        />
-      }
-      for need in project.missing_setups key need {
-        <MissingSetup film={film} reel={reel} need={need} standing={standing_of(:setup(need))}/>
-      }
-      for jump in project.jumps key jump.second {
-        <UnmarkedJump
-          reel={reel}
-          jump={jump}
-          standing={standing_of(:jump(jump.first, jump.second))}
+      for note in project.notes key row_of(note) {
+        <NoteCard
+          film={project.current}
+          reel={project.screen_reel}
+          note={note}
+          standing={if @new.has(note.subject()) { :new } else { :unlabeled }}
         />
       }
     </ul>
@@ -79,25 +73,20 @@ view OtherNotes(other: Side, found: Changes) {
     }
     <ul>
       for note in found.mended key note.subject() {
-        <OtherNote other={other} note={note} standing={:mended}/>
+        <NoteCard film={other.film} reel={other.reel} note={note} standing={:mended}/>
       }
       for note in found.gone key note.subject() {
-        <OtherNote other={other} note={note} standing={:gone}/>
+        <NoteCard film={other.film} reel={other.reel} note={note} standing={:gone}/>
       }
     </ul>
   </section>
 }
 
-view OtherNote(other: Side, note: Note, standing: Standing) {
+view NoteCard(film: Film, reel: Reel, note: Note, standing: Standing) {
   match note {
-    :giveaway(giveaway) => <GivenAway reel={other.reel} giveaway={giveaway} standing={standing}/>
-    :setup(need) => <MissingSetup
-      film={other.film}
-      reel={other.reel}
-      need={need}
-      standing={standing}
-    />
-    :jump(jump) => <UnmarkedJump reel={other.reel} jump={jump} standing={standing}/>
+    :giveaway(giveaway) => <GivenAway reel={reel} giveaway={giveaway} standing={standing}/>
+    :setup(need) => <MissingSetup film={film} reel={reel} need={need} standing={standing}/>
+    :jump(jump) => <UnmarkedJump reel={reel} jump={jump} standing={standing}/>
   }
 }
 

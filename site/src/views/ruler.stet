@@ -1,6 +1,7 @@
 // The ruler that the playhead is dragged along, and the row of moments under it.
 import ../playhead
 import ../project
+import ../rules/notes { Note }
 import ../rules/reel
 import ../rules/tags { TagId }
 import ../rules/timecode
@@ -45,6 +46,7 @@ pub view Ruler() {
 
 pub view Moments() {
   live markers = reel.by_time(project.cues)
+  live flagged = Set.of(project.notes.filter_map(flagged_by))
 
   <div class="moments" class.crowded={project.cues.size > markers_in_view * zoom.level}>
     for time, ids in @markers key time {
@@ -59,7 +61,7 @@ pub view Moments() {
         class="plain marker fact-{color_of(first.fact)}"
         class.several={moments.size > 1}
         class.faded={lanes.followed is some(fact) and moments.all(tag => tag.fact != fact)}
-        class.flagged={ids.any(has_note)}
+        class.flagged={ids.any(id => @flagged.has(id))}
         class.hollow={not moments.any(tag => tag.act.discloses())}
         style.left="max({project.screen_reel.percent(time)}%, {least_left}rem)"
         aria-label={label}
@@ -72,7 +74,11 @@ pub view Moments() {
   </div>
 }
 
-fn has_note(id: TagId) -> Bool {
-  project.missing_setups.any(need => need.tag == id)
-    or project.giveaways.any(found => found.leak == id)
+// The moment whose marker gets a note's "!".
+fn flagged_by(note: Note) -> TagId? {
+  match note {
+    :giveaway(giveaway) => giveaway.leak
+    :setup(need) => need.tag
+    :jump(_) => none
+  }
 }
