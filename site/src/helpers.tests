@@ -70,6 +70,11 @@ pub fn bands_in(tab: BrowserTab, name: Str, kind: Str) -> List<Text> {
   labels
 }
 
+// Every suspense band of the sample's four characters.
+pub fn all_suspense(tab: BrowserTab) -> List<Text> {
+  ["Nora", "June", "Walter", "Theo"].flat_map(name => bands_in(tab, name, "suspense"))
+}
+
 // What each continuity note says.
 pub fn notes(tab: BrowserTab) -> List<Text> { tab.texts(css(".note > p:first-of-type")) }
 
@@ -123,6 +128,12 @@ pub fn running_time(tab: BrowserTab) -> Text { "{clock(tab).cut_text(" / ").1 el
 
 pub fn open_scene(tab: BrowserTab, title: Str) {
   tab.click(css(".story-track .clip-title", text: title))
+}
+
+pub fn add_scene(tab: BrowserTab, title: Str) {
+  tab.click("Add scene")
+  tab.type("Title", title)
+  tab.click("Save")
 }
 
 pub fn drop_scene(tab: BrowserTab, title: Str) {

@@ -2,7 +2,12 @@
 // another tab swaps that thing for a twin, which is the same in all that the page shows of it.
 import json
 import test_tabs { BrowserTab, css, open_tab, role }
-import ./helpers { make_version, open_file, saved_whole, scrub_to }
+import ./helpers {
+  add_scene, choose, make_version, open_file, open_scene, saved_whole, scrub_to, story_order,
+  tag_moment, version_name,
+}
+import ./rules/production { Production }
+import ./sample
 
 with test_tabs
 
@@ -126,4 +131,121 @@ test "an edit goes through if Undo and Redo have brought back the very same thin
   })
 
   expect is_done
+}
+
+const gone = "That's no longer in the film."
+const replaced = "Another tab has replaced the film, so what you were editing has gone."
+
+// Presses Delete and then saves a new length, in a form whose scene has gone.
+fn expect_scene_form_refuses(first: BrowserTab, second: BrowserTab, reason: Text) {
+  before = saved_whole(second)
+  steps = each(["Delete scene", "Save"], ["Save", "Delete scene"])
+  first.type("Length", "0:30")
+  for step in steps {
+    first.click(step)
+    expect saved_whole(first) == before and first.texts(css("dialog .alert")) == [reason]
+  }
+
+  for tab in [first, second] { expect tab.is_visible("Funeral 2:00") }
+}
+
+test "a form whose scene was undone leaves the next new scene alone" {
+  set_time_limit(120s)
+  (first, second) = (open_tab("/"), open_tab("/"))
+  add_scene(second, "Epilogue")
+  open_scene(first, "Epilogue")
+  first.click("Edit scene")
+  second.click("Undo")
+  add_scene(second, "Funeral")
+  expect_scene_form_refuses(first, second, gone)
+}
+
+test "a form whose film was replaced leaves the new film's scenes alone" {
+  set_time_limit(120s)
+  (first, second) = (open_tab("/"), open_tab("/"))
+  open_scene(first, "Winter, 1994")
+  first.click("Edit scene")
+  choose(second, "Start a new film")
+  for number in 1..=8 {
+    second.type("New character", "Extra {number}")
+    second.press("enter")
+  }
+
+  second.click("Done")
+  add_scene(second, "Funeral")
+  expect_scene_form_refuses(first, second, replaced)
+}
+
+test "a form whose moment was undone leaves the next new moment alone" {
+  set_time_limit(120s)
+  (first, second) = (open_tab("/"), open_tab("/"))
+  tag_moment(second, 240, "June is Nora’s mother")
+  scrub_to(first, 240)
+  first.click("Edit Shown only to the audience: June is Nora’s mother")
+  second.click("Undo")
+  tag_moment(second, 1200, "Walter is dying")
+  before = saved_whole(second)
+  first.click("It’s the reveal: the audience mustn’t know sooner")
+  for step in each(["Delete moment", "Save"], ["Save", "Delete moment"]) {
+    first.click(step)
+    expect saved_whole(first) == before and first.texts(css("dialog .alert")) == [gone]
+  }
+
+  expect first.count(css(".marker")) == 16
+  expect second.texts(css(".moment"))[0] == "+0:30 Shown only to the audience Walter is dying"
+}
+
+fn start_new_film(tab: BrowserTab) {
+  choose(tab, "Start a new film")
+  tab.click("Done")
+}
+
+test "a new scene goes into the film that has replaced the one that its form was opened in" {
+  (first, second) = (open_tab("/"), open_tab("/"))
+  first.click("Add scene")
+  first.type("Title", "Epilogue")
+  start_new_film(second)
+  first.click("Save")
+  expect first.count(css("dialog")) == 0
+  for tab in [first, second] {
+    expect tab.texts(css(".film-title")) == ["Untitled film"] and story_order(tab) == ["Epilogue"]
+  }
+}
+
+test "so does a new version" {
+  (first, second) = (open_tab("/"), open_tab("/"))
+  first.click("New version")
+  first.type("Name", "Director")
+  start_new_film(second)
+  first.click("Save")
+  saved = saved_whole(first)
+  expect first.count(css("dialog")) == 0 and version_name(first) == "Director"
+  expect saved.shared.title == "Untitled film" and saved.versions.size == 2
+}
+
+test "a new moment is refused while its film is replaced, and saved once Undo brings that back" {
+  set_time_limit(120s)
+  (first, second) = (open_tab("/"), open_tab("/"))
+  scrub_to(first, 630)
+  first.click("Tag a moment")
+  start_new_film(second)
+  first.click("Save")
+  expect first.texts(css("dialog .alert")) == [replaced]
+
+  second.click("Undo")
+  first.click("Save")
+  expect first.count(css("dialog")) == 0
+  for tab in [first, second] { expect tab.count(css(".marker")) == 16 }
+  expect first.texts(css(".scene-panel h2")) == ["Sunday dinner"]
+  expect first.texts(css(".moment")).map(row => "{row.cut(' ').0}") == ["+1:00", "+2:50", "+3:00"]
+}
+
+test "a form is saved even if its tab has heard of the film's replacement, but not of the Undo" {
+  (first, second) = (open_tab("/"), open_tab("/"))
+  first.click("Tag a moment")
+  start_new_film(second)
+  expect first.texts(css(".film-title")) == ["Untitled film"]
+  first.store(:unsent, "film", json.encode(Production(sample.last_harvest())), is_heard: false)
+  first.click("Save")
+  expect first.count(css("dialog")) == 0 and first.count(css(".marker")) == 16
 }

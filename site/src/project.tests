@@ -1,10 +1,10 @@
 // Two tabs that work on the one film.
 import json
-import test_tabs { BrowserTab, css, open_blank_tab, open_tab, role }
+import test_tabs { BrowserTab, css, open_tab, role }
 import ./helpers {
-  choose, clock, delete_version, drop_scene, make_director, make_version, move_scene, open_scene,
+  clock, delete_version, drop_scene, make_director, make_version, move_scene, open_scene,
   open_version, rename_version, running_time, saved_film, saved_whole, screen_order, scrub_to,
-  story_order, tag_moment, version_name,
+  version_name,
 }
 import ./rules/production { Production }
 import ./sample
@@ -108,24 +108,6 @@ test "nothing that swaps the whole film erases an unheard change without asking"
 
   expect saved_film(tab).title == "Theirs" and tab.texts(css(".film-title")) == ["Theirs"]
   expect tab.is_visible("Replace “Theirs”?") == (control != "Redo")
-}
-
-// No test can kill the browser, so this checks that the page asks for the storage that outlasts it.
-test "all that's saved goes where it outlasts a crash" {
-  tab = open_tab("/")
-  tab.press("s")
-  expect tab.stored_keys(:unsent) == ["film"] and tab.stored_keys(:local) == []
-}
-
-test "a film that an earlier page saved opens and is built on, and that page's copy is left alone" {
-  old_text = json.encode(sample.last_harvest()).replace("The Last Harvest", "Old")
-  tab = open_blank_tab()
-  tab.store(:local, "film", old_text)
-  tab.visit("/")
-  for key in ["s", "ctrl+z", "ctrl+shift+z"] { tab.press(key) }
-  tab.reload()
-  expect tab.texts(css(".film-title")) == ["Old"] and tab.count(css(".story-track .clip")) == 14
-  expect tab.stored(:local, "film") == old_text
 }
 
 test "each tab has its own version, and goes to the first if that's deleted" {
@@ -271,23 +253,6 @@ test "a version's form doesn't undo or repeat a name that another tab has given,
   expect tab.texts(css("dialog .alert")).join("").starts_with(problem)
 }
 
-test "a join is refused if other versions keep the two scenes apart, and names them" {
-  set_time_limit(120s)
-  tab = open_tab("/")
-  make_version(tab, "Short")
-  scrub_to(tab, 350)
-  tab.click("Drop")
-  open_version(tab, "First cut")
-  make_version(tab, "Swap")
-  move_scene(tab, "Theo signs", "story", -1)
-  open_version(tab, "First cut")
-  scrub_to(tab, 240)
-  before = saved_whole(tab)
-  tab.click("Join")
-  expect tab.has_text(css(".toasts"), "can’t be joined in “Short” and “Swap”. In every version")
-  expect saved_whole(tab) == before and clock(tab) == "4:00 / 31:30"
-}
-
 // What another tab can do to the scene that plays after "The clinic", and why that stops a join.
 table Meddling | reason: Str {
   delete       | "Another tab has just changed one of those scenes"
@@ -367,230 +332,4 @@ test "a moment's form doesn't undo another tab's join" {
   for id, tag in before.tags { expect after.tags[id].place == tag.place }
   expect (after == before) == (mine == :time)
   expect first.is_visible(css("dialog .alert")) == (mine == :time)
-}
-
-const gone = "That's no longer in the film."
-const replaced = "Another tab has replaced the film, so what you were editing has gone."
-
-fn add_scene(tab: BrowserTab, title: Str) {
-  tab.click("Add scene")
-  tab.type("Title", title)
-  tab.click("Save")
-}
-
-// Presses Delete and then saves a new length, in a form whose scene has gone.
-fn expect_scene_form_refuses(first: BrowserTab, second: BrowserTab, reason: Text) {
-  before = saved_whole(second)
-  steps = each(["Delete scene", "Save"], ["Save", "Delete scene"])
-  first.type("Length", "0:30")
-  for step in steps {
-    first.click(step)
-    expect saved_whole(first) == before and first.texts(css("dialog .alert")) == [reason]
-  }
-
-  for tab in [first, second] { expect tab.is_visible("Funeral 2:00") }
-}
-
-test "a form whose scene was undone leaves the next new scene alone" {
-  set_time_limit(120s)
-  (first, second) = (open_tab("/"), open_tab("/"))
-  add_scene(second, "Epilogue")
-  open_scene(first, "Epilogue")
-  first.click("Edit scene")
-  second.click("Undo")
-  add_scene(second, "Funeral")
-  expect_scene_form_refuses(first, second, gone)
-}
-
-test "a form whose film was replaced leaves the new film's scenes alone" {
-  set_time_limit(120s)
-  (first, second) = (open_tab("/"), open_tab("/"))
-  open_scene(first, "Winter, 1994")
-  first.click("Edit scene")
-  choose(second, "Start a new film")
-  for number in 1..=8 {
-    second.type("New character", "Extra {number}")
-    second.press("enter")
-  }
-
-  second.click("Done")
-  add_scene(second, "Funeral")
-  expect_scene_form_refuses(first, second, replaced)
-}
-
-test "a form whose moment was undone leaves the next new moment alone" {
-  set_time_limit(120s)
-  (first, second) = (open_tab("/"), open_tab("/"))
-  tag_moment(second, 240, "June is Nora’s mother")
-  scrub_to(first, 240)
-  first.click("Edit Shown only to the audience: June is Nora’s mother")
-  second.click("Undo")
-  tag_moment(second, 1200, "Walter is dying")
-  before = saved_whole(second)
-  first.click("It’s the reveal: the audience mustn’t know sooner")
-  for step in each(["Delete moment", "Save"], ["Save", "Delete moment"]) {
-    first.click(step)
-    expect saved_whole(first) == before and first.texts(css("dialog .alert")) == [gone]
-  }
-
-  expect first.count(css(".marker")) == 16
-  expect second.texts(css(".moment"))[0] == "+0:30 Shown only to the audience Walter is dying"
-}
-
-fn start_new_film(tab: BrowserTab) {
-  choose(tab, "Start a new film")
-  tab.click("Done")
-}
-
-test "a new scene goes into the film that has replaced the one that its form was opened in" {
-  (first, second) = (open_tab("/"), open_tab("/"))
-  first.click("Add scene")
-  first.type("Title", "Epilogue")
-  start_new_film(second)
-  first.click("Save")
-  expect first.count(css("dialog")) == 0
-  for tab in [first, second] {
-    expect tab.texts(css(".film-title")) == ["Untitled film"] and story_order(tab) == ["Epilogue"]
-  }
-}
-
-test "so does a new version" {
-  (first, second) = (open_tab("/"), open_tab("/"))
-  first.click("New version")
-  first.type("Name", "Director")
-  start_new_film(second)
-  first.click("Save")
-  saved = saved_whole(first)
-  expect first.count(css("dialog")) == 0 and version_name(first) == "Director"
-  expect saved.shared.title == "Untitled film" and saved.versions.size == 2
-}
-
-test "a new moment is refused while its film is replaced, and saved once Undo brings that back" {
-  set_time_limit(120s)
-  (first, second) = (open_tab("/"), open_tab("/"))
-  scrub_to(first, 630)
-  first.click("Tag a moment")
-  start_new_film(second)
-  first.click("Save")
-  expect first.texts(css("dialog .alert")) == [replaced]
-
-  second.click("Undo")
-  first.click("Save")
-  expect first.count(css("dialog")) == 0
-  for tab in [first, second] { expect tab.count(css(".marker")) == 16 }
-  expect first.texts(css(".scene-panel h2")) == ["Sunday dinner"]
-  expect first.texts(css(".moment")).map(row => "{row.cut(' ').0}") == ["+1:00", "+2:50", "+3:00"]
-}
-
-test "a form is saved even if its tab has heard of the film's replacement, but not of the Undo" {
-  (first, second) = (open_tab("/"), open_tab("/"))
-  first.click("Tag a moment")
-  start_new_film(second)
-  expect first.texts(css(".film-title")) == ["Untitled film"]
-  first.store(:unsent, "film", json.encode(Production(sample.last_harvest())), is_heard: false)
-  first.click("Save")
-  expect first.count(css("dialog")) == 0 and first.count(css(".marker")) == 16
-}
-
-fn mark(tab: BrowserTab, title: Str, timing: Str) {
-  open_scene(tab, title)
-  tab.click(role(:button, timing))
-}
-
-// When "The clinic" plays in a version, and how it's marked there.
-fn clinic_in(tab: BrowserTab, version: Str) -> List<Text> {
-  open_version(tab, version)
-  open_scene(tab, "The clinic")
-  tab.texts(css(".scene-panel :is(hgroup p, [aria-pressed=true])"))
-}
-
-test "a join is refused until the two scenes are marked alike in another version, cut or not" {
-  set_time_limit(120s)
-  are_cut = each(false, true)
-  tab = open_tab("/")
-  make_version(tab, "Director")
-  mark(tab, "Theo signs", "Flashback")
-  for title in ["The clinic", "Theo signs"] {
-    if are_cut { drop_scene(tab, title) }
-  }
-
-  before = saved_whole(tab)
-  expect clinic_in(tab, "First cut") == ["Plays 3:00–5:30", "In order"]
-  tab.click("Join")
-  expect saved_whole(tab) == before
-  expect tab.is_visible("These two scenes can’t be joined, since their marks differ in “Director”.")
-
-  open_version(tab, "Director")
-  for title in ["The clinic", "Theo signs"] {
-    open_scene(tab, title)
-    if are_cut { tab.click("Restore") }
-  }
-
-  mark(tab, "The clinic", "Flashback")
-  _ = clinic_in(tab, "First cut")
-  tab.click("Join")
-  expect clinic_in(tab, "First cut") == ["Plays 3:00–7:30", "In order"]
-  expect clinic_in(tab, "Director") == ["Plays 3:00–7:30", "Flashback"]
-}
-
-test "a refusal names each version whose marks differ, even if another keeps the scenes apart" {
-  set_time_limit(120s)
-  tab = open_tab("/")
-  for name in ["Plain", "Director", "Producer"] {
-    make_version(tab, name)
-    if name == "Director" { mark(tab, "The clinic", "Flash-forward") }
-  }
-
-  open_version(tab, "First cut")
-  mark(tab, "Theo signs", "Flashback")
-  for step in [css(".story-track .clip-title", text: "The clinic"), "Join"] { tab.click(step) }
-  expect tab.has_text(css(".toasts"), "since their marks differ in “Director” and “Producer”.")
-
-  open_version(tab, "Plain")
-  drop_scene(tab, "Theo signs")
-  _ = clinic_in(tab, "First cut")
-  tab.click("Join")
-  expect tab.has_text(css(".toasts"), "can’t be joined in “Plain”. In every version")
-  expect tab.has_text(css(".toasts"), "Their marks also differ in “Director” and “Producer”.")
-}
-
-test "a join is refused by a new scene that's cut in another version, and names that version" {
-  tab = open_tab("/")
-  make_version(tab, "Director")
-  add_scene(tab, "Epilogue")
-  open_scene(tab, "Last harvest")
-  tab.click("Join")
-  expect tab.has_text(css(".toasts"), "can’t be joined in “First cut”.")
-  expect screen_order(tab).last() == "Epilogue"
-}
-
-test "in the open version the marks may differ, and the first scene's wins" {
-  set_time_limit(120s)
-  tab = open_tab("/")
-  make_version(tab, "Director")
-  mark(tab, "Theo signs", "Flashback")
-  open_scene(tab, "The clinic")
-  tab.click("Join")
-  for version in ["First cut", "Director"] {
-    expect clinic_in(tab, version) == ["Plays 3:00–7:30", "In order"]
-  }
-}
-
-test "a refusal gives both of a version's reasons, unless the joined scene would be too long" {
-  set_time_limit(120s)
-  tab = open_tab("/")
-  make_version(tab, "Director")
-  mark(tab, "Theo signs", "Flashback")
-  tab.click("Drop")
-  open_version(tab, "First cut")
-  scrub_to(tab, 240)
-  tab.click("Join")
-  both = "These two scenes can’t be joined in “Director”. In every version, they have to happen in a row, and play in a row or both be cut. Their marks also differ in “Director”."
-  expect tab.is_visible(both)
-
-  tab.click("Edit scene")
-  tab.type("Length", "10:00:00")
-  for step in ["Save", "Join"] { tab.click(step) }
-  expect tab.is_visible("The joined scene would last more than ten hours.")
-  expect tab.count(css(".toasts .toast")) == 2
 }

@@ -2,7 +2,7 @@
 import ./film { Film }
 import ./production { Production }
 import ./scenes { Length, SceneId }
-import ./tags { Act, CharacterId, Fact, FactId, Place, Tag, TagId }
+import ./tags { Act, CharacterId, Fact, FactId, Place, Tag }
 
 // These are the ids that `small_film` gets.
 pub const one = SceneId(1)

@@ -7,7 +7,7 @@ import ./gaps
 import ./helpers { ann, at, bo, film_with, one, split_scene, three, two, will }
 import ./joins { Objections, Seen }
 import ./production { Production, VersionId }
-import ./refusals { Refusal }
+import ./refusals
 import ./setups
 import ./tags { Act }
 

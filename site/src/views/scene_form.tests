@@ -1,7 +1,7 @@
 import json
-import test_tabs { BrowserTab, css, open_tab, role }
+import test_tabs { css, open_tab, role }
 import ../helpers {
-  bands_in, make_director, make_version, open_scene, open_version, running_time, saved_film,
+  all_suspense, make_director, make_version, open_scene, open_version, running_time, saved_film,
   saved_whole, screen_order, scrub_to, story_order,
 }
 import ../rules/tags { Place, Tag }
@@ -88,10 +88,6 @@ test "the form says what's shared, once there are several versions" {
   make_version(tab, "Director")
   tab.click("Edit scene")
   expect tab.is_visible(sharing)
-}
-
-fn all_suspense(tab: BrowserTab) -> List<Text> {
-  ["Nora", "June", "Walter", "Theo"].flat_map(name => bands_in(tab, name, "suspense"))
 }
 
 test "a split and a new length reach every version, but a mark and a drop don't" {

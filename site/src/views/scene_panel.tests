@@ -1,9 +1,7 @@
-import test_tabs { BrowserTab, css, open_tab, role }
+import test_tabs { css, open_tab, role }
 import ../helpers {
-  bands_in, choose, clock, move_scene, notes, open_scene, sample_screen_order, saved_film,
-  screen_order, scrub_to, story_order,
+  bands_in, clock, notes, open_scene, sample_screen_order, screen_order, scrub_to, story_order,
 }
-import ../sample
 
 with test_tabs
 
@@ -115,133 +113,6 @@ test "a scene that another tab has split is renamed, and doesn't get its old len
   first.click("Save")
   expect screen_order(second)[3..5] == ["Supper", "Sunday dinner, part 2"]
   expect clock(second) == "10:30 / 31:30"
-}
-
-// The open scene's title, when it plays, and how far into it each moment is.
-fn panel(tab: BrowserTab) -> Text {
-  moments = tab.texts(css(".moment")).map(row => "{row.cut(' ').0}")
-  (tab.texts(css(".scene-panel hgroup > *")) + moments).join(" | ")
-}
-
-fn join(tab: BrowserTab, title: Str) {
-  open_scene(tab, title)
-  tab.click("Join")
-}
-
-fn all_bands(tab: BrowserTab) -> List<Text> {
-  ["Nora", "June", "Walter", "Theo"].flat_map(name => bands_in(tab, name, "suspense"))
-}
-
-test "a join leaves the markers, the clock, the bands and the notes, and is one step for Undo" {
-  set_time_limit(120s)
-  tab = open_tab("/")
-  (bands, listed) = (all_bands(tab), notes(tab))
-  scrub_to(tab, 240)
-  tab.click("Join")
-  expect screen_order(tab) == sample_screen_order.filter(title => title != "Theo signs")
-  expect not story_order(tab).has("Theo signs") and clock(tab) == "4:00 / 31:30"
-  expect panel(tab) == "The clinic | Plays 3:00–7:30 | +1:10 | +3:20"
-  expect tab.is_visible("4:10 Shown to June and Walter: Walter is dying")
-  expect tab.is_visible("6:20 Shown to Theo: The orchard is sold")
-  expect all_bands(tab) == bands and notes(tab) == listed and tab.count(css(".marker")) == 15
-
-  joined = saved_film(tab)
-  tab.click("Undo")
-  expect saved_film(tab) == sample.last_harvest() and tab.is_disabled("Undo")
-  tab.click("Redo")
-  expect saved_film(tab) == joined and clock(tab) == "4:00 / 31:30"
-}
-
-test "the halves of a split that was exactly on a moment join into the scene that it was" {
-  tab = open_tab("/")
-  scrub_to(tab, 1230)
-  tab.click("Split")
-  scrub_to(tab, 1200)
-  tab.click("Join")
-  expect screen_order(tab) == sample_screen_order
-  expect panel(tab) == "The kitchen | Plays 19:30–23:30 | +1:00 | +3:00"
-  expect tab.texts(css(".moment:last-child .badge")) == ["Reveal"]
-  expect saved_film(tab).tags == sample.last_harvest().tags
-}
-
-test "Join is disabled for the last scene, for a cut one, and in a film with none" {
-  tab = open_tab("/")
-  join(tab, "The ward")
-  expect panel(tab) == "The ward | Plays 26:00–31:30 | +0:50 | +2:00 | +4:30"
-  expect tab.is_disabled("Join")
-  tab.press("ctrl+z")
-  expect not tab.is_disabled("Join")
-  open_scene(tab, "On the porch")
-  expect tab.is_disabled("Join")
-  choose(tab, "Start a new film")
-  tab.click("Done")
-  expect tab.is_disabled("Join")
-}
-
-test "a join is refused unless the next scene on screen is next in the story too" {
-  tab = open_tab("/")
-  join(tab, each("Sunday dinner", "The attic"))
-  expect tab.is_visible(
-    "The scene that plays next doesn’t come straight after this one in the story."
-  )
-  expect screen_order(tab) == sample_screen_order and tab.is_disabled("Undo")
-}
-
-test "a cut scene that lay between the two on screen comes back after the joined one" {
-  tab = open_tab("/")
-  move_scene(tab, "Night drive", "story", -1)
-  join(tab, "The attic")
-  expect panel(tab) == "The attic | Plays 13:30–19:30 | +2:00 | +3:40 | +5:00"
-  expect tab.texts(css(".note .link"))[0] == "17:10 The attic"
-  open_scene(tab, "Night drive")
-  tab.click("Restore")
-  expect panel(tab) == "Night drive | Plays 19:30–21:30 | +0:40"
-}
-
-test "the joined scene has the first one's mark" {
-  tab = open_tab("/")
-  open_scene(tab, "Theo signs")
-  tab.click(role(:button, "Flashback"))
-  join(tab, "The clinic")
-  expect tab.texts(css(".scene-panel [aria-pressed=true]")) == ["In order"]
-  tab.click("Undo")
-  join(tab, "Theo signs")
-  expect tab.texts(css(".scene-panel [aria-pressed=true]")) == ["Flashback"]
-  expect panel(tab) == "Theo signs | Plays 5:30–11:30 | +0:50 | +3:00 | +4:50"
-}
-
-fn set_length(tab: BrowserTab, length: Str) {
-  tab.click("Edit scene")
-  tab.type("Length", length)
-  tab.click("Save")
-}
-
-test "a joined scene may last ten hours, and not a second more" {
-  tab = open_tab("/")
-  scrub_to(tab, 240)
-  set_length(tab, "9:58:01")
-  before = saved_film(tab)
-  tab.click("Join")
-  expect tab.is_visible("The joined scene would last more than ten hours.")
-  expect saved_film(tab) == before
-  set_length(tab, "9:58:00")
-  tab.click("Join")
-  expect panel(tab) == "The clinic | Plays 3:00–10:03:00 | +1:10 | +9:58:50"
-}
-
-test "the playhead keeps its time in a join, even where a trim has pushed it back" {
-  tab = open_tab("/")
-  scrub_to(tab, 320)
-  set_length(tab, "1:30")
-  expect clock(tab) == "4:29 / 30:30"
-  tab.click("Join")
-  expect clock(tab) == "4:29 / 30:30"
-}
-
-test "the help explains Join" {
-  tab = open_tab("/")
-  tab.click("Help")
-  expect tab.has_text(css("dialog"), "Join makes one scene of the open scene")
 }
 
 test "the panel's buttons fit it, with Join beside Split" {

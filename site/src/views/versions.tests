@@ -1,9 +1,9 @@
 import json
-import test_tabs { BrowserTab, TabStorageArea, css, open_tab, role }
+import test_tabs { BrowserTab, TabStorageArea, css, open_tab }
 import ../helpers {
-  choose, running_time, delete_version, drop_scene, make_director, make_version, move_scene, notes,
-  open_file, open_version, rename_version, sample_screen_order, saved_film, saved_whole,
-  screen_order, story_order, version_name,
+  choose, running_time, delete_version, drop_scene, make_director, make_version, notes, open_file,
+  open_version, rename_version, sample_screen_order, saved_film, saved_whole, screen_order,
+  story_order, version_name,
 }
 import ../sample
 
