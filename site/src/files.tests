@@ -1,7 +1,7 @@
-import test_tabs { BrowserTab, css, open_blank_tab, open_tab }
+import test_tabs { css, open_tab }
 import ./helpers {
-  choose, clock, move_scene, notes, open_file, pick, sample_screen_order, saved_whole, screen_order,
-  scrub_to, who_knows,
+  choose, clock, move_scene, notes, open_file, open_saved, pick, sample_screen_order, saved_whole,
+  screen_order, scrub_to, who_knows,
 }
 import ./rules/production { Production }
 
@@ -88,18 +88,14 @@ test "a file that isn't a film changes nothing" {
 }
 
 test "the page says so if what was saved can't be read" {
-  tab = open_blank_tab()
-  tab.store(:local, "film", "not a film")
-  tab.visit("/")
+  tab = open_saved(:local, "not a film")
   expect tab.has_text(css(".alert"), "couldn’t be read")
     and screen_order(tab) == sample_screen_order
 }
 
 test "a saved film that can't be read can still be downloaded after an edit" {
   newer = sample_file().replace(`"stet_version":3`, `"stet_version":4`)
-  tab = open_tab("/")
-  tab.store(:unsent, "film", newer, is_heard: false)
-  tab.reload()
+  tab = open_saved(:unsent, newer)
   tab.press("s")
   tab.reload()
   tab.click("Download it")
@@ -124,14 +120,10 @@ test "a file that lists someone who isn't in its cast is refused" {
 test "a first-version film that lists a stranger opens, and the next character inherits nothing" {
   text =
     with_stranger(older_sample_file(), each("present", "known_to")).replace(`"stet_version":2,`, "")
-  tab = open_blank_tab()
+  old_text = text.replace("The Last Harvest", "Old")
   is_file = each(true, false)
-  if not is_file {
-    tab.store(:local, "film", text.replace("The Last Harvest", "Old"))
-  }
-
-  tab.visit("/")
-  if is_file { open_file(tab, text.replace("The Last Harvest", "Old")) }
+  tab = if is_file { open_tab("/") } else { open_saved(:local, old_text) }
+  if is_file { open_file(tab, old_text) }
   expect tab.texts(css(".film-title")) == ["Old"]
 
   tab.click("Cast & facts")

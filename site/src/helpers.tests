@@ -1,6 +1,6 @@
 // Steps and questions that the page tests share.
 import json
-import test_tabs { BrowserTab, css, open_blank_tab, role }
+import test_tabs { BrowserTab, TabStorageArea, css, open_blank_tab, role }
 import ./rules/film { Film }
 import ./rules/production { Production }
 
@@ -9,18 +9,39 @@ pub const sample_screen_order: List<Text> = [
   "Survey stakes", "The kitchen", "Winter, 1994", "The ward", "Last harvest",
 ]
 
-// Opens the page in a window of 1440 by 900, on a film that the browser has saved.
-pub fn open_film(made: Film) -> BrowserTab {
+// Opens the page in a browser that has this text saved. The page saves in `:unsent`, and earlier
+// releases saved in `:local`.
+pub fn open_saved(area: TabStorageArea, text: Str, key: Str = "film") -> BrowserTab {
   tab = open_blank_tab()
-  tab.resize(1440, 900)
-  tab.store(:local, "film", json.encode(made))
-  tab.visit("/")
+
+  // A test can only write to `:unsent` once the page is there, so that takes a second load.
+  if area == :unsent { tab.visit("/") }
+  tab.store(area, key, text, is_heard: false)
+  if area == :unsent { tab.reload() } else { tab.visit("/") }
   tab
 }
 
-pub fn saved_whole(tab: BrowserTab) -> Production {
-  json.decode<Production>(tab.stored(:unsent, "film") else "")
+// Opens the page in a window of 1440 by 900, on a film that's saved as this release saves it.
+pub fn open_film(made: Film) -> BrowserTab {
+  tab = open_saved(:unsent, json.encode(Production(made)))
+  tab.resize(1440, 900)
+  tab
 }
+
+// Runs the test on a film's text as this release writes it, and as the one before versions did.
+pub fn in_each_format(made: Film) -> Text { each(json.encode(Production(made)), json.encode(made)) }
+
+pub fn saved_text(tab: BrowserTab) -> Text { tab.stored(:unsent, "film") else "" }
+
+// Saves a film as another tab would.
+pub fn save_heard(tab: BrowserTab, text: Str) { tab.store(:unsent, "film", text) }
+
+// The same, but the news has yet to reach this tab.
+pub fn save_unheard(tab: BrowserTab, text: Str) {
+  tab.store(:unsent, "film", text, is_heard: false)
+}
+
+pub fn saved_whole(tab: BrowserTab) -> Production { json.decode<Production>(saved_text(tab)) }
 
 // The film that's saved, where it has only one version.
 pub fn saved_film(tab: BrowserTab) -> Film {

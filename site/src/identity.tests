@@ -3,8 +3,8 @@
 import json
 import test_tabs { BrowserTab, css, open_tab, role }
 import ./helpers {
-  add_scene, choose, make_version, open_file, open_scene, saved_whole, scrub_to, story_order,
-  tag_moment, version_name,
+  add_scene, choose, make_version, open_file, open_scene, save_heard, save_unheard, saved_text,
+  saved_whole, scrub_to, story_order, tag_moment, version_name,
 }
 import ./rules/production { Production }
 import ./sample
@@ -94,10 +94,11 @@ fn goes_through(change: Edit, meddle: fn(BrowserTab)) -> Bool {
   (tab, other) = (open_tab("/"), open_tab("/", browser: "laptop"))
   if change == :delete_version { make_version(other, "Director") }
   make_things(other)
-  tab.store(:unsent, "film", other.stored(:unsent, "film"))
+  save_heard(tab, saved_text(other))
   begin(tab, change)
   meddle(other)
-  tab.store(:unsent, "film", other.stored(:unsent, "film"), is_heard: change.is_left)
+  theirs = saved_text(other)
+  if change.is_left { save_heard(tab, theirs) } else { save_unheard(tab, theirs) }
   finish(tab, change)
   saved_whole(tab) != saved_whole(other)
 }
@@ -245,7 +246,7 @@ test "a form is saved even if its tab has heard of the film's replacement, but n
   first.click("Tag a moment")
   start_new_film(second)
   expect first.texts(css(".film-title")) == ["Untitled film"]
-  first.store(:unsent, "film", json.encode(Production(sample.last_harvest())), is_heard: false)
+  save_unheard(first, json.encode(Production(sample.last_harvest())))
   first.click("Save")
   expect first.count(css("dialog")) == 0 and first.count(css(".marker")) == 16
 }

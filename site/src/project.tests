@@ -2,9 +2,9 @@
 import json
 import test_tabs { BrowserTab, css, open_tab, role }
 import ./helpers {
-  clock, delete_version, drop_scene, make_director, make_version, move_scene, open_scene,
-  open_version, rename_version, running_time, saved_film, saved_whole, screen_order, scrub_to,
-  version_name,
+  clock, delete_version, drop_scene, in_each_format, make_director, make_version, move_scene,
+  open_scene, open_version, rename_version, running_time, save_heard, save_unheard, saved_film,
+  saved_text, saved_whole, screen_order, scrub_to, version_name,
 }
 import ./rules/production { Production }
 import ./sample
@@ -68,23 +68,21 @@ test "whatever a form saves, it doesn't undo another tab's split" {
   expect first.is_visible(css("dialog .alert")) == (after == before)
 }
 
-// Saves a film as another tab would, whose news has yet to reach this one.
-fn save_unheard(tab: BrowserTab) {
-  theirs = json.encode(sample.last_harvest()).replace("The Last Harvest", "Theirs")
-  tab.store(:unsent, "film", theirs, is_heard: false)
+fn retitled_sample() -> Text {
+  in_each_format(sample.last_harvest()).replace("The Last Harvest", "Theirs")
 }
 
 test "Undo doesn't erase a change that this tab hasn't heard of yet" {
   tab = open_tab("/")
   tab.press("s")
-  save_unheard(tab)
+  save_unheard(tab, retitled_sample())
   tab.click("Undo")
   expect saved_film(tab).title == "Theirs" and tab.is_disabled("Undo")
 }
 
 test "nor does it once this tab has made a change of its own on top" {
   tab = open_tab("/")
-  save_unheard(tab)
+  save_unheard(tab, retitled_sample())
   tab.press("s")
   tab.click("Undo")
   expect saved_film(tab).title == "Theirs" and saved_film(tab).scenes.size == 13
@@ -96,7 +94,7 @@ test "nothing that swaps the whole film erases an unheard change without asking"
   tab.press("ctrl+z")
   control = each("Redo", "Start a new film", "Open the sample", "Open")
   tab.add_file("film.json", "application/json", json.encode(sample.last_harvest()))
-  save_unheard(tab)
+  save_unheard(tab, retitled_sample())
   match control {
     "Redo" => tab.click(control)
     "Open" => tab.type(css("input[type=file]"), "film.json")
@@ -130,12 +128,11 @@ test "each tab has its own version, and goes to the first if that's deleted" {
   expect version_name(first) == "First cut" and saved_whole(first).versions.size == 2
 }
 
-// Does some work on a copy of this tab's film, and saves it as a tab whose news has yet to come.
-fn work_unheard(tab: BrowserTab, work: fn(BrowserTab)) -> Production {
+// What this tab's film comes to after some work in another browser, which this one can't hear.
+fn worked_elsewhere(tab: BrowserTab, work: fn(BrowserTab)) -> Production {
   other = open_tab("/", browser: "laptop")
   other.store(:unsent, "film", tab.stored(:unsent, "film"))
   work(other)
-  tab.store(:unsent, "film", other.stored(:unsent, "film"), is_heard: false)
   saved_whole(other)
 }
 
@@ -143,7 +140,8 @@ test "a drop keeps another tab's drop in another version, even unheard, and so d
   tab = open_tab("/")
   make_director(tab)
   open_scene(tab, "Last harvest")
-  theirs = work_unheard(tab, other => drop_scene(other, "The attic"))
+  theirs = worked_elsewhere(tab, other => drop_scene(other, "The attic"))
+  save_unheard(tab, json.encode(theirs))
   tab.click("Drop")
   expect (version_name(tab), running_time(tab)) == ("Director", "31:00")
   open_version(tab, "First cut")
@@ -200,7 +198,7 @@ const version_gone = "That version has been deleted."
 test "each of them is refused if another tab has deleted the version, unheard" {
   set_time_limit(120s)
   tab = open_on_a_swap()
-  tab.store(:unsent, "film", json.encode(Production(sample.last_harvest())), is_heard: false)
+  save_unheard(tab, json.encode(Production(sample.last_harvest())))
   use_control(tab, each(recut_controls))
   expect tab.is_visible(version_gone) and version_name(tab) == "First cut"
   expect saved_film(tab) == sample.last_harvest()
@@ -210,17 +208,17 @@ test "a version that has taken the place of an undone one isn't mistaken for it"
   (first, second) = (open_tab("/"), open_tab("/"))
   make_version(second, "Director")
   open_version(first, "Director")
-  shown = first.stored(:unsent, "film")
+  shown = saved_text(first)
   second.click("Undo")
   make_version(second, "Producer")
-  theirs = second.stored(:unsent, "film")
+  theirs = saved_text(second)
 
   // The first tab goes back to having heard of neither step.
-  first.store(:unsent, "film", shown)
+  save_heard(first, shown)
   open_version(first, "Director")
-  first.store(:unsent, "film", theirs, is_heard: false)
+  save_unheard(first, theirs)
   first.click("Drop")
-  expect first.is_visible(version_gone) and first.stored(:unsent, "film") == theirs
+  expect first.is_visible(version_gone) and saved_text(first) == theirs
 }
 
 test "if the version has been deleted unheard, what's shared is still saved, but nothing is added" {
@@ -230,7 +228,7 @@ test "if the version has been deleted unheard, what's shared is still saved, but
   (opener, field) = each(("Edit scene", "Title"), ("Add scene", "Title"), ("New version", "Name"))
   tab.click(opener)
   tab.type(field, "Quince")
-  tab.store(:unsent, "film", json.encode(Production(sample.last_harvest())), is_heard: false)
+  save_unheard(tab, json.encode(Production(sample.last_harvest())))
   tab.click("Save")
   expect json.encode(saved_film(tab)).contains("Quince") == (opener == "Edit scene")
   expect tab.is_visible(version_gone) == (opener != "Edit scene")
@@ -247,7 +245,8 @@ test "a version's form doesn't undo or repeat a name that another tab has given,
   )
   for step in [css(".version-picker"), opener] { tab.click(step) }
   tab.type("Name", name)
-  theirs = work_unheard(tab, other => rename_version(other, "Director", "Hers"))
+  theirs = worked_elsewhere(tab, other => rename_version(other, "Director", "Hers"))
+  save_unheard(tab, json.encode(theirs))
   tab.click("Save")
   expect saved_whole(tab) == theirs and tab.count(css("dialog")) == Int(not problem.is_empty())
   expect tab.texts(css("dialog .alert")).join("").starts_with(problem)
@@ -287,7 +286,8 @@ test "Join joins no scene but those that the tab showed, whatever another has do
   way = each(Meddling.all)
   tab = open_tab("/")
   scrub_to(tab, 240)
-  theirs = work_unheard(tab, other => meddle(other, way))
+  theirs = worked_elsewhere(tab, other => meddle(other, way))
+  save_unheard(tab, json.encode(theirs))
   tab.click("Join")
   expect tab.has_text(css(".toasts"), way.reason)
   expect saved_whole(tab) == theirs and tab.is_disabled("Undo")
@@ -299,7 +299,7 @@ test "a join is refused if its version has been deleted unheard" {
   tab = open_tab("/")
   make_version(tab, "Director")
   scrub_to(tab, 240)
-  tab.store(:unsent, "film", json.encode(Production(sample.last_harvest())), is_heard: false)
+  save_unheard(tab, json.encode(Production(sample.last_harvest())))
   tab.click("Join")
   expect tab.is_visible(version_gone) and saved_film(tab) == sample.last_harvest()
 }
@@ -307,11 +307,12 @@ test "a join is refused if its version has been deleted unheard" {
 test "a join keeps an unheard change to another scene, and so does its Undo" {
   tab = open_tab("/")
   scrub_to(tab, 240)
-  theirs = work_unheard(tab, other => {
+  theirs = worked_elsewhere(tab, other => {
     scrub_to(other, 0)
     other.click("Drop")
   })
 
+  save_unheard(tab, json.encode(theirs))
   tab.click("Join")
   expect screen_order(tab)[..2] == ["The clinic", "Sunday dinner"] and clock(tab) == "1:00 / 28:30"
   tab.click("Undo")

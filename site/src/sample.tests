@@ -1,6 +1,6 @@
 import json
-import test_tabs { css, open_blank_tab }
-import ./helpers { clock, move_scene, scrub_to, who_knows }
+import test_tabs { css }
+import ./helpers { clock, move_scene, open_saved, scrub_to, who_knows }
 import ./rules/bands
 import ./rules/production { Production }
 import ./rules/reel { Reel }
@@ -26,9 +26,9 @@ fn feature_film() -> Film {
 
 test "a feature-length film can be opened, scrubbed and recut" with test_tabs {
   set_time_limit(120s)
-  tab = open_blank_tab()
-  tab.store(:local, "film", json.encode(feature_film()))
-  tab.visit("/")
+
+  // It was saved by a release from before there were versions.
+  tab = open_saved(:local, json.encode(feature_film()))
   expect clock(tab) == "40:00 / 2:00:00" and tab.count(css(".marker")) == 360
   scrub_to(tab, 95)
   expect who_knows(tab)[1] == "Secret number 1 + ! + ! ! ! + ! ! ! ! ! !"

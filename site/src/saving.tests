@@ -1,6 +1,7 @@
 // Where the browser keeps the film.
 import json
-import test_tabs { css, open_blank_tab, open_tab }
+import test_tabs { css, open_tab }
+import ./helpers { open_saved }
 import ./sample
 
 with test_tabs
@@ -14,9 +15,7 @@ test "all that's saved goes where it outlasts a crash" {
 
 test "a film that an earlier page saved opens and is built on, and that page's copy is left alone" {
   old_text = json.encode(sample.last_harvest()).replace("The Last Harvest", "Old")
-  tab = open_blank_tab()
-  tab.store(:local, "film", old_text)
-  tab.visit("/")
+  tab = open_saved(:local, old_text)
   for key in ["s", "ctrl+z", "ctrl+shift+z"] { tab.press(key) }
   tab.reload()
   expect tab.texts(css(".film-title")) == ["Old"] and tab.count(css(".story-track .clip")) == 14

@@ -1,22 +1,15 @@
 import json
-import test_tabs { BrowserTab, TabStorageArea, css, open_tab }
-import ./helpers { saved_film }
+import test_tabs { TabStorageArea, css, open_tab }
+import ./helpers { open_saved, save_heard, saved_film }
 import ./sample
 
 with test_tabs
-
-fn open_with(area: TabStorageArea, key: Str, text: Str) -> BrowserTab {
-  tab = open_tab("/")
-  tab.store(area, key, text, is_heard: false)
-  tab.reload()
-  tab
-}
 
 test "whatever the editor does next, a film that can't be read is offered just as it was" {
   set_time_limit(120s)
   whole = json.encode(sample.last_harvest())
   text = each(whole.first_bytes(500), whole.replace(`"length":240`, `"length":2`))
-  tab = open_with(each(TabStorageArea.unsent, TabStorageArea.local), "film", text)
+  tab = open_saved(each(TabStorageArea.unsent, TabStorageArea.local), text)
   match each("nothing", "edit", "replace", "another tab edits") {
     "nothing" => {}
     "edit" => tab.press("s")
@@ -34,19 +27,19 @@ test "whatever the editor does next, a film that can't be read is offered just a
 
 test "a film that an older page set aside is offered too" {
   text = json.encode(sample.last_harvest())
-  tab = open_with(:local, "film.unread", text)
+  tab = open_saved(:local, text, key: "film.unread")
   tab.click("Download it")
   expect tab.downloads()[0].text() == text
 }
 
 test "so is one that a newer page saves in another tab" {
   tab = open_tab("/")
-  tab.store(:unsent, "film", `{"stet_version": 4}`)
+  save_heard(tab, `{"stet_version": 4}`)
   expect tab.count(css(".set-aside")) == 1
 }
 
 test "it's discarded only when the editor agrees, and the open film stays" {
-  tab = open_with(each(TabStorageArea.unsent, TabStorageArea.local), "film", "not a film")
+  tab = open_saved(each(TabStorageArea.unsent, TabStorageArea.local), "not a film")
   is_edited = each(true, false)
   if is_edited { tab.press("s") }
   for step in ["Discard it", "Cancel"] { tab.click(step) }

@@ -1,6 +1,9 @@
 import json
 import test_tabs { css, open_tab, role }
-import ../helpers { notes, pick, saved_film, scrub_to, who_knows }
+import ../helpers {
+  in_each_format, notes, open_file, open_saved, pick, save_unheard, saved_film, saved_text,
+  scrub_to, who_knows,
+}
 import ../sample
 
 with test_tabs
@@ -168,22 +171,17 @@ test "a wording is refused if another tab has just taken it, even unheard" {
   tab = open_tab("/")
   tab.click("Cast & facts")
   tab.type("New fact", "The well is dry")
-  theirs = json.encode(sample.last_harvest()).replace("The orchard is sold", "The well is dry")
-  tab.store(:unsent, "film", theirs, is_heard: false)
+  theirs = in_each_format(sample.last_harvest()).replace("The orchard is sold", "The well is dry")
+  save_unheard(tab, theirs)
   tab.click("Add fact")
-  expect tab.is_visible(twin_refusal) and tab.stored(:unsent, "film") == theirs
+  expect tab.is_visible(twin_refusal) and saved_text(tab) == theirs
 }
 
 test "a file or a saved film with twins opens as it is, and either can be changed or deleted" {
   text = json.encode(sample.last_harvest()).replace("The orchard is sold", "Walter is dying")
-  tab = open_tab("/")
-  if each(true, false) {
-    tab.add_file("film.json", "application/json", text)
-    tab.type(css("input[type=file]"), "film.json")
-  } else {
-    tab.store(:unsent, "film", text, is_heard: false)
-    tab.reload()
-  }
+  is_file = each(true, false)
+  tab = if is_file { open_tab("/") } else { open_saved(:unsent, text) }
+  if is_file { open_file(tab, text) }
 
   theos = "Theo relies on “Walter is dying”. Theo doesn’t find out until later in the scene."
   expect json.encode(saved_film(tab)) == text and who_knows(tab).size == 4

@@ -1,8 +1,7 @@
-import json
 import test_tabs { css, open_tab, role }
 import ../helpers {
-  all_suspense, make_director, make_version, open_scene, open_version, running_time, saved_film,
-  saved_whole, screen_order, scrub_to, story_order,
+  all_suspense, in_each_format, make_director, make_version, open_scene, open_version, running_time,
+  save_unheard, saved_film, saved_whole, screen_order, scrub_to, story_order,
 }
 import ../rules/tags { Place, Tag }
 import ../sample
@@ -59,7 +58,7 @@ test "it asks about a moment that another tab has tagged, even if this one hasn'
   var theirs = saved_film(tab)
   place = Place { scene: theirs.screened()[11], second: 0 }
   _ = theirs.add_tag(Tag { place, fact: theirs.facts.keys()[0], act: :shown })
-  tab.store(:unsent, "film", json.encode(theirs), is_heard: false)
+  save_unheard(tab, in_each_format(theirs))
   tab.click("Delete scene")
   expect tab.is_visible("1 tagged moment will be deleted too.") and saved_film(tab) == theirs
 }

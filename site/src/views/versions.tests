@@ -1,9 +1,9 @@
 import json
 import test_tabs { BrowserTab, TabStorageArea, css, open_tab }
 import ../helpers {
-  choose, running_time, delete_version, drop_scene, make_director, make_version, notes, open_file,
-  open_version, rename_version, sample_screen_order, saved_film, saved_whole, screen_order,
-  story_order, version_name,
+  choose, delete_version, drop_scene, make_director, make_version, notes, open_file, open_saved,
+  open_version, rename_version, running_time, sample_screen_order, save_heard, saved_film,
+  saved_whole, screen_order, story_order, version_name,
 }
 import ../sample
 
@@ -147,16 +147,14 @@ test "a second version of the sample is work, which isn't replaced without askin
 
 test "a film from either earlier release opens unchanged, as the first cut" {
   text = json.encode(sample.last_harvest()).replace("The Last Harvest", "Old")
-  tab = open_tab("/")
   (area, saved) = each(
     (TabStorageArea.unsent, text),
     (TabStorageArea.local, text.replace(`"stet_version":2,`, "")),
   )
-  tab.store(area, "film", saved, is_heard: false)
-  tab.reload()
+  tab = open_saved(area, saved)
   expect version_names(tab) == ["First cut"] and screen_order(tab) == sample_screen_order
   choose(tab, "Download this film")
-  tab.store(:unsent, "film", tab.downloads()[0].text())
+  save_heard(tab, tab.downloads()[0].text())
   expect json.encode(saved_film(tab)) == text
 }
 
