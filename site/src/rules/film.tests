@@ -1,101 +1,85 @@
-import ./helpers { add_scene, split_scene }
-
-fn three_scenes() -> (Film, SceneId, SceneId, SceneId) {
-  var film = Film("Test")
-  (a, b, c) =
-    (add_scene(edit film, "A", 60), add_scene(edit film, "B", 60), add_scene(edit film, "C", 60))
-  (film, a, b, c)
-}
+import ./helpers { add_scene, ann, at, bo, one, small_film, split_scene, tag_at, three, two, will }
 
 test "a move in one order leaves the other alone" {
-  var (film, a, b, c) = three_scenes()
-  film.move_scene(:screen, c, a)
-  expect film.screened() == [c, a, b]
-  expect scenes.in_order(film.scenes, :story) == [a, b, c]
+  var film = small_film()
+  film.move_scene(:screen, three, one)
+  expect film.screened() == [three, one, two]
+  expect scenes.in_order(film.scenes, :story) == [one, two, three]
 
-  film.move_scene(:story, a, none)
-  expect film.screened() == [c, a, b]
-  expect scenes.in_order(film.scenes, :story) == [b, c, a]
+  film.move_scene(:story, one, none)
+  expect film.screened() == [three, one, two]
+  expect scenes.in_order(film.scenes, :story) == [two, three, one]
 }
 
 test "a dropped scene is restored to where it was" {
-  var (film, a, b, c) = three_scenes()
-  film.set_cut(b, true)
-  expect film.screened() == [a, c]
-  film.set_cut(b, false)
-  expect film.screened() == [a, b, c]
+  var film = small_film()
+  film.set_cut(two, true)
+  expect film.screened() == [one, three]
+  film.set_cut(two, false)
+  expect film.screened() == [one, two, three]
 }
 
 test "a move that names a missing scene is refused" {
-  var (film, a, _, _) = three_scenes()
-  expect film.move_scene(:screen, a, SceneId(99)) fails :gone
-  expect film.move_scene(:screen, SceneId(99), a) fails :gone
+  var film = small_film()
+  expect film.move_scene(:screen, one, SceneId(99)) fails :gone
+  expect film.move_scene(:screen, SceneId(99), one) fails :gone
 }
 
 test "a moment has to lie inside its scene" {
-  var (film, a, _, _) = three_scenes()
-  fact = film.add_fact(Fact { text: "The will is forged" })
+  var film = small_film()
   for second in [-1, 60] {
-    place = Place { scene: a, second }
-    expect film.add_tag(Tag { place, fact, act: :shown }) fails :outside_scene
+    expect film.add_tag(tag_at(one, second, :shown)) fails :outside_scene
   }
 
-  _ = film.add_tag(Tag { place: Place { scene: a, second: 59 }, fact, act: :shown })
-  expect film.edit_scene(a, "A", 59) fails :loses_moments
-  expect film.scenes[a].length == 60
+  _ = film.add_tag(tag_at(one, 59, :shown))
+  expect film.edit_scene(one, "One", 59) fails :loses_moments
+  expect film.scenes[one].length == 60
 }
 
 test "deleting a character takes her own moments, and leaves those that she only saw" {
-  var (film, a, _, _) = three_scenes()
-  (ann, bo) = (film.add_character("Ann"), film.add_character("Bo"))
-  fact = film.add_fact(Fact { text: "The will is forged", known_to: [ann] })
-  place = Place { scene: a, second: 5 }
-  _ = film.add_tag(Tag { place, fact, act: :told(ann), present: [bo] })
-  seen = film.add_tag(Tag { place, fact, act: :shown, present: [ann, bo] })
+  var film = small_film()
+  film.edit_fact(will, Fact { ..film.facts[will], known_to: [ann] })
+  _ = film.add_tag(tag_at(one, 5, :told(ann), present: [bo]))
+  seen = film.add_tag(tag_at(one, 5, :shown, present: [ann, bo]))
 
   film.delete_character(ann)
   expect film.tags.keys() == [seen] and film.tags[seen].present == [bo]
-  expect film.facts[fact].known_to.is_empty()
+  expect film.facts[will].known_to.is_empty()
 }
 
 test "a file with a moment past the end of its scene isn't read" {
-  var (film, a, _, _) = three_scenes()
-  fact = film.add_fact(Fact { text: "The will is forged" })
-  _ = film.add_tag(Tag { place: Place { scene: a, second: 47 }, fact, act: :shown })
+  var film = small_film()
+  _ = film.add_tag(tag_at(one, 47, :shown))
   text = json.encode(film)
   expect json.try_decode<Film>(text) == film
   expect json.try_decode<Film>(text.replace("47", "60")) is none
 }
 
 test "a split shares out the moments, and one that's at the cut opens the second half" {
-  var (film, a, b, c) = three_scenes()
-  fact = film.add_fact(Fact { text: "The will is forged" })
-  for second in [19, 20, 59] {
-    _ = film.add_tag(Tag { place: Place { scene: b, second }, fact, act: :shown })
-  }
-
-  film.move_scene(:screen, b, a)
-  half = split_scene(edit film, Place { scene: b, second: 20 }, "B2")
+  var film = small_film()
+  for second in [19, 20, 59] { _ = film.add_tag(tag_at(two, second, :shown)) }
+  film.move_scene(:screen, two, one)
+  half = split_scene(edit film, at(two, 20), "Two, part 2")
   expect film.tags.map((_, tag) => (tag.place.scene, tag.place.second))
-    == [(b, 19), (half, 0), (half, 39)]
-  expect film.screened() == [b, half, a, c]
-  expect scenes.in_order(film.scenes, :story) == [a, b, half, c]
-  expect (film.scenes[b].length, film.scenes[half].length) == (20, 40)
+    == [(two, 19), (half, 0), (half, 39)]
+  expect film.screened() == [two, half, one, three]
+  expect scenes.in_order(film.scenes, :story) == [one, two, half, three]
+  expect (film.scenes[two].length, film.scenes[half].length) == (20, 40)
 }
 
 test "a split can't leave a half empty" {
-  var (film, a, _, _) = three_scenes()
+  var film = small_film()
   for second in [0, 60] {
-    expect split_scene(edit film, Place { scene: a, second }, "A2") fails :empty_half
+    expect split_scene(edit film, at(one, second), "One, part 2") fails :empty_half
   }
 }
 
 test "someone who isn't in the cast can't be present, or know a fact from the start" {
-  var (film, a, _, _) = three_scenes()
-  (ann, stranger) = (film.add_character("Ann"), CharacterId(99))
-  known = Fact { text: "The will is forged", known_to: [ann] }
+  var film = small_film()
+  stranger = CharacterId(99)
+  known = Fact { text: "The well is dry", known_to: [ann] }
   fact = film.add_fact(known)
-  seen = Tag { place: Place { scene: a, second: 5 }, fact, act: :shown, present: [ann] }
+  seen = Tag { place: at(one, 5), fact, act: :shown, present: [ann] }
   moment = film.add_tag(seen)
 
   before = copy film
@@ -123,46 +107,45 @@ test "a film from the first version opens, and loses only those who aren't in it
 }
 
 test "the last id is given out, and after that nothing more can be added" {
-  var (film, a, b, c) = three_scenes()
-  fact = film.add_fact(Fact { text: "The will is forged" })
-  text = json.encode(film).replace(`"next_id":5`, "\"next_id\":{Int.max_value() - 1}")
+  var film = small_film()
+  text = json.encode(film).replace(`"next_id":7`, "\"next_id\":{Int.max_value() - 1}")
   film = json.decode<Film>(text)
-  half = split_scene(edit film, Place { scene: a, second: 20 }, "A2")
-  expect film.screened() == [a, half, b, c]
+  half = split_scene(edit film, at(one, 20), "One, part 2")
+  expect film.screened() == [one, half, two, three]
 
   before = copy film
-  expect split_scene(edit film, Place { scene: b, second: 20 }, "B2") fails :full
-  expect add_scene(edit film, "D", 60) fails :full
-  expect film.add_character("Ann") fails :full
+  expect split_scene(edit film, at(two, 20), "Two, part 2") fails :full
+  expect add_scene(edit film, "Four", 60) fails :full
+  expect film.add_character("Cy") fails :full
   expect film.add_fact(Fact { text: "The well is dry" }) fails :full
-  expect film.add_tag(Tag { place: Place { scene: a, second: 0 }, fact, act: :shown }) fails :full
+  expect film.add_tag(tag_at(one, 0, :shown)) fails :full
   expect film == before
 }
 
 test "the last rank is given out, and after that only the other order can change" {
   (order, other) = each((Order.screen, Order.story), (Order.story, Order.screen))
-  var (film, a, b, c) = three_scenes()
+  var film = small_film()
   field = "\"{order.name}_rank\":"
   film = json.decode<Film>(json.encode(film).replace("{field}2", "{field}{Int.max_value() - 1}"))
-  film.move_scene(order, a, none)
-  expect scenes.in_order(film.scenes, order) == [b, c, a]
+  film.move_scene(order, one, none)
+  expect scenes.in_order(film.scenes, order) == [two, three, one]
 
   before = copy film
-  expect film.move_scene(order, c, b) fails :full
-  expect split_scene(edit film, Place { scene: b, second: 20 }, "B2") fails :full
-  expect add_scene(edit film, "D", 60) fails :full
+  expect film.move_scene(order, three, two) fails :full
+  expect split_scene(edit film, at(two, 20), "Two, part 2") fails :full
+  expect add_scene(edit film, "Four", 60) fails :full
   expect film == before
-  film.move_scene(other, c, a)
-  expect scenes.in_order(film.scenes, other) == [c, a, b]
+  film.move_scene(other, three, one)
+  expect scenes.in_order(film.scenes, other) == [three, one, two]
 }
 
 test "a flashback keeps its mark when it's split, dropped and restored" {
-  var (film, a, _, _) = three_scenes()
-  film.set_timing(a, :flashback)
-  half = split_scene(edit film, Place { scene: a, second: 20 }, "A2")
-  for is_cut in [true, false] { film.set_cut(a, is_cut) }
-  expect [a, half].map(id => (film.scenes[id].title, film.scenes[id].timing))
-    == [("A", :flashback), ("A2", :flashback)]
+  var film = small_film()
+  film.set_timing(one, :flashback)
+  half = split_scene(edit film, at(one, 20), "One, part 2")
+  for is_cut in [true, false] { film.set_cut(one, is_cut) }
+  expect [one, half].map(id => (film.scenes[id].title, film.scenes[id].timing))
+    == [("One", :flashback), ("One, part 2", :flashback)]
 }
 
 test "a fact can't be added with another's wording, or reworded to it" {

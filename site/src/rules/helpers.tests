@@ -1,6 +1,7 @@
 // A small film for the rules' tests: three scenes of a minute each, two characters and one fact.
 import ./film { Film }
 import ./production { Production }
+import ./refusals { Refusal }
 import ./scenes { Length, SceneId }
 import ./tags { Act, CharacterId, Fact, FactId, Place, Tag }
 
@@ -14,17 +15,23 @@ pub const will = FactId(6)
 
 // Only a Production can add or split a scene, so these two make one with a single version.
 pub fn add_scene(edit made: Film, title: Str, length: Length) -> SceneId {
-  var all = Production(made)
-  added = all.add_scene(all.first(), title, length)
-  made = all.film_of(all.first())
-  added
+  as_production(edit made, all => all.add_scene(all.first(), title, length))
 }
 
 pub fn split_scene(edit made: Film, cut: Place, second_title: Str) -> SceneId {
+  as_production(edit made, all => all.split_scene(cut, second_title))
+}
+
+// The film is read back even after a refusal, so that a test can see that nothing has changed.
+fn as_production(edit made: Film, change: fn(edit Production) -> SceneId fails Refusal) -> SceneId {
   var all = Production(made)
-  second_half = all.split_scene(cut, second_title)
+  scene = change(edit all) catch refusal {
+    made = all.film_of(all.first())
+    fail refusal
+  }
+
   made = all.film_of(all.first())
-  second_half
+  scene
 }
 
 pub fn small_film() -> Film {
