@@ -4,6 +4,7 @@ import fields
 import icons { Icon }
 import extra/data_table
 import ../comparing { Side }
+import ../following
 import ../project
 import ../rules/bands
 import ../rules/comparison
@@ -12,7 +13,6 @@ import ../rules/knowledge
 import ../rules/reel { Reel }
 import ../rules/tags { FactId }
 import ../rules/timecode
-import ./lanes
 
 data Figure { id: Int, label: Text, open: Text, other: Text }
 Figure is fields.Fields
@@ -54,7 +54,7 @@ pub view Comparison(other: Side) {
     other: first_learned(other.film, other.reel, id),
   })
 
-  live counted: List<FactId> = if lanes.followed is some(fact) {
+  live counted: List<FactId> = if following.fact is some(fact) {
     [fact]
   } else {
     project.current.facts.keys()
@@ -75,7 +75,7 @@ pub view Comparison(other: Side) {
   <section class="panel comparison" aria-label="Comparison">
     <header>
       <h2>"“{project.open_name}” compared with “{other.name}”"</h2>
-      if lanes.followed is some(fact) {
+      if following.fact is some(fact) {
         <p class="muted">"Time behind counts only “{project.current.facts[fact].text}”."</p>
       }
       <button class="ghost small" on.click={end()}><Icon name={icons.x}/>"End comparison"</button>

@@ -1,10 +1,10 @@
 // A lane for each character, with a band wherever the audience is ahead of her. When one fact is
 // followed, the lanes also show where she knows it, and where she's ahead of the audience.
+import ../following
 import ../playhead
 import ../project
 import ../rules/bands { Band }
 import ../rules/knowledge { Knower }
-import ../rules/production { FilmId }
 import ../rules/tags { FactId }
 import ../rules/timecode
 import ../wording
@@ -18,23 +18,6 @@ table Kind | label: Str {
   known    | "knows"
 }
 
-var chosen_fact: (FilmId, FactId)? = none
-
-// The choice lapses if its fact is deleted, or its film replaced.
-pub live followed: FactId? = if @chosen_fact is some((film, id))
-    and film == project.film_id
-    and project.current.facts.has(id) {
-  id
-} else {
-  none
-}
-
-fn follow(fact: FactId?) { @chosen_fact = fact.map(id => (project.film_id, id)) }
-
-pub fn follow_or_drop(fact: FactId) {
-  follow(if @followed == fact { none } else { fact })
-}
-
 fn bands_of(kind: Kind, knower: Knower, fact: FactId) -> List<Band> {
   (film, reel) = (project.current, project.screen_reel)
   match kind {
@@ -46,7 +29,7 @@ fn bands_of(kind: Kind, knower: Knower, fact: FactId) -> List<Band> {
 
 pub view FactPicker() {
   <div class="fact-picker">
-    <select aria-label="Fact to follow" value={@followed} on.change={follow(value)}>
+    <select aria-label="Fact to follow" value={following.fact} on.change={following.follow(value)}>
       <option value="">"All facts"</option>
       for id, fact in project.current.facts key id {
         <option value="{Int(id)}">{fact.text}</option>
@@ -54,7 +37,7 @@ pub view FactPicker() {
     </select>
     <p class="legend">
       for kind in Kind.all {
-        if kind == :suspense or @followed is not none {
+        if kind == :suspense or following.fact is not none {
           <span><i class="swatch {kind.name}"></i>{kind.label}</span>
         }
       }
@@ -63,7 +46,7 @@ pub view FactPicker() {
 }
 
 pub view Lanes() {
-  if @followed is not none { <Lane knower={:audience} name="Audience"/> }
+  if following.fact is not none { <Lane knower={:audience} name="Audience"/> }
   for id, name in project.current.characters key id { <Lane knower={:character(id)} name={name}/> }
 }
 
@@ -90,7 +73,7 @@ view Lane(knower: Knower, name: Str) {
     on.pointerup={@is_scrubbing = false}
     on.pointercancel={@is_scrubbing = false}
   >
-    if @followed is some(fact) {
+    if following.fact is some(fact) {
       <div class="stripe followed">
         for kind in Kind.all.reversed() { <Bands kind={kind} knower={knower} fact={fact}/> }
       </div>
@@ -119,7 +102,11 @@ view Bands(kind: Kind, knower: Knower, fact: FactId) {
     >
       if kind == :suspense {
         <span>
-          if @followed is none { {@text} } else { "{timecode.format(band.length())} of suspense" }
+          if following.fact is none {
+            {@text}
+          } else {
+            "{timecode.format(band.length())} of suspense"
+          }
         </span>
       }
     </div>

@@ -1,4 +1,5 @@
 // The ruler that the playhead is dragged along, and the row of moments under it.
+import ../following
 import ../playhead
 import ../project
 import ../rules/notes { Note }
@@ -6,7 +7,6 @@ import ../rules/reel
 import ../rules/tags { TagId }
 import ../rules/timecode
 import ../wording
-import ./lanes
 import ./marks { ActIcon, color_of }
 import ./zoom
 
@@ -60,7 +60,7 @@ pub view Moments() {
       <button
         class="plain marker fact-{color_of(first.fact)}"
         class.several={moments.size > 1}
-        class.faded={lanes.followed is some(fact) and moments.all(tag => tag.fact != fact)}
+        class.faded={following.fact is some(fact) and moments.all(tag => tag.fact != fact)}
         class.flagged={ids.any(id => @flagged.has(id))}
         class.hollow={not moments.any(tag => tag.act.discloses())}
         style.left="max({project.screen_reel.percent(time)}%, {least_left}rem)"

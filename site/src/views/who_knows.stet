@@ -2,13 +2,13 @@
 import fields
 import icons { Icon }
 import extra/data_table
+import ../following
 import ../playhead
 import ../project
 import ../rules/knowledge { Knower }
 import ../rules/tags { FactId, Place }
 import ../rules/timecode
 import ../wording
-import ./lanes
 import ./marks { color_of }
 
 data FactRow { id: Int, text: Text }
@@ -52,9 +52,9 @@ pub view WhoKnows() {
         } else {
           <button
             class="plain fact-name fact-{color_of(fact)}"
-            aria-pressed={lanes.followed == fact}
+            aria-pressed={following.fact == fact}
             data-tip="Follow this fact on the timeline"
-            on.click={lanes.follow_or_drop(fact)}
+            on.click={following.follow_or_drop(fact)}
           >
             {row.text}
           </button>
@@ -76,7 +76,7 @@ view Verdict(knower: Knower, fact: FactId, place: Place) {
 
   // Tab stops at the cells of the fact that's followed, for their tooltips. All would be too many.
   <span
-    tabindex={if lanes.followed == fact { some(0) } else { none }}
+    tabindex={if following.fact == fact { some(0) } else { none }}
     class="verdict fact-{color_of(fact)}"
     class.known={@is_known}
     class.behind={@is_behind}
