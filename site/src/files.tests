@@ -117,7 +117,7 @@ test "a file that lists someone who isn't in its cast is refused" {
   expect tab.is_visible("That isn’t a film that this page saved, or it’s damaged.")
 }
 
-test "a first-version film that lists a stranger opens, and the next character inherits nothing" {
+test "a first-release film that lists a stranger opens, and the next character inherits nothing" {
   text =
     with_stranger(older_sample_file(), each("present", "known_to")).replace(`"stet_version":2,`, "")
   old_text = text.replace("The Last Harvest", "Old")

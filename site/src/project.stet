@@ -23,8 +23,8 @@ var stay = Stay {}
 // What's saved is read only as the page loads, so that each tab goes on with its own version.
 var chosen = Storage.get(:unsent, last_opened_key)?.to_int().map(number => VersionId(number))
 
-// Earlier versions of the page saved in `:local`, where a crash can take the last minute's edits.
-// Their film is only read, and stands in until this version has saved one.
+// Earlier releases of the page saved in `:local`, where a crash can take the last minute's edits.
+// Their film is only read, and stands in until this release has saved one.
 live earlier = storage.slot(film_key, Production(sample.last_harvest()))
 
 // Undo would erase what another tab has saved, so its change clears the history.

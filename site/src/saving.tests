@@ -13,7 +13,7 @@ test "all that's saved goes where it outlasts a crash" {
   expect tab.stored_keys(:unsent) == ["film"] and tab.stored_keys(:local) == []
 }
 
-test "a film that an earlier page saved opens and is built on, and that page's copy is left alone" {
+test "a film that an earlier release saved opens and is built on, and the old copy is left alone" {
   old_text = json.encode(sample.last_harvest()).replace("The Last Harvest", "Old")
   tab = open_saved(:local, old_text)
   for key in ["s", "ctrl+z", "ctrl+shift+z"] { tab.press(key) }

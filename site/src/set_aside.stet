@@ -1,5 +1,5 @@
-// Saved films that the page couldn't read, because they're damaged or a newer page wrote them. Each
-// is offered for download until the editor discards it.
+// Saved films that the page couldn't read, because they're damaged or a newer release wrote them.
+// Each is offered for download until the editor discards it.
 import browser
 import json
 import page
@@ -11,7 +11,7 @@ import ./rules/production { Production }
 // A slot moves what it can't read to this key, when it next saves.
 const unread_key = "{film_key}.unread"
 
-// Where this version of the page saves, and where earlier ones did.
+// Where this release of the page saves, and where earlier ones did.
 const areas: List<page.StorageArea> = [:unsent, :local]
 
 pub var texts = search()

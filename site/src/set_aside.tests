@@ -25,14 +25,14 @@ test "whatever the editor does next, a film that can't be read is offered just a
   expect tab.downloads().map(file => file.text()) == [text, text]
 }
 
-test "a film that an older page set aside is offered too" {
+test "a film that an older release set aside is offered too" {
   text = json.encode(sample.last_harvest())
   tab = open_saved(:local, text, key: "film.unread")
   tab.click("Download it")
   expect tab.downloads()[0].text() == text
 }
 
-test "so is one that a newer page saves in another tab" {
+test "so is one that a newer release saves in another tab" {
   tab = open_tab("/")
   save_heard(tab, `{"stet_version": 4}`)
   expect tab.count(css(".set-aside")) == 1

@@ -90,8 +90,8 @@ test "someone who isn't in the cast can't be present, or know a fact from the st
   expect film == before
 }
 
-// As the first version of the page wrote it, but for the 7s. That's the next id to be given out.
-const first_version = """
+// As the first release of the page wrote it, but for the 7s. That's the next id to be given out.
+const first_release_file = """
   \{"title":"Old","characters":[[1,"Ann"],[2,"Bo"]],
   "facts":[[3,\{"text":"The will is forged","known_to":[7,2]}]],
   "scenes":[[4,\{"title":"A","length":60,"timing":"flashback","is_cut":true,
@@ -100,9 +100,9 @@ const first_version = """
   "line":"Look","is_secret":true}]],"next_id":7}
   """
 
-test "a film from the first version opens, and loses only those who aren't in its cast" {
-  film = json.try_decode<Film>(first_version) else panic("it wasn't read")
-  rest = first_version.replace("\n", "").replace("7,2", "2").replace("1,7", "1")[1..]
+test "a film from the first release opens, and loses only those who aren't in its cast" {
+  film = json.try_decode<Film>(first_release_file) else panic("it wasn't read")
+  rest = first_release_file.replace("\n", "").replace("7,2", "2").replace("1,7", "1")[1..]
   expect json.encode(film) == `{"stet_version":2,` + rest
 }
 
@@ -164,8 +164,8 @@ test "a fact can't be added with another's wording, or reworded to it" {
   expect film.facts.map((_, fact) => fact.text) == ["The CAFÉ is sold", "The cafe is sold"]
 }
 
-test "twins in a file of either version stay two, and either can be changed but not tripled" {
-  text = first_version.replace(`"facts":[`, `"facts":[[6,{"text":"The will is forged"}],`)
+test "twins in a file of either older format stay two, and either can be changed but not tripled" {
+  text = first_release_file.replace(`"facts":[`, `"facts":[[6,{"text":"The will is forged"}],`)
   upgraded = json.decode<Film>(text)
   var film = json.decode<Film>(json.encode(upgraded))
   expect film == upgraded and film.facts.size == 2
