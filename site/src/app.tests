@@ -1,6 +1,7 @@
 import test_tabs { css, open_tab }
 import ./helpers {
-  clock, make_director, move_scene, sample_screen_order, screen_order, scrub_to, story_order,
+  clock, make_director, make_version, move_scene, notes, running_time, sample_screen_order,
+  screen_order, scrub_to, story_order,
 }
 
 with test_tabs
@@ -14,6 +15,25 @@ test "the story has every scene, and the screen only those that aren't cut" {
     "Last harvest",
   ]
   expect tab.texts(css(".clip.cut .clip-title")) == ["On the porch", "Night drive"]
+}
+
+test "README's recut goes as it says" {
+  set_time_limit(120s)
+  tab = open_tab("/")
+  expect running_time(tab) == "31:30" and notes(tab).size == 2
+  make_version(tab, "Director")
+  move_scene(tab, "Winter, 1994", "screen", -8)
+  expect notes(tab)[..3] == [
+    "The audience learns “June is Nora’s mother” before the mystery in “Nora comes home” at 4:20.",
+    "The audience learns “June is Nora’s mother” before the reveal in “The kitchen” at 25:00.",
+    "Nora relies on “The orchard is sold”. Nora doesn’t find out until later in the scene.",
+  ]
+
+  tab.click("Restore “On the porch”")
+  expect running_time(tab) == "33:30" and notes(tab).size == 3
+  tab.type("Compare with", "First cut")
+  expect tab.texts(css(".note .badge")) == ["New", "New", "Mended"]
+  expect tab.texts(css(".figure-tables > :last-child tbody tr"))[0] == "Nora 28:40 23:50"
 }
 
 test "a scene that's moved in one order stays put in the other" {
