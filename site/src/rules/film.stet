@@ -1,4 +1,4 @@
-// A film as one of its versions has it, and every change that the editor can make to it. Other
+// A film as one of its versions has it, and the changes that can be made to that view of it. Other
 // files can read its fields but not write them, so the claims below hold whatever the page does,
 // and a file that breaks one isn't opened.
 import json { Json }
