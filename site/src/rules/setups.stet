@@ -1,6 +1,6 @@
 // Moments that lean on a fact before it has been set up, and the cut scenes that could mend them.
 import ./film { Film, changes_only }
-import ./knowledge { Knower, knew_before, source_of, teaches }
+import ./knowledge { Knower, knew_before, source_of, taught_before, teaches }
 import ./ranks { has_spare_rank }
 import ./refusals { Refusal }
 import ./scenes { Scene, SceneId, are_in_order }
@@ -148,4 +148,11 @@ pub fn supply(edit film: Film, scene: SceneId, need: Need) {
   }
 
   film.set_cut(scene, false)
+
+  // Whatever the scene teaches now comes in time.
+  prove every _, tag in film.tags {
+    if tag.place.scene == scene and teaches(tag, need.knower) {
+      taught_before(film, tag, need.knower, film.tags[need.tag].place)
+    }
+  }
 }
